@@ -1,0 +1,34 @@
+import json
+
+fn two_claims() -> Patent {
+  var patent = Patent()
+  patent.put_document(1, Document { title: "Stool" })
+  seat = Feature { text: "a seat", wires: Map.of([1], document => (document, "fig. 2")) }
+  patent.put_claim(1, Claim { features: [seat] })
+  patent.put_claim(3, Claim { parents: Set.of([1]) })
+  patent
+}
+
+test "a claim can depend only on an earlier claim that exists" {
+  var patent = two_claims()
+  expect patent.put_claim(1, Claim { parents: Set.of([3]) }) fails Refusal.parent_not_earlier(3, 1)
+  expect patent.put_claim(3, Claim { parents: Set.of([3]) }) fails Refusal.parent_not_earlier(3, 3)
+  expect patent.put_claim(3, Claim { parents: Set.of([2]) }) fails Refusal.no_such_claim(2)
+  expect patent.remove_claim(1) fails Refusal.has_dependents(1)
+  expect patent == two_claims()
+}
+
+test "a removed document takes its wires with it" {
+  var patent = two_claims()
+  wired = patent.claims[1]
+  patent.remove_document(1)
+  expect patent.claims[1].features == [Feature { text: "a seat" }]
+  expect patent.put_claim(1, wired) fails Refusal.no_such_document
+}
+
+test "saved text reads back, unless it has a loop or a loose wire" {
+  text = json.encode(two_claims())
+  expect json.try_decode<Patent>(text) == two_claims()
+  expect json.try_decode<Patent>(text.replace(`"parents":[]`, `"parents":[3]`)) is none
+  expect json.try_decode<Patent>(text.replace(`[1,"fig. 2"]`, `[2,"fig. 2"]`)) is none
+}
