@@ -1,0 +1,83 @@
+// Spells out all that a claim includes, along one chain of its parents.
+import ./patent { Feature, Number, Patent }
+
+// A chain lists claims from an independent one down to the claim that's being read.
+pub type Chain = List<Number>
+
+// Where a feature is written. The first feature of claim 4 has the index 0, and the label "4.1".
+pub data Place { claim: Number, index: Size }
+
+pub fn Place.label(self) -> Text { "{@claim}.{@index + 1}" }
+
+pub fn features_of(patent: Patent, number: Number) -> [Feature] {
+  if patent.claims.get(number) is some(claim) { claim.features } else { [] }
+}
+
+pub fn feature_at(patent: Patent, place: Place) -> read Feature? {
+  features_of(patent, place.claim).get(place.index)
+}
+
+pub spec fn is_chain(patent: Patent, chain: [Number]) -> Bool {
+  is_linked(patent, chain) and patent.claims[chain[0]].parents.is_empty()
+}
+
+// Each claim in the list is a parent of the next.
+spec fn is_linked(patent: Patent, chain: [Number]) -> Bool {
+  chain.size > 0
+    and (every number in chain { patent.claims.has(number) })
+    and (every step in 1..chain.size { patent.claims[chain[step]].parents.has(chain[step - 1]) })
+}
+
+spec fn exists(patent: Patent, place: Place) -> Bool {
+  patent.claims.has(place.claim) and place.index < patent.claims[place.claim].features.size
+}
+
+// A claim's own features, without any that it inherits.
+pub fn places_in(patent: Patent, number: Number) -> List<Place> {
+  claim every place: Place {
+    result.has(place) == (place.claim == number and exists(patent, place))
+  }
+
+  places = List.filled_by(features_of(patent, number).size, index => Place { claim: number, index })
+  prove every place: Place {
+    if place.claim == number and exists(patent, place) { places[place.index] == place }
+  }
+
+  places
+}
+
+pub fn expand(patent: Patent, chain: [Number]) -> List<Place> {
+  // It has exactly the features of the claims in the chain.
+  claim every place: Place {
+    result.has(place) == (chain.has(place.claim) and exists(patent, place))
+  }
+
+  claim result.size == chain.sum(number => features_of(patent, number).size)
+
+  var places = List<Place>()
+  for step, number in chain {
+    invariant every place: Place {
+      places.has(place) == (chain[..step].has(place.claim) and exists(patent, place))
+    }
+
+    places.extend(places_in(patent, number))
+  }
+
+  places
+}
+
+// Follows a claim's parents up to an independent claim. At each fork it takes the latest parent
+// that's in `preferred`, or else the earliest. So a chain that still holds leads back to itself.
+pub fn chain_to(patent: Patent, number: Number, preferred: [Number]) -> Chain {
+  require patent.claims.has(number)
+  claim is_chain(patent, result) and result.last() == number
+
+  var chain: Chain = [number]
+  loop {
+    invariant is_linked(patent, chain) and chain.last() == number
+
+    parents = patent.claims[chain[0]].parents.keys()
+    parent = parents.filter(it => preferred.has(it)).max() else parents.min() else return chain
+    chain.insert(0, parent)
+  }
+}
