@@ -1,0 +1,48 @@
+// Finds a few documents that disclose all of a claim's features between them.
+import ./patent { Number }
+
+// The search for the fewest takes exponential time, and rejections seldom combine more than this.
+const most_searched = 4
+
+// `needs` has, for each feature, the documents that disclose it. If up to `most_searched` documents
+// will do, this returns the fewest. Otherwise it returns enough of them.
+pub fn choose(needs: [List<Number>]) -> List<Number> {
+  require needs.all(sources => not sources.is_empty())
+  claim meets(result, needs)
+
+  for limit in 1..=most_searched {
+    if search(needs, limit) is some(found) { return found.sorted() }
+  }
+
+  choose_greedily(needs).sorted()
+}
+
+pub spec fn meets(documents: [Number], needs: [List<Number>]) -> Bool {
+  every sources in needs {
+    any document in documents { sources.has(document) }
+  }
+}
+
+// One of the rarest feature's documents has to be in the answer, so this tries each of those.
+fn search(needs: [List<Number>], limit: Int) -> List<Number>? {
+  claim if result is some(found) { meets(found, needs) }
+
+  rarest = needs.min_by(sources => sources.size) else return []
+  if limit == 0 { return none }
+  for document in rarest {
+    rest = needs.filter(sources => not sources.has(document))
+    if search(rest, limit - 1) is some(others) { return others + [document] }
+  }
+
+  none
+}
+
+fn choose_greedily(needs: [List<Number>]) -> List<Number> {
+  require needs.all(sources => not sources.is_empty())
+  claim meets(result, needs)
+
+  first = needs.first() else return []
+  best = first.max_by(document => needs.count(sources => sources.has(document)))
+    else panic("every feature has a source")
+  choose_greedily(needs.filter(sources => not sources.has(best))) + [best]
+}
