@@ -1,0 +1,52 @@
+import ./example { plant_pot }
+import ./helpers { Sketch, cascade, patent_of, tangle }
+
+// The slow model lists every chain, however many there are.
+fn every_chain(patent: Patent, number: Number) -> List<Chain> {
+  parents = patent.claims[number].parents.keys().sorted()
+  if parents.is_empty() { return [[number]] }
+  parents.flat_map(parent => every_chain(patent, parent)).map(above => above + [number])
+}
+
+fn compare_with_model(patent: Patent) {
+  found = survey(patent)
+  for number in patent.claim_numbers() {
+    chains = every_chain(patent, number)
+    if chains.size <= 12 { expect found[number].map(it => it.chain) == chains }
+    for coverage in Coverage.all {
+      expected = chains.count(chain => verdict.judge(patent, chain).coverage() == coverage)
+      expect total(with_coverage(found[number], coverage)) == expected
+    }
+  }
+}
+
+test "it counts what judging each chain in turn would" (sketches: List<Sketch>) {
+  compare_with_model(patent_of(sketches))
+}
+
+test "it does so when every claim depends on any preceding one" (wires: [u8; 8]) {
+  compare_with_model(patent_of(wires.map(bits => Sketch { parents: 255, features: [bits] })))
+}
+
+test "a claim whose alternatives differ has no coverage as a whole" {
+  found = survey(plant_pot)
+  expect found[5].map(it => it.outcome.coverage()) == [:single, :combined]
+  expect agreed_coverage(found[5]) is none
+  expect agreed_coverage(found[2]) == :single
+}
+
+test "one covered chain among hundreds of millions is found" {
+  // D1 has only the first and last claims' features, and D2 has those between.
+  patent = cascade(2, List.filled_by(30, index => if index is 0 | 29 { [1] } else { [2] }))
+  last = survey(patent)[30]
+  expect total(last) == 268_435_456
+  expect with_coverage(last, :single).map(it => (it.chain, it.count)) == [([1, 30], 1)]
+}
+
+test "a count stops at its limit" {
+  expect total(survey(cascade(1, List.filled(100, [1])))[100]) == most_counted
+}
+
+test "it gives up on a tangle that would hang the page" {
+  expect survey(tangle()) fails TooTangled {}
+}
