@@ -3,9 +3,10 @@
 // Claims that each depend on "any preceding claim" double their chains with every claim, so thirty
 // of them have half a billion. Where a claim has too many to list, those that come out the same are
 // counted together. They stay alike whatever is added to them, so no verdict is lost that way.
-import ./expansion { Chain, features_of, is_chain }
+import ./expansion { Chain, is_chain }
+import ./outcome { Outcome, describes, outcome_after }
 import ./patent { Number, Patent }
-import ./verdict { Coverage, coverage_of, covers }
+import ./verdict { Coverage }
 
 // A claim with up to this many alternatives has each of them listed.
 pub const most_listed = 12
@@ -19,29 +20,11 @@ const most_outcomes = 2100
 
 pub data TooTangled {}
 
-// All that matters about a chain for the verdict on it, or on any chain that goes on from it.
-pub data Outcome { has_features: Bool, is_all_found: Bool, covered_by: List<Number> }
-
 // `chain` stands for `count` chains in all, which have the same outcome.
 pub data Alternative { chain: Chain, outcome: Outcome, count: Int = 1 }
 
 // Each claim's alternatives.
 pub type Survey = Map<Number, List<Alternative>>
-
-pub fn Outcome.coverage(self) -> Coverage {
-  if not @has_features { return :blank }
-  if not @is_all_found { return :unfound }
-  if @covered_by.is_empty() { :combined } else { :single }
-}
-
-spec fn describes(outcome: Outcome, patent: Patent, chain: [Number]) -> Bool {
-  outcome.has_features == verdict.has_features(patent, chain)
-    and outcome.is_all_found == verdict.is_all_found(patent, chain)
-    and (every document: Number {
-      outcome.covered_by.has(document)
-        == (patent.documents.has(document) and covers(patent, document, chain))
-    })
-}
 
 spec fn are_sound(alternatives: [Alternative], patent: Patent, number: Number) -> Bool {
   every it in alternatives {
@@ -51,14 +34,53 @@ spec fn are_sound(alternatives: [Alternative], patent: Patent, number: Number) -
   }
 }
 
+// These alternatives go on from every outcome of every parent.
+spec fn are_whole(
+  alternatives: [Alternative],
+  patent: Patent,
+  number: Number,
+  found: Survey,
+) -> Bool {
+  parents = patent.claims[number].parents
+  if parents.is_empty() {
+    return any it in alternatives { describes(it.outcome, patent, [number]) }
+  }
+
+  every parent in parents {
+    found.has(parent) and go_on_from(alternatives, found[parent], patent, number)
+  }
+}
+
+spec fn go_on_from(
+  below: [Alternative],
+  above: [Alternative],
+  patent: Patent,
+  number: Number,
+) -> Bool {
+  every before in above {
+    any it in below { it.outcome == outcome_after(patent, before.outcome, number) }
+  }
+}
+
+spec fn is_whole(found: Survey, patent: Patent) -> Bool {
+  every number, _ in patent.claims {
+    found.has(number) and are_whole(found[number], patent, number, found)
+  }
+}
+
 pub fn survey(patent: Patent) -> Survey {
   // Each alternative is a real chain to its claim, and its outcome is true of that chain alone.
   claim if succeeds {
     every number, alternatives in result { are_sound(alternatives, patent, number) }
   }
 
+  claim if succeeds { is_whole(result, patent) }
+
   var found: Survey = Map()
-  for number in patent.claim_numbers() {
+  numbers = patent.claim_numbers()
+  for at, number in numbers {
+    invariant every done: Number { found.has(done) == numbers[..at].has(done) }
+    invariant every done, alternatives in found { are_whole(alternatives, patent, done, found) }
     invariant every done, alternatives in found { are_sound(alternatives, patent, done) }
 
     all = alternatives_of(patent, number, found)
@@ -70,31 +92,65 @@ pub fn survey(patent: Patent) -> Survey {
   found
 }
 
-// The survey gives a chain the same coverage as `verdict.judge` does.
-pub proof fn agrees_with_judge(outcome: Outcome, patent: Patent, chain: [Number]) {
-  require describes(outcome, patent, chain)
-  claim outcome.coverage() == coverage_of(patent, chain)
+// Whichever chain is taken to a claim, the survey has an alternative with that chain's outcome.
+pub proof fn misses_no_chain(found: Survey, patent: Patent, chain: [Number]) {
+  require is_whole(found, patent) and is_chain(patent, chain)
+  claim any it in found[chain[chain.size - 1]] { describes(it.outcome, patent, chain) }
+
+  (above, number) = (chain[..chain.size - 1], chain[chain.size - 1])
+  prove chain == above + [number]
+  if chain.size > 1 {
+    parent = above[above.size - 1]
+    misses_no_chain(found, patent, above)
+    prove any before in found[parent] { describes(before.outcome, patent, above) }
+    prove go_on_from(found[number], found[parent], patent, number)
+    prove every before: Outcome {
+      if describes(before, patent, above) {
+        describes(outcome_after(patent, before, number), patent, chain)
+      }
+    }
+  }
 }
 
 fn alternatives_of(patent: Patent, number: Number, earlier: Survey) -> List<Alternative> {
   proved require every done, alternatives in earlier { are_sound(alternatives, patent, done) }
   claim are_sound(result, patent, number)
+  claim are_whole(result, patent, number, earlier)
 
   parents = patent.claims[number].parents
   if parents.is_empty() { return [extend(patent, start(patent), number)] }
 
   var all = List<Alternative>()
-  for parent in parents.keys().sorted() {
+  in_order = parents.keys().sorted()
+  for at, parent in in_order {
     invariant are_sound(all, patent, number)
-
-    for above in earlier[parent] {
-      invariant are_sound(all, patent, number)
-
-      all.push(extend(patent, above, number))
+    invariant every done in in_order[..at] {
+      earlier.has(done) and go_on_from(all, earlier[done], patent, number)
     }
+
+    all.extend(extend_all(patent, earlier[parent], parent, number))
   }
 
   all
+}
+
+fn extend_all(
+  patent: Patent,
+  above: [Alternative],
+  parent: Number,
+  number: Number,
+) -> List<Alternative> {
+  proved require are_sound(above, patent, parent)
+    and patent.claims.has(number)
+    and patent.claims[number].parents.has(parent)
+  claim are_sound(result, patent, number) and go_on_from(result, above, patent, number)
+
+  below = above.map(it => extend(patent, it, number))
+  prove every at in 0..above.size {
+    below[at].outcome == outcome_after(patent, above[at].outcome, number)
+  }
+
+  below
 }
 
 // The empty chain, which every document covers.
@@ -113,13 +169,7 @@ fn extend(patent: Patent, above: Alternative, number: Number) -> Alternative {
   claim result.chain == above.chain + [number]
   claim describes(result.outcome, patent, result.chain)
 
-  features = features_of(patent, number)
-  outcome = Outcome {
-    has_features: above.outcome.has_features or not features.is_empty(),
-    is_all_found: above.outcome.is_all_found and features.all(it => not it.wires.is_empty()),
-    covered_by: above.outcome.covered_by.filter(it => verdict.discloses_all(patent, it, number)),
-  }
-
+  outcome = outcome_after(patent, above.outcome, number)
   Alternative { chain: above.chain + [number], outcome, count: above.count }
 }
 
