@@ -20,6 +20,20 @@ pub type Refusal =
   | no_such_document
   | parent_not_earlier(parent: Number, child: Number)
   | has_dependents(Number)
+  | number_taken(Number)
+
+pub fn Refusal.reason(self) -> Text {
+  match self {
+    :no_such_claim(number) => "There is no claim {number}."
+    :no_such_feature => "That feature has been removed."
+    :no_such_document => "That document has been removed."
+    :parent_not_earlier(parent, child) if parent == child => "A claim can't depend on itself."
+    :parent_not_earlier(parent, child) =>
+      "Claim {child} can't depend on claim {parent}, which comes after it."
+    :has_dependents(number) => "Other claims still depend on claim {number}."
+    :number_taken(number) => "There is already a claim {number}."
+  }
+}
 
 pub type Patent {
   pub title: Text = "",

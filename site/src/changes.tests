@@ -1,0 +1,51 @@
+import ./example { plant_pot }
+
+fn parents(patent: Patent, number: Number) -> List<Number> {
+  patent.claims[number].parents.keys().sorted()
+}
+
+test "a deleted claim's children go on inheriting from its parents" {
+  patent = after(plant_pot, :delete_claim(3))
+  expect not patent.claims.has(3)
+  expect parents(patent, 5) == [1, 2] and parents(patent, 6) == [1]
+}
+
+test "a renumbered claim keeps its children and its wires" {
+  with_gap = after(plant_pot, :delete_claim(6))
+  patent = after(with_gap, :revise_claim(4, 6, plant_pot.claims[4]))
+  expect patent.claim_numbers() == [1, 2, 3, 5, 6, 7, 8, 9]
+  expect patent.claims[6] == plant_pot.claims[4] and patent.children(6) == [7, 9]
+}
+
+test "a claim can't take another's number, or move past its children" {
+  content = plant_pot.claims[4]
+  expect after(plant_pot, :revise_claim(4, 5, content)) fails Refusal.number_taken(5)
+  expect after(plant_pot, :add_claims([(4, Claim {})])) fails Refusal.number_taken(4)
+  expect after(plant_pot, :revise_claim(4, 10, content)) fails Refusal.parent_not_earlier(10, 7)
+}
+
+test "a link adds an alternative, and can't close a loop" {
+  linked = after(plant_pot, :link(2, 9))
+  expect parents(linked, 9) == [2, 4]
+  expect after(linked, :unlink(2, 9)) == plant_pot
+  expect after(plant_pot, :link(9, 1)) fails Refusal.parent_not_earlier(9, 1)
+}
+
+test "wiring twice keeps the passage, and a passage alone makes no wire" {
+  float = Place { claim: 2, index: 0 }
+  expect after(plant_pot, :wire(1, float)) == plant_pot
+  expect after(plant_pot, :cite(2, float, "page 1")) == plant_pot
+  expect after(after(plant_pot, :wire(2, float)), :unwire(2, float)) == plant_pot
+}
+
+test "a wire needs a document at one end and a feature at the other" {
+  expect after(plant_pot, :wire(5, Place { claim: 2, index: 0 })) fails Refusal.no_such_document
+  expect after(plant_pot, :wire(1, Place { claim: 2, index: 1 })) fails Refusal.no_such_feature
+}
+
+test "deleting a document leaves the other documents' wires" {
+  patent = after(plant_pot, :delete_document(2))
+  expect patent.claims[1].features[0].wires == Map.of_pairs([(1, "fig. 1"), (4, "fig. 2")])
+}
+
+expect next_number([]) == 1 and next_number([4, 2]) == 5 and next_number([1, 9999]) == 2
