@@ -1,0 +1,93 @@
+/* The sizes that wires depend on are set from layout.stet, so outlines here are shadows. */
+.document, .claim {
+  position: absolute;
+  border-radius: 9px;
+  background: var(--sheet);
+  box-shadow: 0 0 0 1px var(--rule), 0 2px 8px #0000000f;
+}
+
+.document {
+  display: flex;
+  align-items: center;
+  gap: 10px;
+  padding: 0 10px;
+  box-shadow: 0 0 0 1.5px var(--tone);
+  text-align: start;
+}
+
+.names { display: grid; flex: 1; line-height: 1.3 }
+.names small { color: var(--muted-foreground); font-size: 12px }
+
+.heading { display: flex; align-items: center; gap: 8px; width: 100%; padding: 0 10px }
+.heading span { font: 700 16px/1.3 var(--font-heading) }
+
+.heading b {
+  flex: none;
+  min-width: 22px;
+  padding: 0 5px;
+  border-radius: 11px;
+  background: var(--ink);
+  color: var(--sheet);
+  font-size: 12px;
+  line-height: 22px;
+  text-align: center;
+}
+
+.feature {
+  position: relative;
+  display: flex;
+  align-items: center;
+  gap: 6px;
+  padding: 0 8px;
+  box-shadow: inset 0 1px var(--rule);
+  font-size: 13px;
+  line-height: 17px;
+}
+
+.label { flex: none; min-width: 26px; color: var(--muted-foreground); font-size: 11px; text-align: center }
+.feature.is-unfound { color: var(--tone) }
+.feature.is-unfound .label { border-radius: 4px; outline: 1px dashed; color: inherit; font-weight: 700 }
+
+.text { display: -webkit-box; -webkit-box-orient: vertical; overflow: hidden; overflow-wrap: anywhere }
+.lines-1 { -webkit-line-clamp: 1 }
+.lines-2 { -webkit-line-clamp: 2 }
+.lines-3 { -webkit-line-clamp: 3 }
+.lines-4 { -webkit-line-clamp: 4 }
+
+.sockets {
+  position: absolute;
+  left: 100%;
+  display: flex;
+  background: linear-gradient(var(--rule) 0 0) 0 50% / calc(100% - 11px) 1.5px no-repeat;
+}
+
+.socket { display: grid; place-items: center; height: 26px; border-radius: 11px }
+
+.socket span {
+  width: 9px;
+  height: 9px;
+  overflow: hidden;
+  border-radius: 50%;
+  box-shadow: inset 0 0 0 1.5px color-mix(in srgb, var(--tone) 45%, var(--paper));
+  color: transparent;
+  font-size: 10px;
+  font-weight: 700;
+  line-height: 17px;
+  text-align: center;
+  transition: width 0.12s, height 0.12s;
+}
+
+.socket.wired span { width: 17px; height: 17px; background: var(--tone); box-shadow: none; color: var(--sheet) }
+
+.finding {
+  display: flex;
+  align-items: center;
+  gap: 10px;
+  width: 100%;
+  padding: 0 8px 0 14px;
+  border-radius: 0;
+  font-size: 12px;
+  font-weight: 700;
+}
+
+.finding:last-child { border-radius: 0 0 9px 9px }

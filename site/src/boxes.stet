@@ -1,0 +1,72 @@
+// The diagram's boxes: one for each claim, and a card for each document.
+import ./layout { ClaimBox, FeatureRow }
+import ./marks { CoverageIcon, DocumentTag, ink }
+import ./patent { Number }
+import ./expansion { feature_at }
+import ./wording { Finding }
+import ./workspace
+
+pub view DocumentCard(number: Number, lane: Int) {
+  document = workspace.patent.documents.get(number) else return
+
+  <div
+    class="document ink-{ink(number)}"
+    id="document-{number}"
+    style.left="{layout.card_x(lane)}px"
+    style.width="{layout.card_width}px"
+    style.height="{layout.card_height}px"
+  >
+    <DocumentTag document={number}/>
+    <span class="names">
+      <strong class="clipped">{document.title}</strong>
+      <small class="clipped">{document.reference}</small>
+    </span>
+  </div>
+}
+
+pub view ClaimCard(box: ClaimBox, documents: [Number], findings: [Finding]) {
+  content = workspace.patent.claims.get(box.number) else return
+
+  <div
+    class="claim"
+    id="claim-{box.number}"
+    style.left="{box.x}px"
+    style.top="{box.y}px"
+    style.width="{layout.box_width}px"
+  >
+    <div class="heading" style.height="{layout.header_height}px">
+      <b>"{box.number}"</b>
+      <span class="clipped">{content.title}</span>
+    </div>
+    for row in box.rows key row.place.index { <FeatureLine row={row} documents={documents}/> }
+    for finding in findings key finding.chain {
+      <div
+        class="finding tinted is-{finding.coverage.name}"
+        style.height="{layout.finding_height}px"
+      >
+        <CoverageIcon coverage={finding.coverage}/>
+        <span class="clipped">{finding.text}</span>
+      </div>
+    }
+  </div>
+}
+
+view FeatureLine(row: FeatureRow, documents: [Number]) {
+  feature = feature_at(workspace.patent, row.place) else return
+
+  <div class="feature" class.is-unfound={feature.wires.is_empty()} style.height="{row.height()}px">
+    <span class="label">{row.place.label()}</span>
+    <span class="text lines-{row.lines}">{feature.text}</span>
+    <span class="sockets" style.padding-left="{layout.lane_margin}px">
+      for document in documents {
+        <span
+          class="socket ink-{ink(document)}"
+          class.wired={feature.wires.has(document)}
+          style.width="{layout.lane_width}px"
+        >
+          <span>"{document}"</span>
+        </span>
+      }
+    </span>
+  </div>
+}

@@ -1,0 +1,7 @@
+.canvas {
+  position: relative;
+  height: 100dvh;
+  background: radial-gradient(var(--rule) 1px, transparent 1px) 0 0 / 22px 22px, var(--paper);
+}
+
+.drawing { position: absolute; inset: 24px }

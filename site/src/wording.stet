@@ -1,0 +1,56 @@
+// Puts verdicts, chains and counts into words.
+import ./patent { Number, Patent }
+import ./survey { Alternative }
+import ./verdict { Coverage, Verdict, judge }
+
+// A claim's box has a line for each alternative, unless there are more than this.
+const most_findings = 3
+
+// One line at the foot of a claim's box. `chain` is the alternative that it's about, or one of
+// them.
+pub data Finding { chain: List<Number>, coverage: Coverage, text: Text }
+
+pub fn findings(patent: Patent, alternatives: [Alternative]) -> List<Finding> {
+  if survey.total(alternatives) > most_findings { return tallies(alternatives) }
+  alternatives.map(it => {
+    verdict = judge(patent, it.chain)
+    route = if alternatives.size > 1 { "Via {route_of(it.chain, alternatives)}: " } else { "" }
+    Finding { chain: it.chain, coverage: verdict.coverage(), text: route + brief(verdict) }
+  })
+}
+
+// A line for each coverage that any of the alternatives has.
+pub fn tallies(alternatives: [Alternative]) -> List<Finding> {
+  Coverage.all.filter_map(coverage => {
+    alike = survey.with_coverage(alternatives, coverage)
+    text = "{coverage.label}: {count(survey.total(alike))}"
+    alike.first().map(it => Finding { chain: it.chain, coverage, text })
+  })
+}
+
+// The parent is enough to tell a chain from the others, unless several come through that parent.
+fn route_of(chain: [Number], alternatives: [Alternative]) -> Text {
+  parent = chain[chain.size - 2]
+  is_shared = alternatives.count(it => it.chain[it.chain.size - 2] == parent) > 1
+  if is_shared { path(chain[..chain.size - 1]) } else { "{parent}" }
+}
+
+pub fn path(chain: [Number]) -> Text { chain.map(number => "{number}").join(" › ") }
+
+pub fn count(chains: Int) -> Text {
+  if chains >= survey.most_counted { "a trillion or more" } else { chains.with_commas() }
+}
+
+pub fn cite(documents: [Number], separator: Str) -> Text {
+  documents.map(number => "D{number}").join(separator)
+}
+
+pub fn brief(verdict: Verdict) -> Text {
+  match verdict {
+    :single(documents) => "{cite(documents, " or ")} alone"
+    :combined(documents) => "{cite(documents, " + ")} combined"
+    :unfound(places) if places.size > 3 => "{places.size} features unfound"
+    :unfound(places) => "{places.map(place => place.label()).join(", ")} unfound"
+    :blank => "No features yet"
+  }
+}
