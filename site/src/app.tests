@@ -11,3 +11,43 @@ test "each box says what covers its claim, with a line for each alternative" {
   expect tab.texts(css(".feature.is-unfound .label")) == ["6.1", "9.2"]
   expect tab.count(css(".dependency")) == 9 and tab.count(css(".wire")) == 16
 }
+
+test "unwiring an inherited feature changes the verdict on every claim below it" {
+  tab = open_tab("/")
+  tab.click("D1 discloses 1.3")
+  expect tab.attribute("D1 discloses 1.3", "aria-pressed") == "false"
+  expect tab.texts(css("#claim-1 .finding")) == ["D2 alone"]
+  expect tab.texts(css("#claim-2 .finding")) == ["D1 + D2 combined"]
+  tab.click("D2 discloses 1.3")
+  expect tab.texts(css("#claim-9 .finding")) == ["1.3, 9.2 unfound"]
+  expect tab.count(css(".wire")) == 14
+}
+
+test "a change can be undone and redone, and is still there after a reload" {
+  tab = open_tab("/")
+  expect tab.is_disabled("Undo") and tab.is_disabled("Redo")
+  tab.click("D2 discloses 6.1")
+  tab.press("ctrl+z")
+  expect tab.texts(css("#claim-6 .finding")) == ["6.1 unfound"]
+  tab.click("Redo")
+  tab.type("Title of the application", "EP 123")
+  tab.press("enter")
+  tab.reload()
+  expect tab.texts(css("#claim-6 .finding")) == ["D2 alone"]
+  expect tab.value("Title of the application") == "EP 123"
+}
+
+test "two tabs keep each other's changes, and Undo can't erase the other's" {
+  (first, second) = (open_tab("/"), open_tab("/"))
+  first.click("D2 discloses 6.1")
+  second.click("D3 discloses 9.2")
+  expect first.count(css(".wire")) == 18 and second.count(css(".wire")) == 18
+  expect first.is_disabled("Undo")
+}
+
+test "saved work that can't be read is reported" {
+  tab = open_tab("/")
+  tab.store(:local, "patent", "nonsense")
+  tab.reload()
+  expect tab.has_text(css("p.alert"), "couldn't be read") and tab.count(css(".claim")) == 9
+}

@@ -61,7 +61,7 @@
   background: linear-gradient(var(--rule) 0 0) 0 50% / calc(100% - 11px) 1.5px no-repeat;
 }
 
-.socket { display: grid; place-items: center; height: 26px; border-radius: 11px }
+.socket { display: grid; place-items: center; height: 26px; border-radius: 11px; background: none }
 
 .socket span {
   width: 9px;
@@ -77,7 +77,8 @@
   transition: width 0.12s, height 0.12s;
 }
 
-.socket.wired span { width: 17px; height: 17px; background: var(--tone); box-shadow: none; color: var(--sheet) }
+.socket:hover span { width: 15px; height: 15px; box-shadow: inset 0 0 0 2px var(--tone) }
+.socket[aria-pressed="true"] span { width: 17px; height: 17px; background: var(--tone); box-shadow: none; color: var(--sheet) }
 
 .finding {
   display: flex;

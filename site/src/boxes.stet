@@ -2,7 +2,7 @@
 import ./layout { ClaimBox, FeatureRow }
 import ./marks { CoverageIcon, DocumentTag, ink }
 import ./patent { Number }
-import ./expansion { feature_at }
+import ./expansion { Place, feature_at }
 import ./wording { Finding }
 import ./workspace
 
@@ -59,14 +59,29 @@ view FeatureLine(row: FeatureRow, documents: [Number]) {
     <span class="text lines-{row.lines}">{feature.text}</span>
     <span class="sockets" style.padding-left="{layout.lane_margin}px">
       for document in documents {
-        <span
-          class="socket ink-{ink(document)}"
-          class.wired={feature.wires.has(document)}
-          style.width="{layout.lane_width}px"
-        >
-          <span>"{document}"</span>
-        </span>
+        <Socket document={document} place={row.place} passage={feature.wires.get(document)}/>
       }
     </span>
   </div>
+}
+
+// Where a document's lane crosses a feature. There's a `passage` if the two are wired together.
+view Socket(document: Number, place: Place, passage: Str?) {
+  label = "D{document} discloses {place.label()}"
+  tip = match passage {
+    none => "Wire D{document} to {place.label()}"
+    some("") => label
+    some(text) => "{label} at {text}"
+  }
+
+  <button
+    class="plain socket ink-{ink(document)}"
+    style.width="{layout.lane_width}px"
+    aria-label={label}
+    aria-pressed={passage is not none}
+    data-tip={tip}
+    on.click={workspace.set_wired(document, place, passage is none)}
+  >
+    <span>"{document}"</span>
+  </button>
 }

@@ -1,6 +1,6 @@
 .canvas {
   position: relative;
-  height: 100dvh;
+  height: 100%;
   background: radial-gradient(var(--rule) 1px, transparent 1px) 0 0 / 22px 22px, var(--paper);
 }
 

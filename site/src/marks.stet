@@ -21,3 +21,9 @@ pub view CoverageIcon(coverage: Coverage) {
     :blank => <Icon name={icons.circle_dashed}/>
   }
 }
+
+pub view IconButton(label: Str, children: view(), ...button) {
+  <button type="button" class="icon ghost" aria-label={label} data-tip={label} ...>
+    children()
+  </button>
+}

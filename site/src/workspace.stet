@@ -1,7 +1,63 @@
-// The patent that's open, and the survey of its claims.
+// The patent that's open. It's saved in the browser after every change, and each can be undone.
+import storage
+import extra/undo { History }
+import widgets/toasts
+import ./changes { Change }
 import ./example
-import ./survey
+import ./expansion { Place }
+import ./patent { Number, Patent }
+import ./saved
+import ./survey { survey }
 
-pub var patent = example.plant_pot
+var history = History<Patent>.new(max_steps: 200)
 
-pub live alternatives = survey.survey(@patent) catch _ { panic("the example isn't tangled") }
+// If the history outlasted another tab's change, Undo would erase that tab's work.
+live slot = storage.slot(
+  "patent",
+  example.plant_pot,
+  from_text: saved.parse,
+  on.outside_change: @history.clear(),
+)
+
+pub live patent = @slot.value
+pub live is_unreadable = @slot.is_unreadable
+pub live can_undo = @history.can_undo()
+pub live can_redo = @history.can_redo()
+
+pub live alternatives = survey(@patent) catch _ { panic("a tangled patent is never let in") }
+
+// Makes a change, or else returns why it can't be made.
+pub fn try_change(change: Change) -> Text? {
+  next = changes.after(@patent, change) catch refusal { return refusal.reason() }
+  _ = survey(next) catch _ {
+    return "That would leave too many different alternatives to judge."
+  }
+
+  replace_with(next)
+  none
+}
+
+// Makes a change, or else tells the person why not.
+pub fn change(wanted: Change) {
+  if try_change(wanted) is some(reason) { toasts.show(reason, kind: :warning) }
+}
+
+pub fn set_wired(document: Number, place: Place, is_wired: Bool) {
+  change(if is_wired { :wire(document, place) } else { :unwire(document, place) })
+}
+
+pub fn replace_with(next: Patent) {
+  if next == @patent { return }
+  @history.record(@patent)
+  @slot.set(next)
+}
+
+pub fn undo_change() {
+  var current = copy @patent
+  if @history.undo(edit current) { @slot.set(current) }
+}
+
+pub fn redo_change() {
+  var current = copy @patent
+  if @history.redo(edit current) { @slot.set(current) }
+}
