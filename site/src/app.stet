@@ -1,10 +1,17 @@
+import extra/panes { Pane, Panes }
 import widgets/shortcuts
 import widgets/toasts
 import widgets/tooltips
 import ./commands
 import ./diagram { Diagram }
+import ./inspector { Inspector }
 import ./toolbar { Toolbar }
 import ./workspace
+
+const side_by_side = [
+  Pane { label: "Claims", least: 320 },
+  Pane { label: "Details", size: 370, least: 280, most: 640 },
+]
 
 view Page() {
   var listener = shortcuts.Listener()
@@ -19,7 +26,13 @@ view Page() {
         "The work saved in this browser couldn't be read, so this is the example."
       </p>
     }
-    <main><Diagram/></main>
+    <main>
+      <Panes panes={side_by_side}>
+        view pane(index) {
+          if index == 0 { <Diagram/> } else { <Inspector/> }
+        }
+      </Panes>
+    </main>
     <toasts.ToastList/>
     <tooltips.Tooltips/>
   </div>

@@ -80,15 +80,8 @@
 .socket:hover span { width: 15px; height: 15px; box-shadow: inset 0 0 0 2px var(--tone) }
 .socket[aria-pressed="true"] span { width: 17px; height: 17px; background: var(--tone); box-shadow: none; color: var(--sheet) }
 
-.finding {
-  display: flex;
-  align-items: center;
-  gap: 10px;
-  width: 100%;
-  padding: 0 8px 0 14px;
-  border-radius: 0;
-  font-size: 12px;
-  font-weight: 700;
-}
+.claim :global(.finding:last-child) { border-radius: 0 0 9px 9px }
 
-.finding:last-child { border-radius: 0 0 9px 9px }
+.claim { transition: opacity 0.15s }
+.claim.selected { box-shadow: 0 0 0 2px var(--ink), 0 6px 20px #00000024 }
+.faded:not(:hover, :focus-within) { opacity: 0.45 }

@@ -1,8 +1,9 @@
 // The diagram's boxes: one for each claim, and a card for each document.
 import ./layout { ClaimBox, FeatureRow }
-import ./marks { CoverageIcon, DocumentTag, ink }
+import ./marks { DocumentTag, FindingButton, ink }
 import ./patent { Number }
 import ./expansion { Place, feature_at }
+import ./selection
 import ./wording { Finding }
 import ./workspace
 
@@ -29,24 +30,29 @@ pub view ClaimCard(box: ClaimBox, documents: [Number], findings: [Finding]) {
 
   <div
     class="claim"
+    class.faded={selection.leaves_out(box.number)}
+    class.selected={selection.chain.last() == box.number}
     id="claim-{box.number}"
     style.left="{box.x}px"
     style.top="{box.y}px"
     style.width="{layout.box_width}px"
   >
-    <div class="heading" style.height="{layout.header_height}px">
+    <button
+      class="plain heading"
+      style.height="{layout.header_height}px"
+      aria-label="Claim {box.number}: {content.title}"
+      on.click={selection.select_claim(box.number)}
+    >
       <b>"{box.number}"</b>
       <span class="clipped">{content.title}</span>
-    </div>
+    </button>
     for row in box.rows key row.place.index { <FeatureLine row={row} documents={documents}/> }
     for finding in findings key finding.chain {
-      <div
-        class="finding tinted is-{finding.coverage.name}"
+      <FindingButton
+        finding={finding}
         style.height="{layout.finding_height}px"
-      >
-        <CoverageIcon coverage={finding.coverage}/>
-        <span class="clipped">{finding.text}</span>
-      </div>
+        on.click={selection.select_chain(finding.chain)}
+      />
     }
   </div>
 }

@@ -1,17 +1,20 @@
 // What the toolbar and the keyboard can ask for.
 import widgets/shortcuts { Command }
+import ./selection
 import ./workspace
 
-pub type Action = undo | redo
+pub type Action = undo | redo | deselect
 
 pub const all: List<Command<Action>> = [
   Command { id: :undo, label: "Undo", keys: "mod+z" },
   Command { id: :redo, label: "Redo", keys: "mod+shift+z" },
+  Command { id: :deselect, label: "Clear the selection", keys: "escape" },
 ]
 
 pub fn run(wanted: Action) {
   match wanted {
     :undo => workspace.undo_change()
     :redo => workspace.redo_change()
+    :deselect => selection.clear()
   }
 }

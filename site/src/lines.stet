@@ -2,32 +2,40 @@
 import ./layout { Layout }
 import ./marks { ink }
 import ./paths
+import ./selection
 import ./verdict { discloses }
 import ./workspace
 
+// Lines share their tracks, so the faded ones are drawn first and the lit ones over them.
 pub view Lines(plan: Layout) {
   <svg class="lines" width={plan.width} height={plan.height} aria-hidden="true">
-    <Wires plan={plan}/>
-    <Links plan={plan}/>
+    for is_lit in [false, true] {
+      <g class={if is_lit { "lit" } else { "faded" }}>
+        <Wires plan={plan} is_lit={is_lit}/>
+        <Links plan={plan} is_lit={is_lit}/>
+      </g>
+    }
   </svg>
 }
 
-view Wires(plan: Layout) {
+view Wires(plan: Layout, is_lit: Bool) {
   for lane, document in plan.documents key document {
     for box in plan.boxes {
+      if selection.leaves_out(box.number) == is_lit { continue }
       for row in box.rows key row.place.index {
         if not discloses(workspace.patent, document, row.place) { continue }
-        <path
-          class="wire ink-{ink(document)}"
-          d={paths.of_wire(lane, layout.socket(box, row, lane))}
-        />
+        socket = layout.socket(box, row, lane)
+        <path class="wire ink-{ink(document)}" d={paths.of_wire(lane, socket)}/>
       }
     }
   }
 }
 
-view Links(plan: Layout) {
+view Links(plan: Layout, is_lit: Bool) {
   for link in plan.links key (link.parent, link.child) {
+    if (selection.chain.is_empty() or selection.has_link(link.parent, link.child)) != is_lit {
+      continue
+    }
     tip = link.stops.last() else continue
     <path class="dependency" d={paths.of_link(link)}/>
     <path class="arrow" d="M{tip.x} {tip.y} l-8 -5 v10 z"/>

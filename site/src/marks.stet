@@ -2,14 +2,17 @@
 import icons { Icon }
 import ./patent { Number }
 import ./verdict { Coverage }
+import ./wording { Finding }
 
 const ink_count = 6
 
 // Which of the style sheet's colors a document has.
 pub fn ink(document: Number) -> Int { document % ink_count }
 
-pub view DocumentTag(document: Number) {
-  <span class="tag ink-{ink(document)}">"D{document}"</span>
+pub view DocumentTag(document: Number, passage: Str = "") {
+  <span class="tag ink-{ink(document)}" data-tip={if passage.is_empty() { none } else { passage }}>
+    "D{document}"
+  </span>
 }
 
 // Each coverage has a shape as well as a color.
@@ -26,4 +29,18 @@ pub view IconButton(label: Str, children: view(), ...button) {
   <button type="button" class="icon ghost" aria-label={label} data-tip={label} ...>
     children()
   </button>
+}
+
+pub view FindingButton(finding: Finding, ...button) {
+  <button class="plain finding tinted is-{finding.coverage.name}" ...>
+    <CoverageIcon coverage={finding.coverage}/>
+    <span class="clipped">{finding.text}</span>
+  </button>
+}
+
+// A cell for each feature of an expanded claim, which is filled if the document discloses it.
+pub view Reach(document: Number, disclosed: [Bool]) {
+  <span class="reach ink-{ink(document)}" aria-hidden="true">
+    for at, is_disclosed in disclosed key at { <i class.filled={is_disclosed}></i> }
+  </span>
 }

@@ -1,4 +1,5 @@
 // Puts verdicts, chains and counts into words.
+import ./expansion { Place }
 import ./patent { Number, Patent }
 import ./survey { Alternative }
 import ./verdict { Coverage, Verdict, judge }
@@ -50,7 +51,20 @@ pub fn brief(verdict: Verdict) -> Text {
     :single(documents) => "{cite(documents, " or ")} alone"
     :combined(documents) => "{cite(documents, " + ")} combined"
     :unfound(places) if places.size > 3 => "{places.size} features unfound"
-    :unfound(places) => "{places.map(place => place.label()).join(", ")} unfound"
+    :unfound(places) => "{labels(places)} unfound"
     :blank => "No features yet"
   }
 }
+
+pub fn sentence(verdict: Verdict) -> Text {
+  match verdict {
+    :single([document]) => "Covered by one document. D{document} discloses every feature."
+    :single(documents) =>
+      "Covered by one document. {cite(documents, " and ")} each disclose every feature."
+    :combined(documents) => "Covered only by a combination, such as {cite(documents, " + ")}."
+    :unfound(places) => "Not covered. No document is wired to {labels(places)}."
+    :blank => "There are no features to judge yet."
+  }
+}
+
+pub fn labels(places: [Place]) -> Text { places.map(place => place.label()).join(", ") }

@@ -1,0 +1,107 @@
+// Shows one alternative of a claim, with all that it inherits spelled out.
+import icons { Icon }
+import ./expansion { Place, expand, feature_at, places_in }
+import ./marks { CoverageIcon, DocumentTag, FindingButton, IconButton, Reach }
+import ./patent { Number }
+import ./selection
+import ./survey
+import ./verdict { discloses, judge, sources }
+import ./wording
+import ./workspace
+
+pub view ClaimPanel(number: Number, chain: [Number]) {
+  content = workspace.patent.claims.get(number) else return
+  verdict = judge(workspace.patent, chain)
+  places = expand(workspace.patent, chain)
+
+  <header>
+    <h2>"Claim {number} " <span>{content.title}</span></h2>
+    <IconButton label="Close" on.click={selection.clear()}><Icon name={icons.x}/></IconButton>
+  </header>
+  <Alternatives number={number} chain={chain}/>
+  <p class="verdict tinted is-{verdict.coverage().name}" role="status">
+    <CoverageIcon coverage={verdict.coverage()}/>
+    <span>{wording.sentence(verdict)}</span>
+  </p>
+  <h3>"Expanded: {places.size.with_noun("feature", "features")}"</h3>
+  <ol class="chain">
+    for step in chain { <Step number={step} chain={chain}/> }
+  </ol>
+  if not places.is_empty() and not workspace.patent.documents.is_empty() {
+    <h3>"What each document lacks"</h3>
+    for document in workspace.patent.document_numbers() {
+      <Shortfall document={document} places={places}/>
+    }
+  }
+}
+
+view Alternatives(number: Number, chain: [Number]) {
+  all = workspace.alternatives.get(number) else return
+
+  if survey.total(all) == 1 { return }
+  <h3>"{wording.count(survey.total(all))} alternatives, judged separately"</h3>
+  <div class="alternatives">
+    for finding in wording.findings(workspace.patent, all) key finding.chain {
+      <FindingButton
+        finding={finding}
+        aria-pressed={finding.chain == chain}
+        on.click={selection.select_chain(finding.chain)}
+      />
+    }
+  </div>
+}
+
+// The features that one claim of the chain brings.
+view Step(number: Number, chain: [Number]) {
+  content = workspace.patent.claims.get(number) else return
+
+  <li>
+    <h4>
+      if chain.last() == number { "Claim {number}'s own" } else { "From claim {number}" }
+    </h4>
+    if content.parents.size > 1 {
+      <div class="fork">
+        "read on claim"
+        for parent in content.parents.keys().sorted() {
+          <button
+            class="small"
+            aria-label="Read claim {number} on claim {parent}"
+            aria-pressed={selection.has_link(parent, number)}
+            on.click={selection.select_parent(parent, number)}
+          >
+            "{parent}"
+          </button>
+        }
+      </div>
+    }
+    if content.features.is_empty() { <p class="muted">"This claim adds no features."</p> }
+    for place in places_in(workspace.patent, number) key place.index { <Included place={place}/> }
+  </li>
+}
+
+view Included(place: Place) {
+  feature = feature_at(workspace.patent, place) else return
+
+  <div class="included">
+    <small>{place.label()}</small>
+    <p>{feature.text}</p>
+    <span class="sources">
+      for document in sources(workspace.patent, place) {
+        <DocumentTag document={document} passage={feature.wires.get(document) else ""}/>
+      }
+      if feature.wires.is_empty() { <em class="tinted is-unfound">"unfound"</em> }
+    </span>
+  </div>
+}
+
+view Shortfall(document: Number, places: [Place]) {
+  lacking = places.filter(place => not discloses(workspace.patent, document, place))
+
+  <div class="shortfall">
+    <DocumentTag document={document}/>
+    <Reach document={document} disclosed={places.map(place => not lacking.has(place))}/>
+    <small>
+      if lacking.is_empty() { <b>"nothing"</b> } else { {wording.labels(lacking)} }
+    </small>
+  </div>
+}
