@@ -18,7 +18,7 @@
 .names { display: grid; flex: 1; line-height: 1.3 }
 .names small { color: var(--muted-foreground); font-size: 12px }
 
-.heading { display: flex; align-items: center; gap: 8px; width: 100%; padding: 0 10px }
+.heading { display: flex; justify-content: start; align-items: center; gap: 8px; width: 100%; padding: 0 10px }
 .heading span { font: 700 16px/1.3 var(--font-heading) }
 
 .heading b {

@@ -1,7 +1,14 @@
-.canvas {
-  position: relative;
-  height: 100%;
+.diagram { position: relative; height: 100% }
+
+#canvas {
+  position: absolute;
+  inset: 0;
+  overflow: clip;
+  outline-offset: -2px;
   background: radial-gradient(var(--rule) 1px, transparent 1px) 0 0 / 22px 22px, var(--paper);
+  cursor: grab;
+  touch-action: none;
+  user-select: none;
 }
 
-.drawing { position: absolute; inset: 24px }
+.drawing { position: absolute; transform-origin: 0 0 }

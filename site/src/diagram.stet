@@ -1,29 +1,84 @@
-// The diagram of claims and documents.
+// The diagram of claims and documents, on a canvas that pans and zooms.
+import page
+import extra/gestures
+import extra/zoomable/buttons
 import ./boxes { ClaimCard, DocumentCard }
-import ./layout
 import ./lines { Lines }
-import ./wording
-import ./workspace
-
-live findings = Map.of(workspace.alternatives.keys(), number => {
-  (number, wording.findings(workspace.patent, workspace.alternatives[number]))
-})
-
-live plan =
-  layout.lay_out(workspace.patent, Map.of_pairs(@findings.map((number, all) => (number, all.size))))
+import ./scene
+import ./selection
+import ./viewport
 
 pub view Diagram() {
-  <div class="canvas">
-    <div class="drawing">
-      <Lines plan={@plan}/>
-      for lane, number in @plan.documents key number { <DocumentCard number={number} lane={lane}/> }
-      for box in @plan.boxes {
-        <ClaimCard
-          box={box}
-          documents={@plan.documents}
-          findings={@findings.get(box.number) else []}
-        />
+  <div class="diagram">
+    <Canvas/>
+    // The buttons ask to double or halve the scale, which is too coarse a step for text.
+    <buttons.Buttons
+      can_zoom_in={viewport.placement.scale < viewport.max_scale}
+      can_zoom_out={viewport.placement.scale > viewport.min_scale}
+      on.zoom={viewport.zoom_by(value.sqrt())}
+    />
+  </div>
+}
+
+view Canvas() {
+  var pointers = gestures.Pointers.new()
+  var began_on_paper = false
+
+  fn press(event: PointerEvent) {
+    if event.button != 0 { return }
+    @pointers.press(event)
+    @began_on_paper = event.target_is_self
+  }
+
+  task measure {
+    await page.watch_rect("#canvas", rect => viewport.set_frame(rect))
+  }
+
+  task show_selected {
+    restart on selection.chain
+
+    await next_draw()
+    if selection.chain.last() is some(number) {
+      viewport.bring_into_view("#claim-{number} .heading")
+    }
+  }
+
+  <div
+    id="canvas"
+    role="group"
+    aria-label="Claim diagram"
+    tabindex="0"
+    on.pointerdown={press(event)}
+    on.pointermove={if @pointers.move(event) is some(motion) { viewport.follow(motion) }}
+    on.pointerup={if @pointers.lift(event) and @began_on_paper { selection.clear() }}
+    on.pointercancel={@pointers.cancel(event)}
+    on.wheel.prevent={viewport.follow(gestures.wheel(event))}
+    on.keydown={
+      if gestures.key(event, viewport.frame.width, viewport.frame.height) is some(motion) {
+        viewport.follow(motion)
       }
-    </div>
+    }
+    on.focusin={viewport.bring_into_view("#canvas :focus")}
+  >
+    <Drawing/>
+  </div>
+}
+
+view Drawing() {
+  (plan, placement) = (scene.plan, viewport.placement)
+
+  <div
+    class="drawing"
+    style.transform="translate({placement.x}px, {placement.y}px) scale({placement.scale})"
+  >
+    <Lines plan={plan}/>
+    for lane, number in plan.documents key number { <DocumentCard number={number} lane={lane}/> }
+    for box in plan.boxes {
+      <ClaimCard
+        box={box}
+        documents={plan.documents}
+        findings={scene.findings.get(box.number) else []}
+      />
+    }
   </div>
 }

@@ -12,6 +12,7 @@
 .finding {
   display: flex;
   align-items: center;
+  justify-content: start;
   gap: 10px;
   width: 100%;
   padding: 0 8px 0 14px;

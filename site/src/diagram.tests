@@ -1,0 +1,41 @@
+import test_tabs { css, open_tab, wait }
+
+with test_tabs
+
+test "the diagram starts out whole, moves with a drag, and its boxes still take clicks" {
+  tab = open_tab("/")
+  tab.resize(1440, 900)
+  wait(1s)
+  (canvas, before) = (tab.bounding_box("Claim diagram"), tab.bounding_box("D4 discloses 9.2"))
+  expect before.x + before.width < canvas.x + canvas.width
+
+  tab.click("Claim 9: Frost guard")
+  tab.point_at("Claim diagram", 100.0, 600.0)
+  tab.pointer_down()
+  tab.point_at("Claim diagram", 60.0, 570.0)
+  tab.pointer_up()
+  after = tab.bounding_box("D4 discloses 9.2")
+  expect (after.x - before.x).round() == -40.0 and (after.y - before.y).round() == -30.0
+  expect tab.count(css(".claim.selected")) == 1
+
+  tab.pointer_down()
+  tab.pointer_up()
+  expect tab.count(css(".claim.selected")) == 0
+}
+
+test "a box that's out of view comes back when it gets the focus" {
+  tab = open_tab("/")
+  for _ in 0..15 { tab.press_in("Claim diagram", "right") }
+  expect not tab.bounding_box(css("#claim-1")).overlaps(tab.bounding_box("Claim diagram"))
+  tab.focus("Claim 1: Plant pot")
+  expect tab.bounding_box(css("#claim-1")).overlaps(tab.bounding_box("Claim diagram"))
+}
+
+test "a pan that begins on a socket makes no wire" {
+  tab = open_tab("/")
+  tab.point_at("D3 discloses 1.1", 8.0, 10.0)
+  tab.pointer_down()
+  tab.point_at("Claim diagram", 300.0, 500.0)
+  tab.pointer_up()
+  expect tab.count(css(".wire")) == 16
+}
