@@ -4,6 +4,7 @@ import widgets/toasts
 import widgets/tooltips
 import ./commands
 import ./diagram { Diagram }
+import ./dialogs { Dialogs }
 import ./inspector { Inspector }
 import ./toolbar { Toolbar }
 import ./workspace
@@ -33,6 +34,7 @@ view Page() {
         }
       </Panes>
     </main>
+    <Dialogs/>
     <toasts.ToastList/>
     <tooltips.Tooltips/>
   </div>

@@ -1,8 +1,9 @@
 // The diagram's boxes: one for each claim, and a card for each document.
+import ./editing
+import ./expansion { Place, feature_at }
 import ./layout { ClaimBox, FeatureRow }
 import ./marks { DocumentTag, FindingButton, ink }
 import ./patent { Number }
-import ./expansion { Place, feature_at }
 import ./selection
 import ./wording { Finding }
 import ./workspace
@@ -42,6 +43,7 @@ pub view ClaimCard(box: ClaimBox, documents: [Number], findings: [Finding]) {
       style.height="{layout.header_height}px"
       aria-label="Claim {box.number}: {content.title}"
       on.click={selection.select_claim(box.number)}
+      on.dblclick={editing.edit_claim(box.number)}
     >
       <b>"{box.number}"</b>
       <span class="clipped">{content.title}</span>

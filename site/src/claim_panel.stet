@@ -1,5 +1,6 @@
 // Shows one alternative of a claim, with all that it inherits spelled out.
 import icons { Icon }
+import ./editing
 import ./expansion { Place, expand, feature_at, places_in }
 import ./marks { CoverageIcon, DocumentTag, FindingButton, IconButton, Reach }
 import ./patent { Number }
@@ -18,6 +19,7 @@ pub view ClaimPanel(number: Number, chain: [Number]) {
     <h2>"Claim {number} " <span>{content.title}</span></h2>
     <IconButton label="Close" on.click={selection.clear()}><Icon name={icons.x}/></IconButton>
   </header>
+  <Actions number={number}/>
   <Alternatives number={number} chain={chain}/>
   <p class="verdict tinted is-{verdict.coverage().name}" role="status">
     <CoverageIcon coverage={verdict.coverage()}/>
@@ -33,6 +35,20 @@ pub view ClaimPanel(number: Number, chain: [Number]) {
       <Shortfall document={document} places={places}/>
     }
   }
+}
+
+view Actions(number: Number) {
+  <div class="actions">
+    <button class="small" on.click={editing.edit_claim(number)}>
+      <Icon name={icons.pencil}/>"Edit"
+    </button>
+    <button class="small" on.click={editing.add_claim([number])}>
+      <Icon name={icons.corner_down_right}/>"Add dependent"
+    </button>
+    <button class="small" on.click={editing.delete_claim(number)}>
+      <Icon name={icons.trash}/>"Delete"
+    </button>
+  </div>
 }
 
 view Alternatives(number: Number, chain: [Number]) {

@@ -1,11 +1,13 @@
 // What the toolbar and the keyboard can ask for.
 import widgets/shortcuts { Command }
+import ./editing
 import ./selection
 import ./workspace
 
-pub type Action = undo | redo | deselect
+pub type Action = add_claim | undo | redo | deselect
 
 pub const all: List<Command<Action>> = [
+  Command { id: :add_claim, label: "Add a claim", keys: "c" },
   Command { id: :undo, label: "Undo", keys: "mod+z" },
   Command { id: :redo, label: "Redo", keys: "mod+shift+z" },
   Command { id: :deselect, label: "Clear the selection", keys: "escape" },
@@ -13,6 +15,7 @@ pub const all: List<Command<Action>> = [
 
 pub fn run(wanted: Action) {
   match wanted {
+    :add_claim => editing.add_claim([])
     :undo => workspace.undo_change()
     :redo => workspace.redo_change()
     :deselect => selection.clear()

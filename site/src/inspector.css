@@ -10,3 +10,5 @@
   letter-spacing: 0.06em;
   text-transform: uppercase;
 }
+
+.inspector :global(.actions) { display: flex; flex-wrap: wrap; gap: 6px; margin-top: 8px }

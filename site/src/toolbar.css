@@ -14,5 +14,6 @@ h1 { display: flex; flex: none; align-items: center; gap: 10px; margin: 0 12px 0
 @media (max-width: 760px) {
   .toolbar { gap: 0; padding-inline: 12px 4px }
   h1 { gap: 0; margin: 0 }
+  .words { display: none }
   h1 span { width: 0; overflow: hidden; white-space: nowrap }
 }

@@ -1,0 +1,49 @@
+// A claim as it stands in its form, before it's saved.
+import unicode
+import ./patent { Claim, Feature, Number }
+
+// The id lets a row keep its field and its wires when the rows are put in another order.
+pub data DraftRow { key id: Int, feature: Feature }
+
+pub data ClaimDraft { title: Text, parents: List<Number>, rows: List<DraftRow> }
+
+pub fn ClaimDraft.new(content: Claim) -> ClaimDraft {
+  features = if content.features.is_empty() { [Feature { text: "" }] } else { content.features }
+  rows = List.filled_by(features.size, id => DraftRow { id, feature: features[id] })
+  ClaimDraft { title: content.title, parents: content.parents.keys().sorted(), rows }
+}
+
+// Adds a blank row at a position, and returns its id.
+pub fn ClaimDraft.insert_row(edit self, at: Int) -> Int {
+  id = (@rows.map(row => row.id).max() else 0) + 1
+  @rows.insert(at, DraftRow { id, feature: Feature { text: "" } })
+  id
+}
+
+pub fn ClaimDraft.set_text(edit self, id: Int, text: Str) {
+  if edit @rows.first_where(row => row.id == id) is some(row) { row.feature.text = text }
+}
+
+// Rows that were left blank are dropped.
+pub fn ClaimDraft.content(self) -> Claim {
+  features = @rows.map(row => Feature { ..row.feature, text: tidy(row.feature.text) })
+  Claim {
+    title: tidy(@title),
+    parents: Set.of(@parents),
+    features: features.filter(feature => not feature.text.is_empty()),
+  }
+}
+
+// Puts text on one line, with single spaces between its words.
+pub fn tidy(text: Str) -> Text {
+  var line = ""
+  for letter in unicode.trim(text).chars {
+    if not letter.is_space() {
+      line.push_char(letter)
+    } else if not line.ends_with(" ") {
+      line.add(" ")
+    }
+  }
+
+  line
+}

@@ -1,0 +1,127 @@
+// The form for adding or editing a claim.
+import icons { Icon }
+import extra/sortable { Sortable }
+import widgets/combobox
+import ./changes { Change }
+import ./claim_draft { ClaimDraft }
+import ./editing
+import ./form_dialog { FormDialog }
+import ./marks { DocumentTag, IconButton }
+import ./patent { Claim, Number }
+import ./selection
+import ./workspace
+
+pub view ClaimForm(first_number: Number, first: Claim, is_new: Bool) {
+  var number: Number? = first_number
+  var draft = ClaimDraft(first)
+  var last_seen: Claim? = first
+  var problem: Text? = none
+
+  fn save() {
+    chosen = @number else {
+      @problem = "Give the claim a number from 1 to 9999."
+      return
+    }
+
+    current: Claim? = workspace.patent.claims.get(first_number)
+    if not is_new and current != @last_seen {
+      @last_seen = current
+      @problem = "This claim was changed in another tab. Save again to replace that version."
+      return
+    }
+
+    content = @draft.content()
+    change: Change = if is_new {
+      :add_claims([(chosen, content)])
+    } else {
+      :revise_claim(first_number, chosen, content)
+    }
+
+    @problem = workspace.try_change(change)
+    if @problem is not none { return }
+    selection.select_claim(chosen)
+    editing.close()
+  }
+
+  <FormDialog
+    title={if is_new { "New claim" } else { "Edit claim {first_number}" }}
+    accept="Save claim"
+    is_changed={@number != first_number or @draft.content() != first}
+    problem={@problem}
+    on.save={save()}
+  >
+    <div class="naming">
+      <label>"Number" <input inputmode="numeric" value={edit @number}/></label>
+      <label>"Short name" <input autofocus value={edit @draft.title}/></label>
+    </div>
+    <Parents parents={edit @draft.parents} before={@number else first_number} own={first_number}/>
+    <Features draft={edit @draft}/>
+  </FormDialog>
+}
+
+view Parents(edit parents: List<Number>, before: Number, own: Number) {
+  var query = ""
+  live earlier = workspace.patent.claim_numbers().filter(it => it < before and it != own)
+  live offered =
+    @earlier.map(it => option(it)).filter(it => it.label.lower_ascii().contains(@query))
+
+  <div class="field">
+    <label for="parents">"Depends on"</label>
+    <combobox.MultiSelect
+      id="parents"
+      chosen={@parents.map(it => option(it))}
+      options={@offered}
+      on.search={@query = value.lower_ascii()}
+      on.change={@parents = value.filter_map(it => Number.of(try it.value.to_int()))}
+    />
+    <small class="muted">
+      "Leave this empty for an independent claim. Several parents are alternatives."
+    </small>
+  </div>
+}
+
+fn option(number: Number) -> combobox.Option {
+  title = workspace.patent.claims.get(number)?.title else ""
+  combobox.Option { value: "{number}", label: "{number} {title}".trim() }
+}
+
+view Features(edit draft: ClaimDraft) {
+  fn add_row(at: Int) { Window.focus("feature-{@draft.insert_row(at)}") }
+
+  <div class="field">
+    <strong>"Its own features"</strong>
+    <Sortable
+      items={@draft.rows}
+      id={it => it.id}
+      name={it => it.feature.text}
+      label="Features"
+      by_handle_only={true}
+      on.move={value.apply(edit @draft.rows, it => it.id)}
+    >
+      view row(it) {
+        position = (@draft.rows.find_where(other => other.id == it.id) else return) + 1
+        <div class="draft-row">
+          <textarea
+            id="feature-{it.id}"
+            rows="1"
+            aria-label="Feature {position}"
+            placeholder="One feature. Enter starts the next."
+            value={it.feature.text}
+            on.input={@draft.set_text(it.id, value)}
+            on.keydown.enter.prevent={add_row(position)}
+          ></textarea>
+          for document in it.feature.wires.keys().sorted() { <DocumentTag document={document}/> }
+          <IconButton
+            label="Remove feature {position}"
+            on.click={@draft.rows.retain(other => other.id != it.id)}
+          >
+            <Icon name={icons.x}/>
+          </IconButton>
+        </div>
+      }
+    </Sortable>
+    <button type="button" class="small add" on.click={add_row(@draft.rows.size)}>
+      <Icon name={icons.plus}/>"Add a feature"
+    </button>
+  </div>
+}

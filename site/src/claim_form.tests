@@ -1,0 +1,92 @@
+import test_tabs { BrowserTab, css, open_tab, role }
+
+with test_tabs
+
+fn editing_claim_4() -> BrowserTab {
+  tab = open_tab("/")
+  tab.click("Claim 4: Sensor and pump")
+  tab.click("Edit")
+  tab
+}
+
+test "a new claim on either of two parents is judged along each" {
+  tab = open_tab("/")
+  tab.click("Claim 2: Level float")
+  tab.click("Add dependent")
+  tab.type("Depends on", "insect")
+  tab.click(role(:option, "6 Insect flap"))
+  tab.type("Short name", "Wheels")
+  tab.type("Feature 1", "  three   wheels ")
+  tab.press("enter")
+  expect tab.is_focused("Feature 2")
+  tab.click("Save claim")
+  expect tab.texts(css("#claim-10 .text")) == ["three wheels"]
+  expect tab.texts(css("#claim-10 .finding")) == ["Via 2: 10.1 unfound", "Via 6: 6.1, 10.1 unfound"]
+}
+
+test "wires stay with their feature when the one before it is removed" {
+  tab = editing_claim_4()
+  tab.click("Remove feature 1")
+  tab.click("Save claim")
+  expect tab.texts(css("#claim-4 .text")) == ["a pump that runs when the soil is dry"]
+  expect tab.texts(css("#claim-4 [aria-pressed=true]")) == ["3"]
+}
+
+test "wires stay with their features when those change places" {
+  tab = editing_claim_4()
+  tab.press_in(css("dialog li:first-child > button"), "space")
+  tab.press("down")
+  tab.press("space")
+  tab.click("Save claim")
+  expect tab.texts(css("#claim-4 .text"))[1] == "a soil moisture sensor"
+  expect tab.attribute("D4 discloses 4.2", "aria-pressed") == "true"
+}
+
+test "a bad number is explained, and the form keeps what was typed" {
+  tab = editing_claim_4()
+  tab.type("Feature 1", "a probe")
+  for (number, problem) in [
+    ("", "Give the claim a number from 1 to 9999."),
+    ("5", "There is already a claim 5."),
+    ("12", "Claim 7 can't depend on claim 12, which comes after it."),
+  ] {
+    tab.type("Number", number)
+    tab.click("Save claim")
+    expect tab.texts(css(".problem")) == [problem] and tab.value("Feature 1") == "a probe"
+  }
+
+  tab.click("Cancel")
+  expect tab.is_disabled("Undo")
+}
+
+test "Escape asks before it throws away a half-filled form" {
+  tab = open_tab("/")
+  tab.click("Add claim")
+  tab.type("Feature 1", "a lid")
+  tab.press("escape")
+  tab.click("Keep editing")
+  expect tab.value("Feature 1") == "a lid"
+  tab.press("escape")
+  tab.click("Discard")
+  tab.click("Add claim")
+  expect tab.value("Feature 1") == "" and tab.count(css(".claim")) == 9
+}
+
+test "saving warns before it overwrites another tab's change to the claim" {
+  tab = editing_claim_4()
+  open_tab("/").click("D1 discloses 4.1")
+  tab.click("Save claim")
+  expect tab.has_text(css(".problem"), "changed in another tab") and tab.count(css(".wire")) == 17
+  tab.click("Save claim")
+  expect tab.count(css(".wire")) == 16
+}
+
+test "deleting a claim hands its dependents to its parent, and can be undone" {
+  tab = open_tab("/")
+  tab.click("Claim 4: Sensor and pump")
+  tab.click("Delete")
+  tab.click("Claim 9: Frost guard")
+  expect tab.texts(css(".chain h4")) == ["From claim 1", "Claim 9's own"]
+  tab.click("Undo")
+  expect tab.texts(css(".chain h4")) == ["From claim 1", "From claim 4", "Claim 9's own"]
+}

@@ -1,0 +1,33 @@
+// Which form is open, and the edits that tell the person what they did.
+import widgets/toasts
+import ./changes { next_number }
+import ./patent { Claim, Number }
+import ./workspace
+
+pub type Form = new_claim(Number, Claim) | old_claim(Number, Claim)
+
+pub var form: Form? = none
+
+pub fn close() { @form = none }
+
+pub fn add_claim(parents: [Number]) {
+  number = next_number(workspace.patent.claim_numbers()) else return
+  @form = :new_claim(number, Claim { parents: Set.of(parents) })
+}
+
+pub fn edit_claim(number: Number) {
+  content = workspace.patent.claims.get(number) else return
+  @form = :old_claim(number, content)
+}
+
+pub fn delete_claim(number: Number) {
+  content = workspace.patent.claims.get(number) else return
+  consequence = match (workspace.patent.children(number).is_empty(), content.parents.is_empty()) {
+    (true, _) => ""
+    (false, true) => " Its dependent claims no longer include its features."
+    (false, false) => " Its dependent claims now depend on what it did."
+  }
+
+  workspace.change(:delete_claim(number))
+  toasts.show("Deleted claim {number}.{consequence}")
+}
