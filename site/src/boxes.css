@@ -15,6 +15,8 @@
   text-align: start;
 }
 
+.document.selected { box-shadow: 0 0 0 3px var(--tone), 0 6px 20px #00000024 }
+
 .names { display: grid; flex: 1; line-height: 1.3 }
 .names small { color: var(--muted-foreground); font-size: 12px }
 

@@ -11,19 +11,23 @@ import ./workspace
 pub view DocumentCard(number: Number, lane: Int) {
   document = workspace.patent.documents.get(number) else return
 
-  <div
-    class="document ink-{ink(number)}"
+  <button
+    class="plain document ink-{ink(number)}"
+    class.selected={selection.document == number}
+    aria-label="D{number}: {document.title}"
     id="document-{number}"
     style.left="{layout.card_x(lane)}px"
     style.width="{layout.card_width}px"
     style.height="{layout.card_height}px"
+    on.click={selection.select_document(number)}
+    on.dblclick={editing.edit_document(number)}
   >
     <DocumentTag document={number}/>
     <span class="names">
       <strong class="clipped">{document.title}</strong>
       <small class="clipped">{document.reference}</small>
     </span>
-  </div>
+  </button>
 }
 
 pub view ClaimCard(box: ClaimBox, documents: [Number], findings: [Finding]) {

@@ -24,6 +24,12 @@ pub fn ClaimDraft.set_text(edit self, id: Int, text: Str) {
   if edit @rows.first_where(row => row.id == id) is some(row) { row.feature.text = text }
 }
 
+pub fn ClaimDraft.keep_wires_from(edit self, documents: [Number]) {
+  for edit row in @rows {
+    row.feature.wires.retain((document, _) => documents.has(document))
+  }
+}
+
 // Rows that were left blank are dropped.
 pub fn ClaimDraft.content(self) -> Claim {
   features = @rows.map(row => Feature { ..row.feature, text: tidy(row.feature.text) })

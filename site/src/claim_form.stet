@@ -26,6 +26,7 @@ pub view ClaimForm(first_number: Number, first: Claim, is_new: Bool) {
     current: Claim? = workspace.patent.claims.get(first_number)
     if not is_new and current != @last_seen {
       @last_seen = current
+      @draft.keep_wires_from(workspace.patent.document_numbers())
       @problem = "This claim was changed in another tab. Save again to replace that version."
       return
     }

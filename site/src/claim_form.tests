@@ -90,3 +90,14 @@ test "deleting a claim hands its dependents to its parent, and can be undone" {
   tab.click("Undo")
   expect tab.texts(css(".chain h4")) == ["From claim 1", "From claim 4", "Claim 9's own"]
 }
+
+test "a claim can still be saved after another tab deletes a document that it cites" {
+  tab = editing_claim_4()
+  tab.type("Feature 1", "a probe")
+  other = open_tab("/")
+  other.click("D4: Moreau")
+  other.click("Delete")
+  tab.click("Save claim")
+  tab.click("Save claim")
+  expect tab.texts(css("#claim-4 .text"))[0] == "a probe" and tab.count(css(".wire")) == 13
+}

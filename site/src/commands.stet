@@ -4,10 +4,11 @@ import ./editing
 import ./selection
 import ./workspace
 
-pub type Action = add_claim | undo | redo | deselect
+pub type Action = add_claim | add_document | undo | redo | deselect
 
 pub const all: List<Command<Action>> = [
   Command { id: :add_claim, label: "Add a claim", keys: "c" },
+  Command { id: :add_document, label: "Add a document", keys: "d" },
   Command { id: :undo, label: "Undo", keys: "mod+z" },
   Command { id: :redo, label: "Redo", keys: "mod+shift+z" },
   Command { id: :deselect, label: "Clear the selection", keys: "escape" },
@@ -16,6 +17,7 @@ pub const all: List<Command<Action>> = [
 pub fn run(wanted: Action) {
   match wanted {
     :add_claim => editing.add_claim([])
+    :add_document => editing.add_document()
     :undo => workspace.undo_change()
     :redo => workspace.redo_change()
     :deselect => selection.clear()

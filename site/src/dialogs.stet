@@ -1,6 +1,7 @@
 // Draws whichever form is open.
 import widgets/dialog
 import ./claim_form { ClaimForm }
+import ./document_form { DocumentForm }
 import ./editing
 
 pub view Dialogs() {
@@ -16,6 +17,7 @@ pub view Dialogs() {
         first={content}
         is_new={false}
       />
+      :document(number, document) => <DocumentForm number={number} first={document}/>
     }
   }
   <dialog.ConfirmDialog/>

@@ -1,10 +1,10 @@
 // Which form is open, and the edits that tell the person what they did.
 import widgets/toasts
 import ./changes { next_number }
-import ./patent { Claim, Number }
+import ./patent { Claim, Document, Number }
 import ./workspace
 
-pub type Form = new_claim(Number, Claim) | old_claim(Number, Claim)
+pub type Form = new_claim(Number, Claim) | old_claim(Number, Claim) | document(Number?, Document)
 
 pub var form: Form? = none
 
@@ -30,4 +30,16 @@ pub fn delete_claim(number: Number) {
 
   workspace.change(:delete_claim(number))
   toasts.show("Deleted claim {number}.{consequence}")
+}
+
+pub fn add_document() { @form = :document(none, Document { title: "" }) }
+
+pub fn edit_document(number: Number) {
+  document = workspace.patent.documents.get(number) else return
+  @form = :document(number, document)
+}
+
+pub fn delete_document(number: Number) {
+  workspace.change(:delete_document(number))
+  toasts.show("Deleted D{number} and its wires.")
 }

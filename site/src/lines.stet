@@ -21,7 +21,7 @@ pub view Lines(plan: Layout) {
 view Wires(plan: Layout, is_lit: Bool) {
   for lane, document in plan.documents key document {
     for box in plan.boxes {
-      if selection.leaves_out(box.number) == is_lit { continue }
+      if selection.lights_wire(document, box.number) != is_lit { continue }
       for row in box.rows key row.place.index {
         if not discloses(workspace.patent, document, row.place) { continue }
         socket = layout.socket(box, row, lane)

@@ -12,6 +12,10 @@ pub fn Outcome.coverage(self) -> Coverage {
   if @covered_by.is_empty() { :combined } else { :single }
 }
 
+pub fn Outcome.is_covered_by(self, document: Number) -> Bool {
+  @has_features and @covered_by.has(document)
+}
+
 pub spec fn describes(outcome: Outcome, patent: Patent, chain: [Number]) -> Bool {
   outcome.has_features == verdict.has_features(patent, chain)
     and outcome.is_all_found == verdict.is_all_found(patent, chain)

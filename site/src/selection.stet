@@ -4,6 +4,7 @@ import ./patent { Number }
 import ./workspace
 
 var picked_chain: Chain = []
+var picked_document: Number? = none
 
 // The chain that's expanded, if any. It's mended whenever its claims or their links change.
 pub live chain: Chain = match @picked_chain.last() {
@@ -12,7 +13,14 @@ pub live chain: Chain = match @picked_chain.last() {
   else => []
 }
 
-pub fn select_chain(wanted: Chain) { @picked_chain = wanted }
+pub live document: Number? = match @picked_document {
+  some(number) if workspace.patent.documents.has(number) => number
+  else => none
+}
+
+pub fn select_chain(wanted: Chain) { (@picked_chain, @picked_document) = (wanted, none) }
+
+pub fn select_document(number: Number) { (@picked_chain, @picked_document) = ([], number) }
 
 pub fn select_claim(number: Number) { select_chain([number]) }
 
@@ -25,6 +33,10 @@ pub fn clear() { select_chain([]) }
 
 // Whether a claim is drawn faintly, because it has no part in what's selected.
 pub fn leaves_out(number: Number) -> Bool { not @chain.is_empty() and not @chain.has(number) }
+
+pub fn lights_wire(source: Number, number: Number) -> Bool {
+  if @document is some(selected) { source == selected } else { not leaves_out(number) }
+}
 
 pub fn has_link(parent: Number, child: Number) -> Bool {
   @chain.find(parent) is some(at) and @chain.get(at + 1) == child

@@ -20,6 +20,9 @@ pub view Toolbar() {
     <IconButton label="Redo" disabled={not workspace.can_redo} on.click={commands.run(:redo)}>
       <Icon name={icons.redo_2}/>
     </IconButton>
+    <button aria-label="Add document" on.click={commands.run(:add_document)}>
+      <Icon name={icons.file_plus}/><span class="words">"Add document"</span>
+    </button>
     <button class="primary" aria-label="Add claim" on.click={commands.run(:add_claim)}>
       <Icon name={icons.plus}/><span class="words">"Add claim"</span>
     </button>

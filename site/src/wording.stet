@@ -1,7 +1,7 @@
 // Puts verdicts, chains and counts into words.
 import ./expansion { Place }
 import ./patent { Number, Patent }
-import ./survey { Alternative }
+import ./survey { Alternative, Survey }
 import ./verdict { Coverage, Verdict, judge }
 
 // A claim's box has a line for each alternative, unless there are more than this.
@@ -68,3 +68,18 @@ pub fn sentence(verdict: Verdict) -> Text {
 }
 
 pub fn labels(places: [Place]) -> Text { places.map(place => place.label()).join(", ") }
+
+// Says which claims a document covers by itself.
+pub fn extent(found: Survey, document: Number) -> Text {
+  covered = found.keys().sorted().filter_map(number => {
+    alike = found[number].count(it => it.outcome.is_covered_by(document))
+    if alike == 0 { return none }
+    if alike == found[number].size { "{number}" } else { "{number} (some alternatives)" }
+  })
+
+  match covered {
+    [] => "By itself it covers no claim."
+    [only] => "By itself it covers claim {only}."
+    else => "By itself it covers claims {covered.join(", ")}."
+  }
+}

@@ -1,0 +1,48 @@
+// The form for adding or renaming an earlier document.
+import ./changes { next_number }
+import ./claim_draft { tidy }
+import ./editing
+import ./form_dialog { FormDialog }
+import ./patent { Document, Number }
+import ./selection
+import ./workspace
+
+// A new document has no `number` until it's saved, since another tab may add one meanwhile.
+pub view DocumentForm(number: Number?, first: Document) {
+  var draft = first
+  var problem: Text? = none
+
+  fn save() {
+    document = Document { title: tidy(@draft.title), reference: tidy(@draft.reference) }
+    if document.title.is_empty() {
+      @problem = "Give the document a name."
+      return
+    }
+
+    chosen = number else next_number(workspace.patent.document_numbers()) else return
+    workspace.change(:put_document(chosen, document))
+    selection.select_document(chosen)
+    editing.close()
+  }
+
+  <FormDialog
+    title={if number is some(known) { "Edit D{known}" } else { "New document" }}
+    accept="Save document"
+    is_changed={@draft != first}
+    problem={@problem}
+    on.save={save()}
+  >
+    <label>
+      "Name"
+      <input
+        autofocus
+        placeholder="Usually the inventor or first author"
+        value={edit @draft.title}
+      />
+    </label>
+    <label>
+      "Reference"
+      <input placeholder="Its title or publication number, and date" value={edit @draft.reference}/>
+    </label>
+  </FormDialog>
+}
