@@ -86,4 +86,24 @@
 
 .claim { transition: opacity 0.15s }
 .claim.selected { box-shadow: 0 0 0 2px var(--ink), 0 6px 20px #00000024 }
-.faded:not(:hover, :focus-within) { opacity: 0.45 }
+.faded:where(:not(:hover, :focus-within)) { opacity: 0.45 }
+
+.target { border-radius: 9px; outline: 3px solid var(--primary-text) }
+.claim.target, .claim:has(.target) { opacity: 1 }
+
+.outlet {
+  position: absolute;
+  top: 8px;
+  right: -10px;
+  display: grid;
+  place-items: center;
+  width: 20px;
+  height: 20px;
+  border-radius: 50%;
+  background: var(--sheet);
+  box-shadow: 0 0 0 1px var(--muted-foreground);
+  font-size: 11px;
+  cursor: crosshair;
+}
+
+.outlet:hover { background: var(--ink); color: var(--sheet) }

@@ -1,10 +1,12 @@
 // The diagram's boxes: one for each claim, and a card for each document.
+import icons { Icon }
 import ./editing
 import ./expansion { Place, feature_at }
 import ./layout { ClaimBox, FeatureRow }
 import ./marks { DocumentTag, FindingButton, ink }
 import ./patent { Number }
 import ./selection
+import ./wiring
 import ./wording { Finding }
 import ./workspace
 
@@ -21,6 +23,7 @@ pub view DocumentCard(number: Number, lane: Int) {
     style.height="{layout.card_height}px"
     on.click={selection.select_document(number)}
     on.dblclick={editing.edit_document(number)}
+    on.pointerdown={wiring.grab(:document(number), event)}
   >
     <DocumentTag document={number}/>
     <span class="names">
@@ -37,6 +40,7 @@ pub view ClaimCard(box: ClaimBox, documents: [Number], findings: [Finding]) {
     class="claim"
     class.faded={selection.leaves_out(box.number)}
     class.selected={selection.chain.last() == box.number}
+    class.target={wiring.planned is some(:link(_, child)) and child == box.number}
     id="claim-{box.number}"
     style.left="{box.x}px"
     style.top="{box.y}px"
@@ -52,6 +56,7 @@ pub view ClaimCard(box: ClaimBox, documents: [Number], findings: [Finding]) {
       <b>"{box.number}"</b>
       <span class="clipped">{content.title}</span>
     </button>
+    <Outlet number={box.number}/>
     for row in box.rows key row.place.index { <FeatureLine row={row} documents={documents}/> }
     for finding in findings key finding.chain {
       <FindingButton
@@ -63,12 +68,29 @@ pub view ClaimCard(box: ClaimBox, documents: [Number], findings: [Finding]) {
   </div>
 }
 
+view Outlet(number: Number) {
+  <button
+    class="plain outlet"
+    aria-label="Add a claim that depends on claim {number}"
+    data-tip="Click for a new dependent claim, or drag to an existing one"
+    on.click={editing.add_claim([number])}
+    on.pointerdown={wiring.grab(:parent(number), event)}
+  >
+    <Icon name={icons.plus}/>
+  </button>
+}
+
 view FeatureLine(row: FeatureRow, documents: [Number]) {
   feature = feature_at(workspace.patent, row.place) else return
 
-  <div class="feature" class.is-unfound={feature.wires.is_empty()} style.height="{row.height()}px">
+  <div
+    class="feature"
+    class.target={wiring.planned is some(:wire(_, place)) and place == row.place}
+    class.is-unfound={feature.wires.is_empty()}
+    style.height="{row.height()}px"
+  >
     <span class="label">{row.place.label()}</span>
-    <span class="text lines-{row.lines}">{feature.text}</span>
+    <span class="text lines-{row.lines}" title={feature.text}>{feature.text}</span>
     <span class="sockets" style.padding-left="{layout.lane_margin}px">
       for document in documents {
         <Socket document={document} place={row.place} passage={feature.wires.get(document)}/>

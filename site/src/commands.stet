@@ -2,6 +2,7 @@
 import widgets/shortcuts { Command }
 import ./editing
 import ./selection
+import ./wiring
 import ./workspace
 
 pub type Action = add_claim | add_document | undo | redo | deselect
@@ -11,7 +12,7 @@ pub const all: List<Command<Action>> = [
   Command { id: :add_document, label: "Add a document", keys: "d" },
   Command { id: :undo, label: "Undo", keys: "mod+z" },
   Command { id: :redo, label: "Redo", keys: "mod+shift+z" },
-  Command { id: :deselect, label: "Clear the selection", keys: "escape" },
+  Command { id: :deselect, label: "Clear the selection, or drop a wire", keys: "escape" },
 ]
 
 pub fn run(wanted: Action) {
@@ -20,6 +21,6 @@ pub fn run(wanted: Action) {
     :add_document => editing.add_document()
     :undo => workspace.undo_change()
     :redo => workspace.redo_change()
-    :deselect => selection.clear()
+    :deselect => if wiring.source is none { selection.clear() } else { wiring.cancel() }
   }
 }

@@ -3,10 +3,11 @@ import page
 import extra/gestures
 import extra/zoomable/buttons
 import ./boxes { ClaimCard, DocumentCard }
-import ./lines { Lines }
+import ./lines { Lines, Overlay }
 import ./scene
 import ./selection
 import ./viewport
+import ./wiring
 
 pub view Diagram() {
   <div class="diagram">
@@ -28,6 +29,21 @@ view Canvas() {
     if event.button != 0 { return }
     @pointers.press(event)
     @began_on_paper = event.target_is_self
+
+    // A second finger turns a drag into a pinch.
+    if @pointers.count() > 1 { wiring.cancel() }
+  }
+
+  fn move(event: PointerEvent) {
+    motion = @pointers.move(event) else return
+    if wiring.source is none { return viewport.follow(motion) }
+    (x, y) = viewport.placement.point_under(event.x, event.y)
+    wiring.pull_to(x, y)
+  }
+
+  fn lift(event: PointerEvent) {
+    if @pointers.lift(event) and @began_on_paper { selection.clear() }
+    wiring.let_go()
   }
 
   task measure {
@@ -49,9 +65,12 @@ view Canvas() {
     aria-label="Claim diagram"
     tabindex="0"
     on.pointerdown={press(event)}
-    on.pointermove={if @pointers.move(event) is some(motion) { viewport.follow(motion) }}
-    on.pointerup={if @pointers.lift(event) and @began_on_paper { selection.clear() }}
-    on.pointercancel={@pointers.cancel(event)}
+    on.pointermove={move(event)}
+    on.pointerup={lift(event)}
+    on.pointercancel={
+      @pointers.cancel(event)
+      wiring.cancel()
+    }
     on.wheel.prevent={viewport.follow(gestures.wheel(event))}
     on.keydown={
       if gestures.key(event, viewport.frame.width, viewport.frame.height) is some(motion) {
@@ -80,5 +99,6 @@ view Drawing() {
         findings={scene.findings.get(box.number) else []}
       />
     }
+    <Overlay plan={plan}/>
   </div>
 }

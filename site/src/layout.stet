@@ -78,6 +78,31 @@ pub fn lay_out(patent: Patent, finding_counts: Map<Number, Int>) -> Layout {
   Layout { documents, boxes, links, width: max(width, box_width), height: bottoms.max() else top }
 }
 
+pub fn Layout.foot_of_card(self, document: Number) -> Point? {
+  Point { x: card_x(try @documents.find(document)) + card_width / 2, y: card_height }
+}
+
+// Where the links to a claim's children leave its box.
+pub fn Layout.outlet_of(self, number: Number) -> Point? {
+  box = try @boxes.first_where(it => it.number == number)
+  Point { x: box.x + box_width, y: box.y + header_height / 2 }
+}
+
+pub fn Layout.claim_under(self, point: Point) -> Number? { @box_under(point)?.number }
+
+pub fn Layout.feature_under(self, point: Point) -> Place? {
+  box = try @box_under(point)
+  box.rows.first_where(row => row.top <= point.y < row.top + row.height())?.place
+}
+
+// The sockets beside a box count as part of it.
+fn Layout.box_under(self, point: Point) -> read ClaimBox? {
+  width = box_width + lane_margin + @documents.size * lane_width
+  @boxes.first_where(
+    box => box.x <= point.x < box.x + width and box.y <= point.y < box.y + box.height
+  )
+}
+
 pub fn card_x(lane: Int) -> Int { lane * (card_width + card_gap) }
 
 // The height at which a document's wires run across to the columns.

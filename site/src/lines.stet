@@ -1,9 +1,11 @@
 // Draws the links between claims, and the wires from documents to features.
+import icons { Icon }
 import ./layout { Layout }
 import ./marks { ink }
 import ./paths
 import ./selection
 import ./verdict { discloses }
+import ./wiring
 import ./workspace
 
 // Lines share their tracks, so the faded ones are drawn first and the lit ones over them.
@@ -39,5 +41,37 @@ view Links(plan: Layout, is_lit: Bool) {
     tip = link.stops.last() else continue
     <path class="dependency" d={paths.of_link(link)}/>
     <path class="arrow" d="M{tip.x} {tip.y} l-8 -5 v10 z"/>
+  }
+}
+
+view LooseEnd() {
+  start = wiring.fixed_end else return
+  end = wiring.loose_end else return
+
+  if wiring.source is some(:document(number)) {
+    <path class="loose ink-{ink(number)}" d={paths.of_loose_end(start, end)}/>
+  } else {
+    <path class="loose" d={paths.of_loose_end(start, end)}/>
+  }
+}
+
+// This goes over the boxes. It has the line that's being dragged, and a button to cut each link
+// that leads to the selected claim.
+pub view Overlay(plan: Layout) {
+  <svg class="lines" width={plan.width} height={plan.height} aria-hidden="true"><LooseEnd/></svg>
+  for link in plan.links key (link.parent, link.child) {
+    if selection.chain.last() != link.child { continue }
+    [.., before, last] = link.stops else continue
+    label = "Cut claim {link.child} from claim {link.parent}"
+    <button
+      class="plain cut"
+      style.left="{last.x - layout.column_gap}px"
+      style.top="{before.y}px"
+      aria-label={label}
+      data-tip={label}
+      on.click={workspace.change(:unlink(link.parent, link.child))}
+    >
+      <Icon name={icons.scissors}/>
+    </button>
   }
 }

@@ -3,6 +3,7 @@ import ./layout { Link, Point, box_width, bus_y, card_height, card_x, column_gap
 
 const corner = 7
 const stem_inset = 24
+const sag = 30
 
 pub fn of_link(link: Link) -> Text {
   var path = "M{link.stops[0].x + box_width} {link.stops[0].y}"
@@ -27,4 +28,9 @@ pub fn of_wire(lane: Int, socket: Point) -> Text {
   turn = ((socket.x - x) / 2).clamp(-corner, corner)
   "M{x} {card_height} V{y - corner} Q{x} {y} {x + turn} {y} H{socket.x - turn} "
     + "Q{socket.x} {y} {socket.x} {y + corner} V{socket.y}"
+}
+
+// A line that's being dragged sags a little, as a real wire would.
+pub fn of_loose_end(start: Point, end: Point) -> Text {
+  "M{start.x} {start.y} Q{(start.x + end.x) / 2} {max(start.y, end.y) + sag} {end.x} {end.y}"
 }

@@ -1,0 +1,58 @@
+import test_tabs { BrowserTab, css, open_tab }
+
+with test_tabs
+
+fn pull_d2_to_claim_6(tab: BrowserTab) {
+  tab.point_at("D2: Lindqvist", 40.0, 20.0)
+  tab.pointer_down()
+  tab.point_at(css("#claim-6 .feature"), 60.0, 15.0)
+}
+
+test "a document that's dragged to a feature is wired to it, and stays so if that's done twice" {
+  tab = open_tab("/")
+  for _ in 0..2 {
+    pull_d2_to_claim_6(tab)
+    expect tab.texts(css(".target .label")) == ["6.1"] and tab.count(css(".loose")) == 1
+    tab.pointer_up()
+    expect tab.texts(css("#claim-6 .finding")) == ["D2 alone"] and tab.count(css(".loose")) == 0
+  }
+}
+
+test "a drag does nothing if it's escaped, or let go over the paper" {
+  tab = open_tab("/")
+  pull_d2_to_claim_6(tab)
+  tab.press("escape")
+  tab.pointer_up()
+  pull_d2_to_claim_6(tab)
+  tab.point_at("Claim diagram", 60.0, 600.0)
+  tab.pointer_up()
+  expect tab.is_disabled("Undo") and tab.count(css(".loose")) == 0
+}
+
+test "a finger's drag does nothing if the browser cancels it" {
+  tab = open_tab("/")
+  tab.finger_down("D2: Lindqvist", 40.0, 20.0)
+  tab.finger_move(css("#claim-6 .feature"), 60.0, 15.0)
+  expect tab.count(css(".loose")) == 1
+  tab.cancel_touch()
+  expect tab.is_disabled("Undo") and tab.count(css(".loose")) == 0
+}
+
+test "a link is dragged from parent to child, and cut with its button" {
+  tab = open_tab("/")
+  tab.drag("Add a claim that depends on claim 2", "Claim 7: Solar rim")
+  expect tab.texts(css("#claim-7 .finding"))
+    == ["Via 2: D1 + D4 combined", "Via 4: D1 + D3 + D4 combined"]
+  tab.click("Claim 7: Solar rim")
+  tab.click("Cut claim 7 from claim 4")
+  expect tab.texts(css("#claim-7 .finding")) == ["D1 + D4 combined"]
+}
+
+test "a link that would close a loop is refused with a reason" {
+  tab = open_tab("/")
+  tab.drag("Add a claim that depends on claim 9", "Claim 1: Plant pot")
+  expect tab.is_visible("Claim 1 can't depend on claim 9, which comes after it.")
+  expect tab.is_disabled("Undo") and not tab.is_visible("New claim")
+  tab.click("Add a claim that depends on claim 9")
+  expect tab.is_visible("New claim")
+}
