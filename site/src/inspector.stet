@@ -1,6 +1,7 @@
 // The panel beside the diagram.
 import ./claim_panel { ClaimPanel }
 import ./document_panel { DocumentPanel }
+import ./overview { Overview }
 import ./selection
 
 pub view Inspector() {
@@ -10,7 +11,7 @@ pub view Inspector() {
     } else if selection.document is some(document) {
       <DocumentPanel key={document} document={document}/>
     } else {
-      <p class="muted">"Select a claim to see all that it inherits."</p>
+      <Overview/>
     }
   </aside>
 }

@@ -143,6 +143,11 @@ fn combine(patent: Patent, places: [Place]) -> List<Number> {
   chosen
 }
 
+// The features of all the claims that no document is wired to.
+pub fn unfound_features(patent: Patent) -> List<Place> {
+  expand(patent, patent.claim_numbers()).filter(place => sources(patent, place).is_empty())
+}
+
 // Whether a document is wired to all of a claim's own features.
 pub fn discloses_all(patent: Patent, document: Number, number: Number) -> Bool {
   features_of(patent, number).all(feature => feature.wires.has(document))

@@ -1,0 +1,24 @@
+import test_tabs { css, open_tab }
+
+with test_tabs
+
+test "the overview sorts the claims by coverage, and lists the unfound features" {
+  tab = open_tab("/")
+  expect tab.texts(css("aside h2")) == ["9 claims against 4 documents"]
+  expect tab.texts(css(".standing")) == [
+    "Covered by one document 1 2 3 8",
+    "Only by a combination 4 7",
+    "With a feature unfound 6 9",
+    "Alternatives differ 5",
+  ]
+  expect tab.count(css(".bar .is-single")) == 4 and tab.count(css(".bar i")) == 9
+  expect tab.texts(css(".missing b")) == ["6.1", "9.2"]
+}
+
+test "a claim with alternatives counts as covered only once each of them is" {
+  tab = open_tab("/")
+  tab.click("D2 discloses 5.1")
+  expect tab.texts(css(".standing.is-single button")) == ["1", "2", "3", "5", "8"]
+  tab.click("Expand claim 5")
+  expect tab.texts(css(".alternatives .finding")) == ["Via 2: D1 alone", "Via 3: D2 alone"]
+}
