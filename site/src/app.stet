@@ -3,9 +3,9 @@ import widgets/shortcuts
 import widgets/toasts
 import widgets/tooltips
 import ./commands
-import ./diagram { Diagram }
 import ./dialogs { Dialogs }
 import ./inspector { Inspector }
+import ./stage { Stage }
 import ./toolbar { Toolbar }
 import ./workspace
 
@@ -30,7 +30,7 @@ view Page() {
     <main>
       <Panes panes={side_by_side}>
         view pane(index) {
-          if index == 0 { <Diagram/> } else { <Inspector/> }
+          if index == 0 { <Stage/> } else { <Inspector/> }
         }
       </Panes>
     </main>

@@ -83,3 +83,17 @@ pub fn extent(found: Survey, document: Number) -> Text {
     else => "By itself it covers claims {covered.join(", ")}."
   }
 }
+
+// Writes rising numbers with their runs shortened, as in "2, 4–7".
+pub fn ranges(numbers: [Number]) -> Text {
+  var runs = List<(Number, Number)>()
+  for number in numbers {
+    if edit runs.last() is some(run) and run.1 + 1 == number {
+      run.1 = number
+    } else {
+      runs.push((number, number))
+    }
+  }
+
+  runs.map(((first, last)) => if first == last { "{first}" } else { "{first}–{last}" }).join(", ")
+}

@@ -1,0 +1,57 @@
+// The rows of the two charts.
+import fields
+import ./expansion { Chain, Place, expand, feature_at }
+import ./patent { Number, Patent }
+import ./survey { Survey }
+import ./verdict { Coverage }
+import ./wording
+
+// `count` is how many alternatives the row stands for.
+pub data CoverageRow {
+  claim: Number,
+  title: Text,
+  route: Text,
+  coverage: Coverage,
+  chain: Chain,
+  count: Int,
+}
+
+pub data FeatureEntry { position: Int, place: Place, text: Text, is_found: Bool, heirs: Text }
+
+pub CoverageRow is fields.Fields
+pub FeatureEntry is fields.Fields
+
+pub fn coverage_rows(patent: Patent, found: Survey) -> List<CoverageRow> {
+  var rows = List<CoverageRow>()
+  for claim, alternatives in found {
+    title = patent.claims[claim].title
+    for it in alternatives {
+      (route, coverage) = (wording.path(it.chain), it.outcome.coverage())
+      rows.push(CoverageRow { claim, title, route, coverage, chain: it.chain, count: it.count })
+    }
+  }
+
+  rows
+}
+
+pub fn feature_entries(patent: Patent) -> List<FeatureEntry> {
+  var entries = List<FeatureEntry>()
+  for position, place in expand(patent, patent.claim_numbers()) {
+    feature = feature_at(patent, place) else continue
+    heirs = wording.ranges(heirs_of(patent, place.claim))
+    is_found = not feature.wires.is_empty()
+    entries.push(FeatureEntry { position, place, text: feature.text, is_found, heirs })
+  }
+
+  entries
+}
+
+// The claims that inherit this one's features, in at least one of their alternatives.
+fn heirs_of(patent: Patent, ancestor: Number) -> List<Number> {
+  var family = Set.of([ancestor])
+  for number in patent.claim_numbers() {
+    if patent.claims[number].parents.has_any(family) { family.add(number) }
+  }
+
+  family.keys().filter(number => number != ancestor)
+}
