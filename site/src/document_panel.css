@@ -3,6 +3,5 @@
 
 .disclosure { display: flex; align-items: center; gap: 8px; min-height: 32px; padding: 2px 0 }
 .disclosure label { flex: 1; font-weight: 400; line-height: 1.3; overflow-wrap: anywhere }
-.disclosure small { color: var(--muted-foreground); font-size: 11px }
-.disclosure input { --primary: var(--tone); accent-color: var(--tone) }
+.disclosure small { margin-right: 3px; color: var(--muted-foreground); font-size: 11px }
 .passage { flex: none; width: 96px; min-height: 28px; font-size: 12px }

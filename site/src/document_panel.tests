@@ -5,7 +5,8 @@ with test_tabs
 test "a document lists the claims that it covers, and only its wires are lit" {
   tab = open_tab("/")
   tab.click("D1: Okafor")
-  expect tab.texts(css(".extent")) == ["By itself it covers claims 1, 2, 5 (some alternatives)."]
+  expect tab.texts(css(".extent"))
+    == ["By itself it covers claims 1–2, and some alternatives of claim 5."]
   expect tab.count(css(".lit .wire")) == 5 and tab.count(css(".lit .wire.ink-1")) == 5
   tab.click("D3: Tanaka")
   expect tab.texts(css(".extent")) == ["By itself it covers no claim."]

@@ -71,17 +71,21 @@ pub fn labels(places: [Place]) -> Text { places.map(place => place.label()).join
 
 // Says which claims a document covers by itself.
 pub fn extent(found: Survey, document: Number) -> Text {
-  covered = found.keys().sorted().filter_map(number => {
-    alike = found[number].count(it => it.outcome.is_covered_by(document))
-    if alike == 0 { return none }
-    if alike == found[number].size { "{number}" } else { "{number} (some alternatives)" }
-  })
-
-  match covered {
-    [] => "By itself it covers no claim."
-    [only] => "By itself it covers claim {only}."
-    else => "By itself it covers claims {covered.join(", ")}."
+  touched = found.filter((_, all) => all.any(it => it.outcome.is_covered_by(document)))
+  wholly = touched.filter((_, all) => all.all(it => it.outcome.is_covered_by(document))).keys()
+  partly = touched.keys().filter(number => not wholly.has(number))
+  covered = match (wholly, partly) {
+    ([], []) => "no claim"
+    (_, []) => claims(wholly)
+    ([], _) => "some alternatives of {claims(partly)}"
+    else => "{claims(wholly)}, and some alternatives of {claims(partly)}"
   }
+
+  "By itself it covers {covered}."
+}
+
+pub fn claims(numbers: [Number]) -> Text {
+  if numbers.size == 1 { "claim {numbers[0]}" } else { "claims {ranges(numbers)}" }
 }
 
 // Writes rising numbers with their runs shortened, as in "2, 4–7".
