@@ -1,0 +1,105 @@
+// Reads claims from the numbered English text of an application. It's a guess, for a person to
+// check.
+import ./changes
+import ./claim_draft { tidy }
+import ./clauses { bare, features_in, short_name }
+import ./expansion { chain_to }
+import ./patent { Claim, Feature, Number, Patent }
+import ./references
+
+// A claim `is_doubtful` if its text speaks of other claims in a way that may have been misread.
+pub data Reading { key number: Number, content: Claim, is_doubtful: Bool }
+
+data Block { number: Number, text: Text }
+
+const statuses = ["original", "new", "amended", "presented", "withdrawn"]
+
+// Reads the claims in `text`, which may depend on those of `patent`. It fails with a Refusal if
+// they couldn't be added to that.
+pub fn read_claims(take patent: Patent, text: Str) -> List<Reading> {
+  var readings = List<Reading>()
+  for block in blocks_in(text) {
+    if is_canceled(block.text) { continue }
+    reading = read_claim(patent, block.number, without_status(block.text))
+    patent = changes.after(patent, :add_claims([(reading.number, reading.content)]))
+    readings.push(reading)
+  }
+
+  readings
+}
+
+fn read_claim(patent: Patent, number: Number, text: Str) -> Reading {
+  words = text.split(' ').list()
+  reference = references.find(words, patent.claim_numbers().filter(it => it < number))
+  parents = reference?.parents else []
+
+  // "The pot of claim 1" adds nothing, but "A kit with a lid and the pot of claim 1" does.
+  skipped = match reference {
+    some(it) if references.only_names(words[..it.start], subject_of(patent, parents)) => it.end
+    else => 0
+  }
+
+  texts = features_in(words[skipped..])
+  content = Claim {
+    title: short_name(texts.first() else ""),
+    parents: Set.of(parents),
+    features: texts.map(it => Feature { text: it }),
+  }
+
+  has_unread_mention = words[(reference?.end else 0)..].any(word => bare(word).starts_with("claim"))
+  is_doubtful = has_unread_mention or (reference?.may_mean_all else false)
+  Reading { number, content, is_doubtful }
+}
+
+// What the independent claims above these parents are about.
+fn subject_of(patent: Patent, parents: [Number]) -> Text {
+  roots = parents
+    .filter(it => patent.claims.has(it))
+    .map(it => patent.claims[chain_to(patent, it, [])[0]])
+  roots.map(root => "{root.title} {root.features.first()?.text else ""}").join(" ")
+}
+
+// A wrapped line may happen to start with a number. So one starts a claim only if it's the next in
+// order, or if the claim before it has ended.
+fn blocks_in(text: Str) -> List<Block> {
+  var blocks = List<Block>(), has_ended = true
+  for line in text.lines().map(it => tidy(it)) {
+    if heading_of(line) is some(block) and (has_ended or continues(blocks, block)) {
+      blocks.push(block)
+    } else if edit blocks.last() is some(last) and not is_canceled_range(line) {
+      last.text = tidy("{last.text} {line}")
+    }
+
+    has_ended = line.is_empty() or line.ends_with(".") or line.ends_with(")")
+  }
+
+  blocks
+}
+
+fn continues(blocks: [Block], next: Block) -> Bool {
+  blocks.last()?.number == Number.of(next.number - 1) and not next.text.is_empty()
+}
+
+// Reads a line that starts "4.", "4)" or "Claim 4:".
+fn heading_of(line: Str) -> Block? {
+  rest = line.strip_prefix("Claim ") else line
+  end = try rest.bytes.find_where(byte => not byte.is_digit())
+  if rest[end] is not '.' | ')' | ':' { return none }
+  if rest.bytes.get(end + 1) is some(next) and next.is_digit() { return none }
+  Block { number: try Number.of(try rest[..end].to_int()), text: rest[end + 1..].trim() }
+}
+
+fn is_canceled(text: Str) -> Bool { bare(text) is "canceled" | "cancelled" | "deleted" }
+
+// This is a line such as "3-5. (Canceled)".
+fn is_canceled_range(line: Str) -> Bool {
+  (numbers, some(status)) = line.cut_last(' ') else return false
+  numbers.bytes.first() is some('0'..='9') and is_canceled(status)
+}
+
+// Drops a note such as "(Currently amended)".
+fn without_status(text: Str) -> Str {
+  (note, some(rest)) = text.cut(')') else return text
+  is_status = note.starts_with("(") and statuses.any(it => note.lower_ascii().ends_with(it))
+  if is_status { rest.trim() } else { text }
+}

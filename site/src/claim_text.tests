@@ -1,0 +1,78 @@
+import ./patent { Refusal }
+
+const first_four = """
+  What is claimed is:
+  1. A plant pot, comprising:
+     a container (10) for soil; and
+     a wick, wherein the wick is cotton.
+  2. The pot of claim 1, further comprising a float that shows the level.
+  3. (Currently amended) A plant pot according to claim 1, characterised in that the wick is flat.
+  4) The pot of claim 2 wherein the float is red, and wherein it is hollow.
+  """
+
+fn texts(reading: Reading) -> List<Text> { reading.content.features.map(it => it.text) }
+
+fn fifth(text: Str) -> Reading { read_claims(Patent(), "{first_four}\n5. {text}")[4] }
+
+test "claims are split into features, without the words that join them" {
+  readings = read_claims(Patent(), first_four)
+  expect readings.map(it => texts(it)) == [
+    ["A plant pot", "a container (10) for soil", "a wick", "the wick is cotton"],
+    ["a float that shows the level"],
+    ["the wick is flat"],
+    ["the float is red", "it is hollow"],
+  ]
+  expect readings.map(it => it.content.title) == ["Plant pot", "Float", "Wick", "Float"]
+  expect readings.map(it => it.content.parents.keys()) == [[], [1], [1], [2]]
+}
+
+test "the usual ways of naming parents are understood" {
+  cases: List<(Text, List<Number>)> = [
+    ("of claim 1 or 3", [1, 3]),
+    ("of claim 2 or claim 4", [2, 4]),
+    ("of any of claims 1, 2 and 4", [1, 2, 4]),
+    ("as claimed in any one of claims 2 to 4", [2, 3, 4]),
+    ("of claims 1–2 or 4", [1, 2, 4]),
+    ("of any preceding claim", [1, 2, 3, 4]),
+    ("according to one of the previous claims", [1, 2, 3, 4]),
+    ("of the preceding claim", [4]),
+  ]
+
+  for (words, parents) in cases {
+    reading = fifth("The pot {words}, wherein it has 2 feet.")
+    expect reading.content.parents.keys() == parents
+    expect texts(reading) == ["it has 2 feet"] and not reading.is_doubtful
+  }
+}
+
+test "what comes before the reference is kept if it adds anything" {
+  reading = fifth("A kit comprising a lid and the pot of claim 1.")
+  expect texts(reading) == ["A kit", "a lid and the pot of claim 1"]
+  expect reading.content.parents.keys() == [1]
+}
+
+test "a reference that may have been misread is marked" {
+  expect fifth("The pot of claims 2 and 3, wherein it is blue.").is_doubtful
+  expect fifth("The pot of claim 3, with the float of claim 4.").is_doubtful
+  expect fifth("The pot of the first claim, wherein it is blue.").is_doubtful
+}
+
+test "a wrapped line that starts with a number doesn't start a claim" {
+  readings = read_claims(
+    Patent(),
+    "1. A soil with a pH of\n7.\n2. The soil of claim\n1, with\n3.5 g of lime.",
+  )
+  expect readings.map(it => texts(it)) == [["A soil with a pH of 7"], ["with 3.5 g of lime"]]
+}
+
+test "canceled claims are left out, and can't be a parent" {
+  start = "1. A pot.\n2. (Canceled)\n3-4. (Cancelled)\n"
+  readings = read_claims(Patent(), start + "5. The pot of claims 1-4, wherein it is blue.")
+  expect readings.map(it => (it.number, texts(it))) == [(1, ["A pot"]), (5, ["it is blue"])]
+  expect readings[1].content.parents.keys() == [1]
+  expect read_claims(Patent(), start + "5. The pot of claim 2.") fails Refusal.no_such_claim(2)
+}
+
+test "no text makes it panic" (first: Text, second: Text) {
+  _ = read_claims(Patent(), "1. {first}\n{second}\n2. {second} claim 1 {first}") catch _ { return }
+}
