@@ -19,7 +19,7 @@ view Page() {
 
   <div
     class="app"
-    on.keydown={if @listener.press(event, commands.all) is some(id) { commands.run(id) }}
+    on.keydown={if @listener.press(event, commands.for_keys) is some(id) { commands.run(id) }}
   >
     <Toolbar/>
     if workspace.is_unreadable {

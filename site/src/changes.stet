@@ -3,6 +3,7 @@ import ./expansion { Place }
 import ./patent { Claim, Document, Feature, Number, Patent, Refusal, max_number }
 
 pub type Change =
+  | replace(Patent)
   | retitle(Text)
   | add_claims(List<(Number, Claim)>)
   | revise_claim(was: Number, number: Number, content: Claim)
@@ -18,6 +19,7 @@ pub type Change =
 // This returns a new patent, so a change that's refused halfway leaves nothing half done.
 pub fn after(take patent: Patent, change: Change) -> Patent {
   match change {
+    :replace(other) => patent = other
     :retitle(title) => patent.title = title
     :add_claims(claims) => for (number, content) in claims {
       add_claim(edit patent, number, content)

@@ -1,18 +1,34 @@
 // What the toolbar and the keyboard can ask for.
 import widgets/shortcuts { Command }
 import ./editing
+import ./example
+import ./patent { Patent }
 import ./selection
 import ./wiring
 import ./workspace
 
-pub type Action = add_claim | add_document | undo | redo | deselect
+pub type Action =
+  | add_claim
+  | add_document
+  | undo
+  | redo
+  | deselect
+  | start_over
+  | paste
+  | open_example
 
-pub const all: List<Command<Action>> = [
+pub const for_keys: List<Command<Action>> = [
   Command { id: :add_claim, label: "Add a claim", keys: "c" },
   Command { id: :add_document, label: "Add a document", keys: "d" },
   Command { id: :undo, label: "Undo", keys: "mod+z" },
   Command { id: :redo, label: "Redo", keys: "mod+shift+z" },
   Command { id: :deselect, label: "Clear the selection, or drop a wire", keys: "escape" },
+]
+
+pub const for_files: List<Command<Action>> = [
+  Command { id: :start_over, label: "New application" },
+  Command { id: :paste, label: "Paste claims…" },
+  Command { id: :open_example, label: "Open the example" },
 ]
 
 pub fn run(wanted: Action) {
@@ -22,5 +38,8 @@ pub fn run(wanted: Action) {
     :undo => workspace.undo_change()
     :redo => workspace.redo_change()
     :deselect => if wiring.source is none { selection.clear() } else { wiring.cancel() }
+    :start_over => editing.switch_to(Patent())
+    :paste => editing.paste_claims()
+    :open_example => editing.switch_to(example.plant_pot)
   }
 }

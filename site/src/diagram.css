@@ -12,3 +12,7 @@
 }
 
 .drawing { position: absolute; transform-origin: 0 0 }
+
+.invitation { position: absolute; inset: 35% 16px auto; display: grid; justify-items: center; gap: 12px; text-align: center }
+.invitation > * { margin: 0 }
+.invitation h2 { font: 700 26px/1.2 var(--font-heading) }

@@ -3,6 +3,7 @@ import page
 import extra/gestures
 import extra/zoomable/buttons
 import ./boxes { ClaimCard, DocumentCard }
+import ./editing
 import ./lines { Lines, Overlay }
 import ./scene
 import ./selection
@@ -12,6 +13,7 @@ import ./wiring
 pub view Diagram() {
   <div class="diagram">
     <Canvas/>
+    if scene.plan.boxes.is_empty() { <NoClaims/> }
     // The buttons ask to double or halve the scale, which is too coarse a step for text.
     <buttons.Buttons
       can_zoom_in={viewport.placement.scale < viewport.max_scale}
@@ -100,5 +102,16 @@ view Drawing() {
       />
     }
     <Overlay plan={plan}/>
+  </div>
+}
+
+view NoClaims() {
+  <div class="invitation">
+    <h2>"No claims yet"</h2>
+    <p class="muted">"Paste them from the application, or enter them one at a time."</p>
+    <div class="row">
+      <button class="primary" on.click={editing.paste_claims()}>"Paste claims"</button>
+      <button on.click={editing.add_claim([])}>"Enter claim 1"</button>
+    </div>
   </div>
 }

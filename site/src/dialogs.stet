@@ -3,6 +3,7 @@ import widgets/dialog
 import ./claim_form { ClaimForm }
 import ./document_form { DocumentForm }
 import ./editing
+import ./paste_form { PasteForm }
 
 pub view Dialogs() {
   if editing.form is some(form) {
@@ -17,6 +18,7 @@ pub view Dialogs() {
         first={content}
         is_new={false}
       />
+      :paste => <PasteForm/>
       :document(number, document) => <DocumentForm number={number} first={document}/>
     }
   }

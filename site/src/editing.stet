@@ -1,14 +1,24 @@
 // Which form is open, and the edits that tell the person what they did.
+import widgets/dialog
 import widgets/toasts
 import ./changes { next_number }
-import ./patent { Claim, Document, Number }
+import ./example
+import ./patent { Claim, Document, Number, Patent }
+import ./selection
+import ./viewport
 import ./workspace
 
-pub type Form = new_claim(Number, Claim) | old_claim(Number, Claim) | document(Number?, Document)
+pub type Form =
+  | new_claim(Number, Claim)
+  | old_claim(Number, Claim)
+  | document(Number?, Document)
+  | paste
 
 pub var form: Form? = none
 
 pub fn close() { @form = none }
+
+pub fn paste_claims() { @form = :paste }
 
 pub fn add_claim(parents: [Number]) {
   number = next_number(workspace.patent.claim_numbers()) else return
@@ -42,4 +52,26 @@ pub fn edit_document(number: Number) {
 pub fn delete_document(number: Number) {
   workspace.change(:delete_document(number))
   toasts.show("Deleted D{number} and its wires.")
+}
+
+// Opens another application. The browser keeps only one, so this asks before it replaces real work.
+pub action switch_to(next: Patent) {
+  skip if running
+
+  if workspace.patent != example.plant_pot and workspace.patent != Patent() {
+    detail = "This browser keeps one application. Save the open one to a file if you'll need it."
+    if not await dialog.confirm(
+      "Replace the open application?",
+      detail: detail,
+      accept: "Replace",
+      decline: "Keep it",
+    ) {
+      return
+    }
+  }
+
+  if not workspace.change(:replace(next)) { return }
+  selection.clear()
+  viewport.reset()
+  close()
 }

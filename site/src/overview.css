@@ -23,3 +23,4 @@
 
 .hints { display: grid; gap: 8px; margin: 0; padding: 0; color: var(--muted-foreground); list-style: none }
 .hints b { color: var(--ink) }
+.paste { margin-top: 16px }

@@ -1,4 +1,6 @@
 // Sums up where all the claims stand, while nothing is selected.
+import icons { Icon }
+import ./editing
 import ./expansion { feature_at }
 import ./patent { Number }
 import ./selection
@@ -39,6 +41,9 @@ pub view Overview() {
     </li>
     <li><b>"Drag a claim's ⊕"</b>" to a later claim, which then depends on it."</li>
   </ul>
+  <button class="paste" on.click={editing.paste_claims()}>
+    <Icon name={icons.clipboard_paste}/>"Paste your own claims"
+  </button>
 }
 
 view Standings() {

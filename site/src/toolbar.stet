@@ -1,5 +1,6 @@
 // The bar along the top of the page.
 import icons { Icon }
+import widgets/menus
 import ./commands
 import ./marks { IconButton }
 import ./workspace
@@ -20,11 +21,34 @@ pub view Toolbar() {
     <IconButton label="Redo" disabled={not workspace.can_redo} on.click={commands.run(:redo)}>
       <Icon name={icons.redo_2}/>
     </IconButton>
-    <button aria-label="Add document" on.click={commands.run(:add_document)}>
+    <FileMenu/>
+    <button
+      aria-label="Add document"
+      data-tip="Add document"
+      data-tip-keys="D"
+      on.click={commands.run(:add_document)}
+    >
       <Icon name={icons.file_plus}/><span class="words">"Add document"</span>
     </button>
-    <button class="primary" aria-label="Add claim" on.click={commands.run(:add_claim)}>
+    <button
+      class="primary"
+      aria-label="Add claim"
+      data-tip="Add claim"
+      data-tip-keys="C"
+      on.click={commands.run(:add_claim)}
+    >
       <Icon name={icons.plus}/><span class="words">"Add claim"</span>
     </button>
   </header>
+}
+
+view FileMenu() {
+  <menus.Menu class="ghost" aria-label="File">
+    view label() {
+      <Icon name={icons.folder}/><span class="words">"File"</span>
+    }
+    for command in commands.for_files key command.id {
+      <menus.MenuItem on.click={commands.run(command.id)}>{command.label}</menus.MenuItem>
+    }
+  </menus.Menu>
 }

@@ -34,6 +34,8 @@ pub fn set_frame(measured: Rect?) {
   if measured is some(rect) and rect.width > 0.0 { @frame = rect }
 }
 
+pub fn reset() { @moved = none }
+
 pub fn follow(motion: Motion) {
   // The zoom buttons and the 0 key ask to see everything by a scale of zero.
   if motion.scale == 0.0 {

@@ -101,3 +101,12 @@ pub fn ranges(numbers: [Number]) -> Text {
 
   runs.map(((first, last)) => if first == last { "{first}" } else { "{first}–{last}" }).join(", ")
 }
+
+pub fn dependence(parents: [Number]) -> Text {
+  match parents {
+    [] => "is independent"
+    [only] => "depends on claim {only}"
+    [first, second] => "depends on claim {first} or {second}"
+    else => "depends on any of claims {ranges(parents)}"
+  }
+}

@@ -33,23 +33,21 @@ pub fn try_change(change: Change) -> Text? {
     return "That would leave too many different alternatives to judge."
   }
 
-  replace_with(next)
+  if next == @patent { return none }
+  @history.record(@patent)
+  @slot.set(next)
   none
 }
 
-// Makes a change, or else tells the person why not.
-pub fn change(wanted: Change) {
-  if try_change(wanted) is some(reason) { toasts.show(reason, kind: :warning) }
+// Makes a change, or else tells the person why not and returns false.
+pub fn change(wanted: Change) -> ignorable Bool {
+  reason = try_change(wanted) else return true
+  toasts.show(reason, kind: :warning)
+  false
 }
 
 pub fn set_wired(document: Number, place: Place, is_wired: Bool) {
   change(if is_wired { :wire(document, place) } else { :unwire(document, place) })
-}
-
-pub fn replace_with(next: Patent) {
-  if next == @patent { return }
-  @history.record(@patent)
-  @slot.set(next)
 }
 
 pub fn undo_change() {

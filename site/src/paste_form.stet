@@ -1,0 +1,79 @@
+// The form that turns an application's text into claims, and shows how it was read.
+import ./changes
+import ./claim_text { Reading, read_claims }
+import ./editing
+import ./form_dialog { FormDialog }
+import ./patent { Patent }
+import ./wording
+import ./workspace
+
+const sample = """
+  1. A stool, comprising: a seat; and three legs.
+  2. The stool of claim 1, wherein the legs fold.
+  3. The stool of claim 1 or 2, further comprising a strap.
+  """
+
+data Preview { readings: List<Reading> = [], problem: Text? = none }
+
+fn preview_of(base: Patent, text: Str) -> Preview {
+  readings = read_claims(base, text) catch refusal { return Preview { problem: refusal.reason() } }
+  if readings.is_empty() {
+    return Preview { problem: "Start each claim on a new line, with its number and a full stop." }
+  }
+
+  Preview { readings }
+}
+
+pub view PasteForm() {
+  var text = ""
+  var keeps_current = workspace.patent.claims.is_empty()
+  var has_tried = false
+  live base = if @keeps_current { workspace.patent } else { Patent() }
+  live preview = preview_of(@base, @text)
+
+  fn save() {
+    @has_tried = true
+    if @preview.problem is not none { return }
+    claims = @preview.readings.map(it => (it.number, it.content))
+    if @keeps_current {
+      if workspace.change(:add_claims(claims)) { editing.close() }
+    } else {
+      editing.switch_to(changes.after(@base, :add_claims(claims)))
+    }
+  }
+
+  <FormDialog
+    title="Paste claims"
+    accept={if @keeps_current { "Add these claims" } else { "Start a new application" }}
+    is_changed={not @text.is_blank()}
+    problem={if @has_tried or not @text.is_blank() { @preview.problem } else { none }}
+    on.save={save()}
+  >
+    <label>
+      "Numbered claims, in English"
+      <textarea autofocus placeholder={sample} value={edit @text}></textarea>
+    </label>
+    if not workspace.patent.claims.is_empty() {
+      <label>
+        <input type="checkbox" checked={edit @keeps_current}/>"Add them to the open application"
+      </label>
+    }
+    if not @preview.readings.is_empty() {
+      <div class="readings" role="group" aria-label="How the claims were read" tabindex="0">
+        for reading in @preview.readings { <ReadClaim reading={reading}/> }
+      </div>
+    }
+  </FormDialog>
+}
+
+view ReadClaim(reading: Reading) {
+  <div class="reading">
+    <strong>
+      "Claim {reading.number} {wording.dependence(reading.content.parents.keys().sorted())}"
+    </strong>
+    if reading.is_doubtful { <span class="badge warning">"Check its parents"</span> }
+    <ul>
+      for index, feature in reading.content.features key index { <li>{feature.text}</li> }
+    </ul>
+  </div>
+}

@@ -1,0 +1,56 @@
+import test_tabs { BrowserTab, css, open_tab }
+
+with test_tabs
+
+const stool = "1. A stool, comprising: a seat.\n2. The stool of claim 1, wherein it folds.\n"
+  + "3. The stool of claims 1 and 2, further comprising a strap."
+
+fn paste(tab: BrowserTab, text: Str) {
+  tab.click("File")
+  tab.click("Paste claims…")
+  tab.type("Numbered claims, in English", text)
+}
+
+test "pasted claims are previewed, and then drawn as a new application" {
+  tab = open_tab("/")
+  paste(tab, stool)
+  expect tab.texts(css(".reading strong"))
+    == ["Claim 1 is independent", "Claim 2 depends on claim 1", "Claim 3 depends on claim 1 or 2"]
+  expect tab.texts(css(".reading:last-child .badge")) == ["Check its parents"]
+  tab.click("Start a new application")
+  expect tab.texts(css(".feature .text")) == ["A stool", "a seat", "it folds", "a strap"]
+  expect tab.count(css(".document")) == 0 and tab.count(css(".dependency")) == 3
+}
+
+test "pasted claims can be added to those that are open, if their numbers are free" {
+  tab = open_tab("/")
+  paste(tab, stool)
+  tab.click("Add them to the open application")
+  tab.click("Add these claims")
+  expect tab.texts(css(".problem")) == ["There is already a claim 1."]
+  tab.type("Numbered claims, in English", "10. The pot of claim 9, further comprising a heater.")
+  tab.click("Add these claims")
+  expect tab.texts(css("#claim-10 .finding")) == ["9.2, 10.1 unfound"]
+}
+
+test "text with no claims in it replaces nothing" {
+  tab = open_tab("/")
+  paste(tab, "Dear Sir")
+  tab.click("Start a new application")
+  expect tab.has_text(css(".problem"), "Start each claim") and tab.count(css(".claim")) == 9
+}
+
+test "real work is replaced only after a question, and Undo brings it back" {
+  tab = open_tab("/")
+  tab.click("D2 discloses 6.1")
+  for (answer, claims_left) in [("Keep it", 9), ("Replace", 0)] {
+    tab.click("File")
+    tab.click("New application")
+    tab.click(answer)
+    expect tab.count(css(".claim")) == claims_left
+  }
+
+  expect tab.is_visible("No claims yet")
+  tab.click("Undo")
+  expect tab.texts(css("#claim-6 .finding")) == ["D2 alone"]
+}
