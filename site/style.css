@@ -13,6 +13,8 @@
   --ink: light-dark(#252a37, #ebe6db);
 }
 
+h2 { font: 700 22px/1.2 var(--font-heading) }
+
 /* An element takes its color from --tone, which a coverage or a document sets. */
 .is-single { --tone: light-dark(#b92d28, #ff8f85) }
 .is-combined { --tone: light-dark(#996000, #f2bb50) }

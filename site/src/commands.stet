@@ -1,5 +1,6 @@
 // What the toolbar and the keyboard can ask for.
 import widgets/shortcuts { Command }
+import ./disk
 import ./editing
 import ./example
 import ./patent { Patent }
@@ -15,7 +16,10 @@ pub type Action =
   | deselect
   | start_over
   | paste
+  | open_file
   | open_example
+  | save_file
+  | save_report
 
 pub const for_keys: List<Command<Action>> = [
   Command { id: :add_claim, label: "Add a claim", keys: "c" },
@@ -28,7 +32,10 @@ pub const for_keys: List<Command<Action>> = [
 pub const for_files: List<Command<Action>> = [
   Command { id: :start_over, label: "New application" },
   Command { id: :paste, label: "Paste claims…" },
+  Command { id: :open_file, label: "Open a file…" },
   Command { id: :open_example, label: "Open the example" },
+  Command { id: :save_file, label: "Save to a file" },
+  Command { id: :save_report, label: "Download a report" },
 ]
 
 pub fn run(wanted: Action) {
@@ -40,6 +47,9 @@ pub fn run(wanted: Action) {
     :deselect => if wiring.source is none { selection.clear() } else { wiring.cancel() }
     :start_over => editing.switch_to(Patent())
     :paste => editing.paste_claims()
+    :open_file => editing.choose_file()
     :open_example => editing.switch_to(example.plant_pot)
+    :save_file => disk.save_application()
+    :save_report => disk.save_report()
   }
 }

@@ -15,4 +15,3 @@
 
 .invitation { position: absolute; inset: 35% 16px auto; display: grid; justify-items: center; gap: 12px; text-align: center }
 .invitation > * { margin: 0 }
-.invitation h2 { font: 700 26px/1.2 var(--font-heading) }

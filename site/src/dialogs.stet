@@ -1,6 +1,7 @@
 // Draws whichever form is open.
 import widgets/dialog
 import ./claim_form { ClaimForm }
+import ./disk { OpenDialog }
 import ./document_form { DocumentForm }
 import ./editing
 import ./paste_form { PasteForm }
@@ -18,6 +19,7 @@ pub view Dialogs() {
         first={content}
         is_new={false}
       />
+      :file => <OpenDialog/>
       :paste => <PasteForm/>
       :document(number, document) => <DocumentForm number={number} first={document}/>
     }

@@ -13,12 +13,15 @@ pub type Form =
   | old_claim(Number, Claim)
   | document(Number?, Document)
   | paste
+  | file
 
 pub var form: Form? = none
 
 pub fn close() { @form = none }
 
 pub fn paste_claims() { @form = :paste }
+
+pub fn choose_file() { @form = :file }
 
 pub fn add_claim(parents: [Number]) {
   number = next_number(workspace.patent.claim_numbers()) else return

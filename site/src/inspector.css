@@ -1,6 +1,6 @@
 .inspector { position: relative; height: 100%; padding: 14px 20px 24px; overflow-y: auto; outline: none }
 .inspector :global(header) { display: flex; align-items: start }
-.inspector :global(h2) { flex: 1; margin: 3px 0 0; font: 700 22px/1.2 var(--font-heading); overflow-wrap: anywhere }
+.inspector :global(h2) { flex: 1; margin: 3px 0 0; overflow-wrap: anywhere }
 .inspector :global(h2 > span) { font-weight: 400 }
 
 .inspector :global(h3) {

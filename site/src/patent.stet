@@ -35,10 +35,11 @@ pub fn Refusal.reason(self) -> Text {
   }
 }
 
+// The fields have no defaults, or any JSON object would be read as an empty patent.
 pub type Patent {
-  pub title: Text = "",
-  pub readonly claims: Map<Number, Claim> = Map(),
-  pub readonly documents: Map<Number, Document> = Map(),
+  pub title: Text,
+  pub readonly claims: Map<Number, Claim>,
+  pub readonly documents: Map<Number, Document>,
 }
   // A claim depends only on earlier claims that exist, so no chain of parents loops or breaks off.
   claim every number, claim in @claims {
@@ -56,7 +57,7 @@ pub Claim is Json
 pub Document is Json
 pub Patent is Json
 
-pub fn Patent.new(title: Str = "") -> Patent { Patent { title } }
+pub fn Patent.new(title: Str = "") -> Patent { Patent { title, claims: Map(), documents: Map() } }
 
 pub fn Patent.claim_numbers(self) -> List<Number> { @claims.keys().sorted() }
 

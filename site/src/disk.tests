@@ -1,0 +1,60 @@
+import json
+import test_tabs { BrowserTab, css, open_tab }
+import ./helpers { tangle }
+
+with test_tabs
+
+fn choose(tab: BrowserTab, command: Str) {
+  tab.click("File")
+  tab.click(command)
+}
+
+fn drop_file(tab: BrowserTab, name: Str, contents: [u8]) {
+  tab.add_file(name, "application/json", contents)
+  tab.drop_files(css(".drop-zone"), [name])
+}
+
+test "a saved file opens in another browser" {
+  tab = open_tab("/")
+  tab.click("D2 discloses 6.1")
+  choose(tab, "Save to a file")
+  file = tab.downloads()[0]
+  expect file.name == "Self-watering plant pot.json"
+
+  other = open_tab("/", browser: "colleague")
+  choose(other, "Open a file…")
+  drop_file(other, file.name, file.body)
+  expect other.texts(css("#claim-6 .finding")) == ["D2 alone"]
+  expect other.stored(:local, "patent") == tab.stored(:local, "patent")
+}
+
+test "any other file is refused, and changes nothing" {
+  tab = open_tab("/")
+  choose(tab, "Open a file…")
+  files: List<(Text, Text)> = [
+    ("other.json", `{"title":"A novel"}`),
+    ("tangle.json", json.encode(tangle())),
+  ]
+  for (name, text) in files {
+    drop_file(tab, name, text)
+    expect tab.is_visible("{name} isn't an application that this page can read.")
+  }
+
+  expect tab.count(css(".claim")) == 9
+}
+
+test "the report has each alternative's verdict and each feature's passages" {
+  tab = open_tab("/")
+  choose(tab, "Download a report")
+  lines = tab.downloads()[0].text().lines().map(line => "{line}")
+  for line in [
+    "D3 Tanaka (Irrigation timer, 2011)",
+    "Claim 1: Covered by one document. D1 and D2 each disclose every feature.",
+    "Claim 5 (1 › 2 › 5): Covered by one document. D1 discloses every feature.",
+    "Claim 5 (1 › 3 › 5): Covered only by a combination, such as D1 + D2.",
+    "4.1 a soil moisture sensor: D3 (para. 21), D4 (page 5)",
+    "9.2 the pump empties the reservoir before a frost: UNFOUND",
+  ] {
+    expect lines.has(line)
+  }
+}

@@ -1,0 +1,43 @@
+// Writes out the findings as plain text, to quote in a letter.
+import ./chart_rows { coverage_rows }
+import ./expansion { Place, expand, feature_at }
+import ./patent { Patent }
+import ./survey { Survey }
+import ./verdict { judge, sources }
+import ./wording
+
+pub fn report(patent: Patent, found: Survey) -> Text {
+  documents = patent.document_numbers().map(number => {
+    with_note("D{number} {patent.documents[number].title}", patent.documents[number].reference)
+  })
+
+  verdicts = coverage_rows(patent, found).map(row => {
+    alike = if row.count > 1 { ", one of {wording.count(row.count)} alike" } else { "" }
+    route = if row.chain.size > 1 { row.route + alike } else { "" }
+    "{with_note("Claim {row.claim}", route)}: {wording.sentence(judge(patent, row.chain))}"
+  })
+
+  features = expand(patent, patent.claim_numbers()).map(place => feature_line(patent, place))
+  "{title_of(patent)}\n"
+    + section("DOCUMENTS", documents)
+    + section("CLAIMS", verdicts)
+    + section("FEATURES", features)
+}
+
+pub fn title_of(patent: Patent) -> Str {
+  if patent.title.is_blank() { "Untitled application" } else { patent.title }
+}
+
+fn feature_line(patent: Patent, place: Place) -> Text {
+  feature = feature_at(patent, place) else panic("expand gives only features that exist")
+  cited = sources(patent, place).map(document => with_note("D{document}", feature.wires[document]))
+  "{place.label()} {feature.text}: {if cited.is_empty() { "UNFOUND" } else { cited.join(", ") }}"
+}
+
+fn with_note(text: Str, note: Str) -> Text {
+  if note.is_empty() { text } else { "{text} ({note})" }
+}
+
+fn section(heading: Str, lines: [Text]) -> Text {
+  "\n{heading}\n{if lines.is_empty() { "None." } else { lines.join("\n") }}\n"
+}
