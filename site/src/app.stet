@@ -14,6 +14,11 @@ const side_by_side = [
   Pane { label: "Details", size: 370, least: 280, most: 640 },
 ]
 
+const stacked = [
+  Pane { label: "Claims", least: 120 },
+  Pane { label: "Details", size: 290, least: 80 },
+]
+
 view Page() {
   var listener = shortcuts.Listener()
 
@@ -27,15 +32,31 @@ view Page() {
         "The work saved in this browser couldn't be read, so this is the example."
       </p>
     }
-    <main>
-      <Panes panes={side_by_side}>
-        view pane(index) {
-          if index == 0 { <Stage/> } else { <Inspector/> }
-        }
-      </Panes>
-    </main>
+    <main><Split/></main>
     <Dialogs/>
     <toasts.ToastList/>
     <tooltips.Tooltips/>
   </div>
+}
+
+// The details go beside the diagram, or under it on a phone.
+view Split() {
+  var is_narrow = false
+
+  task follow_width {
+    loop {
+      @is_narrow = Window.matches_media("(max-width: 760px)")
+      await Window.wait_for(["resize"])
+    }
+  }
+
+  <Panes
+    key={@is_narrow}
+    panes={if @is_narrow { stacked } else { side_by_side }}
+    is_stacked={@is_narrow}
+  >
+    view pane(index) {
+      if index == 0 { <Stage/> } else { <Inspector/> }
+    }
+  </Panes>
 }

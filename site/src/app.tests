@@ -51,3 +51,10 @@ test "saved work that can't be read is reported" {
   tab.reload()
   expect tab.has_text(css("p.alert"), "couldn't be read") and tab.count(css(".claim")) == 9
 }
+
+test "on a phone the details go under the diagram, and nothing sticks out" {
+  tab = open_tab("/")
+  tab.resize(390, 800)
+  expect not tab.overflows_horizontally(css("html"))
+  expect tab.bounding_box(css("aside")).width == 390.0
+}

@@ -2,6 +2,7 @@
 .naming input { width: 100% }
 .field { display: grid; gap: 6px }
 .field strong { font-weight: 500 }
-.draft-row { display: flex; flex: 1; flex-wrap: wrap; align-items: center; gap: 4px }
-.draft-row textarea { flex: 1 0 160px; min-height: 0; resize: none }
+.draft-row { display: flex; flex: 1; align-items: center; gap: 4px }
+.draft-row textarea { flex: 1; width: 0; min-height: 0; resize: none }
+.tags { display: flex; flex-wrap: wrap; gap: 3px; max-width: min(140px, 17vw) }
 .add { justify-self: start }

@@ -111,7 +111,9 @@ view Features(edit draft: ClaimDraft) {
             on.input={@draft.set_text(it.id, value)}
             on.keydown.enter.prevent={add_row(position)}
           ></textarea>
-          for document in it.feature.wires.keys().sorted() { <DocumentTag document={document}/> }
+          <span class="tags">
+            for document in it.feature.wires.keys().sorted() { <DocumentTag document={document}/> }
+          </span>
           <IconButton
             label="Remove feature {position}"
             on.click={@draft.rows.retain(other => other.id != it.id)}

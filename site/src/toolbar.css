@@ -12,7 +12,7 @@ h1 { display: flex; flex: none; align-items: center; gap: 10px; margin: 0 12px 0
 .title:hover { border-color: var(--rule) }
 
 @media (max-width: 760px) {
-  .toolbar { gap: 0; padding-inline: 12px 4px }
+  .toolbar { gap: 3px; padding-inline: 12px 8px }
   h1 { gap: 0; margin: 0 }
   .words { display: none }
   h1 span { width: 0; overflow: hidden; white-space: nowrap }
