@@ -55,9 +55,9 @@ view Alternatives(number: Number, chain: [Number]) {
   all = workspace.alternatives.get(number) else return
 
   if survey.total(all) == 1 { return }
-  <h3>"{wording.count(survey.total(all))} alternatives, judged separately"</h3>
+  <h3>"{wording.alternative_count(survey.total(all))}, judged separately"</h3>
   <div class="alternatives">
-    for finding in wording.findings(workspace.patent, all) key finding.chain {
+    for finding in wording.findings(workspace.patent, all, survey.most_listed) key finding.chain {
       <FindingButton
         finding={finding}
         aria-pressed={finding.chain == chain}

@@ -26,11 +26,23 @@ test "the coverage chart scores each document against each alternative" {
 test "alike alternatives share a row when there are many, and any one can still be expanded" {
   tab = open_tab("/")
   tab.store(:local, "patent", json.encode(cascade(2, [[1], [1], [2], [], [1], [1]])))
-  expect tab.texts(css("#claim-6 .finding"))
-    == ["One document: 4", "Combination only: 4", "Feature unfound: 8"]
+  expect tab.texts(css("#claim-6 .finding")) == [
+    "One document: 4 alternatives",
+    "Combination only: 4 alternatives",
+    "Feature unfound: 8 alternatives",
+  ]
   tab.click("Coverage chart")
   expect tab.texts(css(".alike")) == ["one of 4 alike", "one of 4 alike", "one of 8 alike"]
+  tab.click("Expand claim 4")
+  expect tab.texts(css(".alternatives .finding")) == [
+    "Via 1: 4.1 unfound",
+    "Via 2: 4.1 unfound",
+    "Via 1 › 3: 4.1 unfound",
+    "Via 1 › 2 › 3: 4.1 unfound",
+  ]
+  tab.click("Close")
   tab.click("Expand claim 6")
+  expect tab.is_visible("16 alternatives, judged separately")
   tab.click("Read claim 6 on claim 5")
   tab.click("Read claim 5 on claim 3")
   expect tab.texts(css(".included small")) == ["1.1", "3.1", "5.1", "6.1"]

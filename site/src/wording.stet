@@ -4,15 +4,13 @@ import ./patent { Number, Patent }
 import ./survey { Alternative, Survey }
 import ./verdict { Coverage, Verdict, judge }
 
-// A claim's box has a line for each alternative, unless there are more than this.
-const most_findings = 3
-
 // One line at the foot of a claim's box. `chain` is the alternative that it's about, or one of
 // them.
 pub data Finding { chain: List<Number>, coverage: Coverage, text: Text }
 
-pub fn findings(patent: Patent, alternatives: [Alternative]) -> List<Finding> {
-  if survey.total(alternatives) > most_findings { return tallies(alternatives) }
+// A line for each alternative, or if there are more than `most`, a line for each coverage.
+pub fn findings(patent: Patent, alternatives: [Alternative], most: Int) -> List<Finding> {
+  if survey.total(alternatives) > most { return tallies(alternatives) }
   alternatives.map(it => {
     verdict = judge(patent, it.chain)
     route = if alternatives.size > 1 { "Via {route_of(it.chain, alternatives)}: " } else { "" }
@@ -20,11 +18,10 @@ pub fn findings(patent: Patent, alternatives: [Alternative]) -> List<Finding> {
   })
 }
 
-// A line for each coverage that any of the alternatives has.
-pub fn tallies(alternatives: [Alternative]) -> List<Finding> {
+fn tallies(alternatives: [Alternative]) -> List<Finding> {
   Coverage.all.filter_map(coverage => {
     alike = survey.with_coverage(alternatives, coverage)
-    text = "{coverage.label}: {count(survey.total(alike))}"
+    text = "{coverage.label}: {alternative_count(survey.total(alike))}"
     alike.first().map(it => Finding { chain: it.chain, coverage, text })
   })
 }
@@ -42,7 +39,11 @@ pub fn count(chains: Int) -> Text {
   if chains >= survey.most_counted { "a trillion or more" } else { chains.with_commas() }
 }
 
-pub fn cite(documents: [Number], separator: Str) -> Text {
+pub fn alternative_count(chains: Int) -> Text {
+  if chains == 1 { "1 alternative" } else { "{count(chains)} alternatives" }
+}
+
+fn cite(documents: [Number], separator: Str) -> Text {
   documents.map(number => "D{number}").join(separator)
 }
 
