@@ -17,6 +17,15 @@
 
 .document.selected { box-shadow: 0 0 0 3px var(--tone), 0 6px 20px #00000024 }
 
+.vacant {
+  position: absolute;
+  display: flex;
+  align-items: center;
+  gap: 8px;
+  border: 1.5px dashed var(--muted-foreground);
+  border-radius: 9px;
+}
+
 .names { display: grid; flex: 1; line-height: 1.3 }
 .names small { color: var(--muted-foreground); font-size: 12px }
 

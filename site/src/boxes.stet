@@ -33,6 +33,13 @@ pub view DocumentCard(number: Number, lane: Int) {
   </button>
 }
 
+// This holds the first document's place until there is one.
+pub view VacantCard() {
+  <button class="plain vacant" style.width="{layout.card_width}px" style.height="{layout.card_height}px" on.click={editing.add_document()}>
+    <Icon name={icons.file_plus}/>"Add an earlier document"
+  </button>
+}
+
 pub view ClaimCard(box: ClaimBox, documents: [Number], findings: [Finding]) {
   content = workspace.patent.claims.get(box.number) else return
 

@@ -2,7 +2,7 @@
 import page
 import extra/gestures
 import extra/zoomable/buttons
-import ./boxes { ClaimCard, DocumentCard }
+import ./boxes { ClaimCard, DocumentCard, VacantCard }
 import ./editing
 import ./lines { Lines, Overlay }
 import ./scene
@@ -93,6 +93,7 @@ view Drawing() {
     style.transform="translate({placement.x}px, {placement.y}px) scale({placement.scale})"
   >
     <Lines plan={plan}/>
+    if plan.documents.is_empty() and not plan.boxes.is_empty() { <VacantCard/> }
     for lane, number in plan.documents key number { <DocumentCard number={number} lane={lane}/> }
     for box in plan.boxes {
       <ClaimCard

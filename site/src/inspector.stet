@@ -5,7 +5,13 @@ import ./overview { Overview }
 import ./selection
 
 pub view Inspector() {
-  <aside class="inspector" aria-label="Details" tabindex="-1">
+  task start_at_top {
+    restart on selection.chain.last(), selection.document
+
+    Window.scroll("inspector", 0, 0)
+  }
+
+  <aside id="inspector" class="inspector" aria-label="Details" tabindex="-1">
     if selection.chain.last() is some(number) {
       <ClaimPanel number={number} chain={selection.chain}/>
     } else if selection.document is some(document) {

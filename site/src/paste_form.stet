@@ -30,6 +30,7 @@ pub view PasteForm() {
   var has_tried = false
   live base = if @keeps_current { workspace.patent } else { Patent() }
   live preview = preview_of(@base, @text)
+  live doubtful = @preview.readings.filter(it => it.is_doubtful).map(it => it.number)
 
   fn save() {
     @has_tried = true
@@ -62,6 +63,11 @@ pub view PasteForm() {
       <div class="readings" role="group" aria-label="How the claims were read" tabindex="0">
         for reading in @preview.readings { <ReadClaim reading={reading}/> }
       </div>
+    }
+    if not @doubtful.is_empty() {
+      <p class="alert warning">
+        "The parents of {wording.claims(@doubtful)} may have been misread."
+      </p>
     }
   </FormDialog>
 }

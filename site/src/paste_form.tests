@@ -17,9 +17,12 @@ test "pasted claims are previewed, and then drawn as a new application" {
   expect tab.texts(css(".reading strong"))
     == ["Claim 1 is independent", "Claim 2 depends on claim 1", "Claim 3 depends on claim 1 or 2"]
   expect tab.texts(css(".reading:last-child .badge")) == ["Check its parents"]
+  expect tab.is_visible("The parents of claim 3 may have been misread.")
   tab.click("Start a new application")
   expect tab.texts(css(".feature .text")) == ["A stool", "a seat", "it folds", "a strap"]
   expect tab.count(css(".document")) == 0 and tab.count(css(".dependency")) == 3
+  tab.click("Add an earlier document")
+  expect tab.is_visible("New document")
 }
 
 test "pasted claims can be added to those that are open, if their numbers are free" {
