@@ -1,4 +1,6 @@
+import json
 import test_tabs { css, open_tab }
+import ./helpers { cascade, up_to }
 
 with test_tabs
 
@@ -57,4 +59,20 @@ test "on a phone the details go under the diagram, and nothing sticks out" {
   tab.resize(390, 800)
   expect not tab.overflows_horizontally(css("html"))
   expect tab.bounding_box(css("aside")).width == 390.0
+}
+
+test "thirty claims on any preceding claim can be wired against eight documents" {
+  set_time_limit(120s)
+  tab = open_tab("/")
+  wires = List.filled_by(30, index => up_to(8).filter(document => index % (document + 1) == 0))
+  tab.store(:local, "patent", json.encode(cascade(8, wires)))
+  tab.click("D1 discloses 2.1")
+  expect tab.texts(css("#claim-2 .finding")) == ["D1 alone"]
+  tab.click("Expand claim 30")
+  expect tab.is_visible("268,435,456 alternatives, judged separately")
+}
+
+test "clicking and typing at random breaks nothing" {
+  set_time_limit(120s)
+  open_tab("/").run_random_steps(80)
 }

@@ -1,4 +1,4 @@
-import test_tabs { css, open_tab, wait }
+import test_tabs { BoundingBox, css, open_tab, wait }
 
 with test_tabs
 
@@ -38,4 +38,40 @@ test "a pan that begins on a socket makes no wire" {
   tab.point_at("Claim diagram", 300.0, 500.0)
   tab.pointer_up()
   expect tab.count(css(".wire")) == 16
+}
+
+test "each wire runs from its document's card to a socket that's switched on" {
+  tab = open_tab("/")
+  for document in 1..=4 {
+    card = tab.bounding_box(css("#document-{document}"))
+    wires = tab.bounding_boxes(css(".wire.ink-{document}"))
+    sockets = tab.bounding_boxes(css(".socket.ink-{document}[aria-pressed=true]"))
+    expect wires.size == [5, 5, 3, 3][document - 1] and sockets.size == wires.size
+    for at, wire in wires {
+      socket = sockets[at]
+      expect (wire.y - (card.y + card.height)).abs() < 2.0
+      expect has_side_within(wire, card) and has_side_within(wire, socket)
+      expect socket.y < wire.y + wire.height < socket.y + socket.height
+    }
+  }
+}
+
+test "each link runs from its parent's outlet to its child's box" {
+  tab = open_tab("/")
+  links = tab.bounding_boxes(css(".dependency"))
+  ends = [(1, 2), (1, 3), (1, 4), (2, 5), (3, 5), (3, 6), (4, 7), (1, 8), (4, 9)]
+  for at, (parent, child) in ends {
+    reaching_over = BoundingBox {
+      ..links[at],
+      width: links[at].width + 3.0,
+      height: links[at].height + 1.0,
+    }
+
+    expect reaching_over.overlaps(tab.bounding_box(css("#claim-{parent} .outlet")))
+    expect reaching_over.overlaps(tab.bounding_box(css("#claim-{child} .heading")))
+  }
+}
+
+fn has_side_within(line: BoundingBox, box: BoundingBox) -> Bool {
+  [line.x, line.x + line.width].any(side => box.x < side < box.x + box.width)
 }
