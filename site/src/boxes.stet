@@ -35,7 +35,12 @@ pub view DocumentCard(number: Number, lane: Int) {
 
 // This holds the first document's place until there is one.
 pub view VacantCard() {
-  <button class="plain vacant" style.width="{layout.card_width}px" style.height="{layout.card_height}px" on.click={editing.add_document()}>
+  <button
+    class="plain vacant"
+    style.width="{layout.card_width}px"
+    style.height="{layout.card_height}px"
+    on.click={editing.add_document()}
+  >
     <Icon name={icons.file_plus}/>"Add an earlier document"
   </button>
 }

@@ -42,13 +42,14 @@ pub fn ClaimDraft.content(self) -> Claim {
 
 // Puts text on one line, with single spaces between its words.
 pub fn tidy(text: Str) -> Text {
-  var line = ""
+  var line = "", follows_space = false
   for letter in unicode.trim(text).chars {
     if not letter.is_space() {
+      if follows_space { line.add(" ") }
       line.push_char(letter)
-    } else if not line.ends_with(" ") {
-      line.add(" ")
     }
+
+    follows_space = letter.is_space()
   }
 
   line

@@ -23,7 +23,7 @@ pub view ClaimForm(first_number: Number, first: Claim, is_new: Bool) {
       return
     }
 
-    current: Claim? = workspace.patent.claims.get(first_number)
+    current: Claim? = copy workspace.patent.claims.get(first_number)
     if not is_new and current != @last_seen {
       @last_seen = current
       @draft.keep_wires_from(workspace.patent.document_numbers())

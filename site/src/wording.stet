@@ -22,7 +22,7 @@ fn tallies(alternatives: [Alternative]) -> List<Finding> {
   Coverage.all.filter_map(coverage => {
     alike = survey.with_coverage(alternatives, coverage)
     text = "{coverage.label}: {alternative_count(survey.total(alike))}"
-    alike.first().map(it => Finding { chain: it.chain, coverage, text })
+    some(Finding { chain: (try alike.first()).chain, coverage, text })
   })
 }
 
