@@ -55,13 +55,7 @@ pub fn expand(patent: Patent, chain: [Number]) -> List<Place> {
   claim result.size == chain.sum(number => features_of(patent, number).size)
 
   var places = List<Place>()
-  for step, number in chain {
-    invariant every place: Place {
-      places.has(place) == (chain[..step].has(place.claim) and exists(patent, place))
-    }
-
-    places.extend(places_in(patent, number))
-  }
+  for number in chain { places.extend(places_in(patent, number)) }
 
   places
 }

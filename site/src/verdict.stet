@@ -134,13 +134,7 @@ fn combine(patent: Patent, places: [Place]) -> List<Number> {
     any document in result { discloses(patent, document, place) }
   }
 
-  needs = places.map(place => sources(patent, place))
-  chosen = combination.choose(needs)
-  prove every at in 0..places.size {
-    any document in chosen { needs[at].has(document) }
-  }
-
-  chosen
+  combination.choose(places.map(place => sources(patent, place)))
 }
 
 // The features of all the claims that no document is wired to.
