@@ -219,3 +219,12 @@ pub fn agreed_coverage(alternatives: [Alternative]) -> Coverage? {
   first = (try alternatives.first()).outcome.coverage()
   if alternatives.all(it => it.outcome.coverage() == first) { first } else { none }
 }
+
+// An applicant is never told that one document covers a claim while any of its chains stands clear.
+pub proof fn never_overstates(found: Survey, patent: Patent, chain: [Number]) {
+  require is_whole(found, patent) and is_chain(patent, chain)
+  require every document: Number { not verdict.covers(patent, document, chain) }
+  claim agreed_coverage(found[chain[chain.size - 1]]) != Coverage.single
+
+  misses_no_chain(found, patent, chain)
+}

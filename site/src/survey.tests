@@ -50,3 +50,12 @@ test "a count stops at its limit" {
 test "it gives up on a tangle that would hang the page" {
   expect survey(tangle()) fails TooTangled {}
 }
+
+test "every chain can be selected" (sketches: List<Sketch>) {
+  patent = patent_of(sketches)
+  for number in patent.claim_numbers() {
+    for chain in every_chain(patent, number) {
+      expect expansion.chain_to(patent, number, chain) == chain
+    }
+  }
+}
