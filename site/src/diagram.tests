@@ -75,3 +75,12 @@ test "each link runs from its parent's outlet to its child's box" {
 fn has_side_within(line: BoundingBox, box: BoundingBox) -> Bool {
   [line.x, line.x + line.width].any(side => box.x < side < box.x + box.width)
 }
+
+test "Show all brings back what zooming in pushed out of view" {
+  tab = open_tab("/")
+  canvas = tab.bounding_box("Claim diagram")
+  tab.click("Zoom in")
+  expect not tab.bounding_box("D4 discloses 9.2").overlaps(canvas)
+  tab.click("Show all")
+  expect tab.bounding_box("D4 discloses 9.2").overlaps(canvas)
+}

@@ -19,6 +19,7 @@ test "the coverage chart scores each document against each alternative" {
     "8 Stacking 1 › 8 D2 alone 3 of 4 4 of 4 0 of 4 1 of 4",
     "9 Frost guard 1 › 4 › 9 9.2 unfound 3 of 7 3 of 7 3 of 7 2 of 7",
   ]
+  expect tab.texts(css(".whole")) == ["3 of 3", "3 of 3", "4 of 4", "4 of 4", "5 of 5", "4 of 4"]
   tab.click("D1 + D2 combined")
   expect tab.texts(css(".chain h4")) == ["From claim 1", "From claim 3", "Claim 5's own"]
 }
@@ -57,4 +58,18 @@ test "the feature chart has each passage and heir, and its cells make wires" {
   expect tab.texts(css("tr:has(.is-unfound) b:not(.pill)")) == ["6.1", "9.2"]
   tab.click("D3 discloses 9.2")
   expect tab.texts(css("tr:has(.is-unfound) b:not(.pill)")) == ["6.1"]
+}
+
+test "each chart can be filtered down to what's unfound" {
+  tab = open_tab("/")
+  for (chart, filter, choice, first_cells) in [
+    ("Coverage chart", "Verdict", "Feature unfound", "6 9"),
+    ("Feature chart", "Status", "Unfound", "6.1 9.2"),
+  ] {
+    tab.click(chart)
+    tab.click("Filter by {filter}")
+    tab.click(css(".chart label", showing: choice))
+    tab.press("escape")
+    expect tab.texts(css("tbody tr > :first-child")).join(" ") == first_cells
+  }
 }
