@@ -68,12 +68,31 @@ pub fn Patent.children(self, parent: Number) -> List<Number> {
   @claim_numbers().filter(number => @claims[number].parents.has(parent))
 }
 
+// The claim's parents are earlier claims of the patent, and its wires run from its documents.
+pub spec fn fits(patent: Patent, number: Number, content: Claim) -> Bool {
+  (every parent in content.parents { parent < number and patent.claims.has(parent) })
+    and (every feature in content.features {
+      every document, _ in feature.wires { patent.documents.has(document) }
+    })
+}
+
+pub spec fn holds(patent: Patent, number: Number, content: Claim) -> Bool {
+  patent.claims.has(number) and identical(patent.claims[number], content)
+}
+
+pub spec fn differs_only_in_claim(was: Patent, now: Patent, number: Number) -> Bool {
+  now.title == was.title
+    and identical(now.documents, was.documents)
+    and (every other: Number {
+      other == number or identical(now.claims.get(other), was.claims.get(other))
+    })
+}
+
 // Adds a claim, or replaces the one that has this number.
 pub fn Patent.put_claim(edit self, number: Number, content: Claim) {
-  claim if fails { identical(self, old self) } else { @claims.get(number) == content }
-  claim every other: Number {
-    other == number or @claims.get(other) == (old @claims).get(other)
-  }
+  claim succeeds == fits(old self, number, content)
+  claim if fails { identical(self, old self) } else { holds(self, number, content) }
+  claim differs_only_in_claim(old self, self, number)
 
   for parent in content.parents {
     if parent >= number { fail Refusal.parent_not_earlier(parent, number) }
@@ -88,20 +107,56 @@ pub fn Patent.put_claim(edit self, number: Number, content: Claim) {
 }
 
 pub fn Patent.remove_claim(edit self, number: Number) {
+  claim fails == any _, claim in old @claims { claim.parents.has(number) }
   claim if fails { identical(self, old self) } else { not @claims.has(number) }
+  claim differs_only_in_claim(old self, self, number)
 
   if @claims.any((_, claim) => claim.parents.has(number)) { fail Refusal.has_dependents(number) }
   @claims.swap_remove(number)
 }
 
+pub spec fn keeps_other_documents(was: Patent, now: Patent, number: Number) -> Bool {
+  every other: Number {
+    other == number or now.documents.get(other) == was.documents.get(other)
+  }
+}
+
+// The feature has the same words, and every other document's wire with its passage.
+pub spec fn differs_only_in_wire(was: Feature, now: Feature, document: Number) -> Bool {
+  now.text == was.text
+    and (every other: Number {
+      other == document or now.wires.get(other) == was.wires.get(other)
+    })
+}
+
+// It has the same claims, which have lost this document's wires and nothing else.
+pub spec fn loses_only_wires(was: Patent, now: Patent, document: Number) -> Bool {
+  (every number: Number { now.claims.has(number) == was.claims.has(number) })
+    and (every number, claim in now.claims { is_unwired(was.claims[number], claim, document) })
+}
+
+spec fn is_unwired(was: Claim, now: Claim, document: Number) -> Bool {
+  now.title == was.title
+    and identical(now.parents, was.parents)
+    and now.features.size == was.features.size
+    and (every index, feature in now.features {
+      not feature.wires.has(document)
+        and differs_only_in_wire(was.features[index], feature, document)
+    })
+}
+
 // Adds a document, or renames the one that has this number.
 pub fn Patent.put_document(edit self, number: Number, document: Document) {
+  claim @documents.get(number) == document and keeps_other_documents(old self, self, number)
+  claim @title == old @title and identical(@claims, old @claims)
+
   @documents[number] = document
 }
 
 // Removes a document, and every wire that runs from it.
 pub fn Patent.remove_document(edit self, document: Number) {
-  claim not @documents.has(document)
+  claim not @documents.has(document) and keeps_other_documents(old self, self, document)
+  claim @title == old @title and loses_only_wires(old self, self, document)
 
   var unwired = Map<Number, Claim>()
   for number, claim in @claims {
@@ -109,12 +164,7 @@ pub fn Patent.remove_document(edit self, document: Number) {
       unwired.has(done) == (@claims.has(done) and not _rest.has(done))
     }
 
-    invariant every done, kept in unwired {
-      identical(kept.parents, @claims[done].parents)
-        and (every feature in kept.features {
-          every cited, _ in feature.wires { cited != document and @documents.has(cited) }
-        })
-    }
+    invariant every done, kept in unwired { is_unwired(@claims[done], kept, document) }
 
     unwired[number] = claim.without_document(document)
   }
@@ -124,6 +174,8 @@ pub fn Patent.remove_document(edit self, document: Number) {
 }
 
 fn Claim.without_document(self, document: Number) -> Claim {
+  claim is_unwired(self, result, document)
+
   features = @features.map(feature => {
     Feature { ..feature, wires: feature.wires.filter((cited, _) => cited != document) }
   })

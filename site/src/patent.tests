@@ -26,6 +26,17 @@ test "a removed document takes its wires with it" {
   expect patent.put_claim(1, wired) fails Refusal.no_such_document
 }
 
+test "removing a claim or a document that was just added leaves the rest as it was" {
+  var patent = two_claims(), content = copy patent.claims[1]
+  patent.put_document(2, Document { title: "Bench" })
+  content.features[0].wires[2] = "page 4"
+  patent.put_claim(1, content)
+  patent.put_claim(2, content)
+  patent.remove_claim(2)
+  patent.remove_document(2)
+  expect patent == two_claims()
+}
+
 test "saved text reads back, unless it has a loop or a loose wire" {
   text = json.encode(two_claims())
   expect json.try_decode<Patent>(text) == two_claims()
