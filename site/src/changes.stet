@@ -1,4 +1,5 @@
 // Everything that a person can do to a patent. Each change is one step for Undo.
+import ./change_rules { is_allowed, is_done }
 import ./expansion { Place }
 import ./patent { Claim, Document, Feature, Number, Patent, Refusal, max_number }
 
@@ -18,12 +19,13 @@ pub type Change =
 
 // This returns a new patent, so a change that's refused halfway leaves nothing half done.
 pub fn after(take patent: Patent, change: Change) -> Patent {
+  claim succeeds == is_allowed(old patent, change)
+  claim if succeeds { is_done(old patent, result, change) }
+
   match change {
     :replace(other) => patent = other
     :retitle(title) => patent.title = title
-    :add_claims(claims) => for (number, content) in claims {
-      add_claim(edit patent, number, content)
-    }
+    :add_claims(claims) => add_claims(edit patent, claims)
     :revise_claim(was, number, content) => revise_claim(edit patent, was, number, content)
     :delete_claim(number) => hand_over(edit patent, number, claim_at(patent, number).parents.keys())
     :link(parent, child) => edit_claim(edit patent, child, it => { it.parents.add(parent) })
@@ -46,6 +48,13 @@ pub fn after(take patent: Patent, change: Change) -> Patent {
 
 // The number after the highest, or else the first that's free.
 pub fn next_number(taken: [Number]) -> Number? {
+  // A new document would overwrite one whose number it was given.
+  claim if result is some(next) {
+    not taken.has(next)
+  } else {
+    every number: Number { taken.has(number) }
+  }
+
   if Number.of((taken.max() else 0) + 1) is some(next) { return next }
   for number in 1..=max_number {
     if not taken.has(number) { return number }
@@ -72,6 +81,18 @@ fn edit_feature(edit patent: Patent, place: Place, change: fn(edit Feature)) {
   })
 }
 
+fn add_claims(edit patent: Patent, claims: [(Number, Claim)]) {
+  claim succeeds == change_rules.can_add(old patent, claims)
+  claim if succeeds { change_rules.adds(old patent, patent, claims) }
+
+  for at, (number, content) in claims {
+    invariant change_rules.can_add(old patent, claims[..at])
+    invariant change_rules.adds(old patent, patent, claims[..at])
+
+    add_claim(edit patent, number, content)
+  }
+}
+
 fn add_claim(edit patent: Patent, number: Number, content: Claim) {
   if patent.claims.has(number) { fail Refusal.number_taken(number) }
   patent.put_claim(number, content)
@@ -86,11 +107,36 @@ fn revise_claim(edit patent: Patent, was: Number, number: Number, content: Claim
 // Removes a claim, and has its children depend on the `heirs` in its place. If they were just cut
 // loose they'd lose all that they inherit, and could seem to be covered when they aren't.
 fn hand_over(edit patent: Patent, number: Number, heirs: [Number]) {
-  for child in patent.children(number) {
+  proved require every heir in heirs { patent.claims.has(heir) and heir != number }
+  claim succeeds == every child, claim in old patent.claims {
+    if claim.parents.has(number) {
+      every heir in heirs { heir < child }
+    }
+  }
+
+  claim if succeeds { change_rules.hands_over(old patent, patent, number, heirs) }
+
+  children = patent.children(number)
+  for at, child in children {
+    invariant patent.title == old patent.title and identical(patent.documents, old patent.documents)
+    invariant every other: Number { patent.claims.has(other) == (old patent).claims.has(other) }
+    invariant every other, was in old patent.claims {
+      if children[..at].has(other) {
+        change_rules.is_reparented(was, patent.claims[other], number, heirs)
+          and (every heir in heirs { heir < other })
+      } else {
+        identical(patent.claims[other], was)
+      }
+    }
+
     edit_claim(edit patent, child, it => {
       it.parents.swap_remove(number)
       it.parents.extend(heirs)
     })
+  }
+
+  prove every other, claim in patent.claims { not claim.parents.has(number) } by {
+    prove children.has(other) == (old patent).claims[other].parents.has(number)
   }
 
   patent.remove_claim(number)

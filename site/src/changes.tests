@@ -10,6 +10,22 @@ test "a deleted claim's children go on inheriting from its parents" {
   expect parents(patent, 5) == [1, 2] and parents(patent, 6) == [1]
 }
 
+test "deleting an independent claim ends the alternatives that began with it" {
+  patent = after(after(plant_pot, :unlink(1, 3)), :delete_claim(3))
+  expect parents(patent, 5) == [2] and parents(patent, 6).is_empty()
+}
+
+test "added claims may depend on those before them, but can't share a number" {
+  child = Claim { parents: Set.of([10]) }
+  expect after(plant_pot, :add_claims([(10, Claim {}), (11, child)])).children(10) == [11]
+  expect after(plant_pot, :add_claims([(11, child), (10, Claim {})])) fails Refusal.no_such_claim(
+    10
+  )
+  expect after(plant_pot, :add_claims([(10, Claim {}), (10, Claim {})])) fails Refusal.number_taken(
+    10
+  )
+}
+
 test "a renumbered claim keeps its children and its wires" {
   with_gap = after(plant_pot, :delete_claim(6))
   patent = after(with_gap, :revise_claim(4, 6, plant_pot.claims[4]))

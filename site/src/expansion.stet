@@ -28,7 +28,7 @@ spec fn is_linked(patent: Patent, chain: [Number]) -> Bool {
     and (every step in 1..chain.size { patent.claims[chain[step]].parents.has(chain[step - 1]) })
 }
 
-spec fn exists(patent: Patent, place: Place) -> Bool {
+pub spec fn exists(patent: Patent, place: Place) -> Bool {
   patent.claims.has(place.claim) and place.index < patent.claims[place.claim].features.size
 }
 

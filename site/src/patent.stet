@@ -65,6 +65,10 @@ pub fn Patent.document_numbers(self) -> List<Number> { @documents.keys().sorted(
 
 // The claims that name this one as a parent.
 pub fn Patent.children(self, parent: Number) -> List<Number> {
+  claim every number: Number {
+    result.has(number) == (@claims.has(number) and @claims[number].parents.has(parent))
+  }
+
   @claim_numbers().filter(number => @claims[number].parents.has(parent))
 }
 
