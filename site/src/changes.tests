@@ -1,7 +1,43 @@
 import ./example { plant_pot }
+import ./helpers { Sketch, every_chain, scattered }
 
 fn parents(patent: Patent, number: Number) -> List<Number> {
   patent.claims[number].parents.keys().sorted()
+}
+
+// The words of each of a claim's alternatives, with all that it inherits.
+fn readings(patent: Patent, chains: [List<Number>]) -> Set<List<Text>> {
+  Set.of(chains.map(chain => chain.flat_map(it => patent.claims[it].features).map(it => it.text)))
+}
+
+test "a claim reads as it did, less the deleted claim's features" (sketches: List<Sketch>) {
+  was = scattered(sketches)
+  for gone, content in was.claims {
+    if content.parents.is_empty() { continue }
+    now = after(was, :delete_claim(gone))
+    expect now.claim_numbers() == was.claim_numbers().filter(it => it != gone)
+    for number, _ in now.claims {
+      shortened = every_chain(was, number).map(chain => chain.filter(it => it != gone))
+      expect readings(now, every_chain(now, number)) == readings(was, shortened)
+    }
+  }
+}
+
+test "every claim reads as it did once another is renumbered" (
+  sketches: List<Sketch>,
+  is_later: Bool,
+) {
+  was = scattered(sketches)
+  for former, content in was.claims {
+    moved = Number(if is_later { former + 5 } else { former - 5 })
+    now = after(was, :revise_claim(former, moved, content))
+    for number, _ in was.claims {
+      chains = every_chain(now, if number == former { moved } else { number })
+      expect readings(now, chains) == readings(was, every_chain(was, number))
+    }
+
+    expect after(now, :revise_claim(moved, former, content)) == was
+  }
 }
 
 test "a deleted claim's children go on inheriting from its parents" {

@@ -1,3 +1,4 @@
+import ./expansion { Chain }
 import ./patent { Claim, Document, Feature, Number, Patent }
 
 // A claim to generate. The bits of `parents` choose among the first eight claims, and those of each
@@ -14,6 +15,38 @@ pub fn patent_of(sketches: [Sketch]) -> Patent {
   }
 
   patent
+}
+
+// The same claims as `patent_of`, as a long session might leave them. Every number is ten times as
+// large, nothing is stored in order, and each feature has its own words and passages.
+pub fn scattered(sketches: [Sketch]) -> Patent {
+  plain = patent_of(sketches)
+  var patent = Patent("Scattered")
+  for number in reverse plain.document_numbers() {
+    patent.put_document(number * 10, plain.documents[number])
+  }
+
+  for number in reverse plain.claim_numbers() { patent.put_claim(number * 10, Claim {}) }
+
+  for number, claim in plain.claims {
+    features = List.filled_by(claim.features.size, index => {
+      text = "part {number}-{index}"
+      wires = claim.features[index].wires.map((cited, _) => (Number(cited * 10), "{text} in {cited}"))
+      Feature { text, wires: Map.of_pairs(wires.reversed()) }
+    })
+
+    parents = Set.of(claim.parents.map(parent => Number(parent * 10)).reversed())
+    patent.put_claim(number * 10, Claim { title: "Claim {number}", parents, features })
+  }
+
+  patent
+}
+
+// The slow model lists every chain, however many there are.
+pub fn every_chain(patent: Patent, number: Number) -> List<Chain> {
+  parents = patent.claims[number].parents.keys().sorted()
+  if parents.is_empty() { return [[number]] }
+  parents.flat_map(parent => every_chain(patent, parent)).map(above => above + [number])
 }
 
 // Claims that each have one feature, with the given wires, and depend on any preceding claim.

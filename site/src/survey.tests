@@ -1,12 +1,5 @@
 import ./example { plant_pot }
-import ./helpers { Sketch, cascade, patent_of, tangle }
-
-// The slow model lists every chain, however many there are.
-fn every_chain(patent: Patent, number: Number) -> List<Chain> {
-  parents = patent.claims[number].parents.keys().sorted()
-  if parents.is_empty() { return [[number]] }
-  parents.flat_map(parent => every_chain(patent, parent)).map(above => above + [number])
-}
+import ./helpers { Sketch, cascade, every_chain, patent_of, tangle }
 
 fn compare_with_model(patent: Patent) {
   found = survey(patent)
