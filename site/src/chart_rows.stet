@@ -35,8 +35,21 @@ pub fn coverage_rows(patent: Patent, found: Survey) -> List<CoverageRow> {
 }
 
 pub fn feature_entries(patent: Patent) -> List<FeatureEntry> {
+  // Every feature has an entry, which calls it unfound just when the overview does.
+  claim every place: Place {
+    expansion.exists(patent, place) == any it in result { it.place == place }
+  }
+
+  claim every it in result { it.is_found == not verdict.is_unfound(patent, it.place) }
+
   var entries = List<FeatureEntry>()
-  for position, place in expand(patent, patent.claim_numbers()) {
+  places = expand(patent, patent.claim_numbers())
+  for position, place in places {
+    invariant entries.size == position
+    invariant every at, it in entries {
+      it.place == places[at] and it.is_found == not verdict.is_unfound(patent, it.place)
+    }
+
     feature = feature_at(patent, place) else continue
     heirs = wording.ranges(heirs_of(patent, place.claim))
     is_found = not feature.wires.is_empty()

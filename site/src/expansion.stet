@@ -32,11 +32,18 @@ pub spec fn exists(patent: Patent, place: Place) -> Bool {
   patent.claims.has(place.claim) and place.index < patent.claims[place.claim].features.size
 }
 
+// They're listed as they're numbered, and none is listed twice.
+pub spec fn are_in_order(places: [Place]) -> Bool {
+  places.strictly_sorted((a, b) => a.claim < b.claim or (a.claim == b.claim and a.index < b.index))
+}
+
 // A claim's own features, without any that it inherits.
 pub fn places_in(patent: Patent, number: Number) -> List<Place> {
   claim every place: Place {
     result.has(place) == (place.claim == number and exists(patent, place))
   }
+
+  claim are_in_order(result)
 
   places = List.filled_by(features_of(patent, number).size, index => Place { claim: number, index })
   prove every place: Place {
@@ -53,9 +60,18 @@ pub fn expand(patent: Patent, chain: [Number]) -> List<Place> {
   }
 
   claim result.size == chain.sum(number => features_of(patent, number).size)
+  claim if chain.strictly_sorted((a, b) => a < b) { are_in_order(result) }
 
   var places = List<Place>()
-  for number in chain { places.extend(places_in(patent, number)) }
+  for at, number in chain {
+    invariant every place: Place {
+      places.has(place) == (chain[..at].has(place.claim) and exists(patent, place))
+    }
+
+    invariant if chain.strictly_sorted((a, b) => a < b) { are_in_order(places) }
+
+    places.extend(places_in(patent, number))
+  }
 
   places
 }

@@ -31,7 +31,8 @@ pub fn scattered(sketches: [Sketch]) -> Patent {
   for number, claim in plain.claims {
     features = List.filled_by(claim.features.size, index => {
       text = "part {number}-{index}"
-      wires = claim.features[index].wires.map((cited, _) => (Number(cited * 10), "{text} in {cited}"))
+      wires =
+        claim.features[index].wires.map((cited, _) => (Number(cited * 10), "{text} in {cited}"))
       Feature { text, wires: Map.of_pairs(wires.reversed()) }
     })
 

@@ -22,3 +22,17 @@ test "a claim with alternatives counts as covered only once each of them is" {
   tab.click("Expand claim 5")
   expect tab.texts(css(".alternatives .finding")) == ["Via 2: D1 alone", "Via 3: D2 alone"]
 }
+
+test "the unfound features follow the wires, and stay in order once a claim is deleted" {
+  tab = open_tab("/")
+  tab.click("Claim 2: Level float")
+  tab.click("Delete")
+  tab.click("D3 discloses 4.2")
+  expect tab.texts(css(".missing")) == [
+    "4.2 a pump that runs when the soil is dry",
+    "6.1 a flap that keeps insects out of the tube",
+    "9.2 the pump empties the reservoir before a frost",
+  ]
+  for label in ["4.2", "6.1", "9.2"] { tab.click("D1 discloses {label}") }
+  expect tab.count(css(".missing")) == 0 and tab.is_visible("There are none.")
+}

@@ -59,7 +59,11 @@ pub Patent is Json
 
 pub fn Patent.new(title: Str = "") -> Patent { Patent { title, claims: Map(), documents: Map() } }
 
-pub fn Patent.claim_numbers(self) -> List<Number> { @claims.keys().sorted() }
+pub fn Patent.claim_numbers(self) -> List<Number> {
+  claim result.strictly_sorted((a, b) => a < b)
+
+  @claims.keys().sorted()
+}
 
 pub fn Patent.document_numbers(self) -> List<Number> { @documents.keys().sorted() }
 

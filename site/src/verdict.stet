@@ -49,6 +49,11 @@ pub spec fn is_all_found(patent: Patent, chain: [Number]) -> Bool {
   }
 }
 
+pub spec fn is_unfound(patent: Patent, place: Place) -> Bool {
+  expansion.exists(patent, place)
+    and patent.claims[place.claim].features[place.index].wires.is_empty()
+}
+
 pub spec fn coverage_of(patent: Patent, chain: [Number]) -> Coverage {
   if not has_features(patent, chain) { return :blank }
   if not is_all_found(patent, chain) { return :unfound }
@@ -139,7 +144,26 @@ fn combine(patent: Patent, places: [Place]) -> List<Number> {
 
 // The features of all the claims that no document is wired to.
 pub fn unfound_features(patent: Patent) -> List<Place> {
+  claim every place: Place { result.has(place) == is_unfound(patent, place) }
+  claim expansion.are_in_order(result)
+
   expand(patent, patent.claim_numbers()).filter(place => sources(patent, place).is_empty())
+}
+
+// An examiner is never told that the search is over while a claim still has a feature unfound.
+pub proof fn hides_no_gap(patent: Patent, chain: [Number]) {
+  require coverage_of(patent, chain) == :unfound
+  claim if unfound_features(patent) returns listed {
+    any place in listed { chain.has(place.claim) }
+  }
+
+  if unfound_features(patent) returns listed and not listed.any(it => chain.has(it.claim)) {
+    prove every number in chain {
+      every index, feature in features_of(patent, number) { not feature.wires.is_empty() }
+    } by {
+      prove not listed.has(Place { claim: number, index })
+    }
+  }
 }
 
 // Whether a document is wired to all of a claim's own features.
