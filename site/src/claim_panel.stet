@@ -4,9 +4,10 @@ import ./editing
 import ./expansion { Place, expand, feature_at, places_in }
 import ./marks { CoverageIcon, DocumentTag, FindingButton, IconButton, Reach }
 import ./patent { Number }
+import ./reach
 import ./selection
 import ./survey
-import ./verdict { discloses, judge, sources }
+import ./verdict { judge, sources }
 import ./wording
 import ./workspace
 
@@ -32,7 +33,7 @@ pub view ClaimPanel(number: Number, chain: [Number]) {
   if not places.is_empty() and not workspace.patent.documents.is_empty() {
     <h3>"What each document lacks"</h3>
     for document in workspace.patent.document_numbers() {
-      <Shortfall document={document} places={places}/>
+      <Shortfall document={document} chain={chain}/>
     }
   }
 }
@@ -110,14 +111,14 @@ view Included(place: Place) {
   </div>
 }
 
-view Shortfall(document: Number, places: [Place]) {
-  lacking = places.filter(place => not discloses(workspace.patent, document, place))
+view Shortfall(document: Number, chain: [Number]) {
+  comparison = reach.compare(workspace.patent, document, chain)
 
   <div class="shortfall">
     <DocumentTag document={document}/>
-    <Reach document={document} disclosed={places.map(place => not lacking.has(place))}/>
+    <Reach document={document} disclosed={comparison.disclosed}/>
     <small>
-      if lacking.is_empty() { <b>"nothing"</b> } else { {wording.labels(lacking)} }
+      if comparison.is_whole { <b>"nothing"</b> } else { {wording.labels(comparison.lacking)} }
     </small>
   </div>
 }

@@ -1,11 +1,11 @@
 // Charts each alternative of each claim against each document.
 import extra/data_table { Column, DataTable, FilterOption, column }
 import ./chart_rows { CoverageRow, coverage_rows }
-import ./expansion { expand }
 import ./marks { FindingButton, Reach }
 import ./patent { Number }
+import ./reach
 import ./selection
-import ./verdict { Coverage, discloses, judge }
+import ./verdict { Coverage, judge }
 import ./wording { Finding }
 import ./workspace
 
@@ -63,12 +63,10 @@ view Cell(row: CoverageRow, field: Str) {
 }
 
 view Score(chain: [Number], document: Number) {
-  disclosed =
-    expand(workspace.patent, chain).map(place => discloses(workspace.patent, document, place))
-  found = disclosed.count(it => it)
+  comparison = reach.compare(workspace.patent, document, chain)
 
-  <span class="score" class.whole={found > 0 and found == disclosed.size}>
-    <Reach document={document} disclosed={disclosed}/>
-    <small>"{found} of {disclosed.size}"</small>
+  <span class="score" class.whole={comparison.is_whole}>
+    <Reach document={document} disclosed={comparison.disclosed}/>
+    <small>"{comparison.found} of {comparison.disclosed.size}"</small>
   </span>
 }

@@ -21,6 +21,10 @@ pub spec fn is_chain(patent: Patent, chain: [Number]) -> Bool {
   is_linked(patent, chain) and patent.claims[chain[0]].parents.is_empty()
 }
 
+pub spec fn leads_to(patent: Patent, chain: [Number], number: Number) -> Bool {
+  is_chain(patent, chain) and chain.last() == number
+}
+
 // Each claim in the list is a parent of the next.
 spec fn is_linked(patent: Patent, chain: [Number]) -> Bool {
   chain.size > 0

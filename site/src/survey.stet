@@ -26,7 +26,7 @@ pub data Alternative { chain: Chain, outcome: Outcome, count: Int = 1 }
 // Each claim's alternatives.
 pub type Survey = Map<Number, List<Alternative>>
 
-spec fn are_sound(alternatives: [Alternative], patent: Patent, number: Number) -> Bool {
+pub spec fn are_sound(alternatives: [Alternative], patent: Patent, number: Number) -> Bool {
   every it in alternatives {
     is_chain(patent, it.chain)
       and it.chain.last() == number
@@ -62,7 +62,7 @@ spec fn go_on_from(
   }
 }
 
-spec fn is_whole(found: Survey, patent: Patent) -> Bool {
+pub spec fn is_whole(found: Survey, patent: Patent) -> Bool {
   every number, _ in patent.claims {
     found.has(number) and are_whole(found[number], patent, number, found)
   }
@@ -75,10 +75,12 @@ pub fn survey(patent: Patent) -> Survey {
   }
 
   claim if succeeds { is_whole(result, patent) }
+  claim if succeeds { result.keys() == patent.claim_numbers() }
 
   var found: Survey = Map()
   numbers = patent.claim_numbers()
   for at, number in numbers {
+    invariant found.keys() == numbers[..at]
     invariant every done: Number { found.has(done) == numbers[..at].has(done) }
     invariant every done, alternatives in found { are_whole(alternatives, patent, done, found) }
     invariant every done, alternatives in found { are_sound(alternatives, patent, done) }

@@ -1,6 +1,7 @@
 // Puts verdicts, chains and counts into words.
 import ./expansion { Place }
 import ./patent { Number, Patent }
+import ./reach { Extent, extent_of }
 import ./survey { Alternative, Survey }
 import ./verdict { Coverage, Verdict, judge }
 
@@ -72,9 +73,7 @@ pub fn labels(places: [Place]) -> Text { places.map(place => place.label()).join
 
 // Says which claims a document covers by itself.
 pub fn extent(found: Survey, document: Number) -> Text {
-  touched = found.filter((_, all) => all.any(it => it.outcome.is_covered_by(document)))
-  wholly = touched.filter((_, all) => all.all(it => it.outcome.is_covered_by(document))).keys()
-  partly = touched.keys().filter(number => not wholly.has(number))
+  Extent { wholly, partly } = extent_of(found, document)
   covered = match (wholly, partly) {
     ([], []) => "no claim"
     (_, []) => claims(wholly)
