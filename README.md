@@ -66,7 +66,8 @@ These are only tested.
   verdict and the same covering documents share a row, which shows one of them. Any chain can still
   be expanded, by picking a parent at each fork. Counts stop at a trillion.
 - A change or a file that would give one claim over 2,100 such rows is refused, so that the page
-  can't hang on it. That takes at least twelve documents that each cover an independent claim.
+  can't hang on it. That takes at least twelve documents that each lack no feature of some
+  independent claim. Any twelve will do if an independent claim has no features.
 - The browser keeps one application. A reload, or a change in another tab, clears Undo.
 
 ## The code

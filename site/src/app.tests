@@ -73,6 +73,21 @@ test "thirty claims on any preceding claim can be wired against eight documents"
   expect tab.is_visible("268,435,456 alternatives, judged separately")
 }
 
+test "thirty claims can be wired when every set of eleven documents covers a different chain" {
+  set_time_limit(120s)
+  tab = open_tab("/")
+  wires = List.filled_by(30, index => up_to(11).filter(document => document != index))
+  tab.store(:local, "patent", json.encode(cascade(11, wires)))
+
+  // Only the 2^17 chains that go through all of claims 2 to 12 need a combination. Once D1 lacks
+  // claim 30's feature, so do as many again that skip claim 2.
+  expect tab.texts(css("#claim-30 .is-combined")) == ["Combination only: 131,072 alternatives"]
+  tab.click("Expand claim 30")
+  tab.click("D1 discloses 30.1")
+  expect tab.texts(css("#claim-30 .finding"))
+    == ["One document: 268,173,312 alternatives", "Combination only: 262,144 alternatives"]
+}
+
 test "clicking and typing at random breaks nothing" {
   set_time_limit(120s)
   open_tab("/").run_random_steps(80)

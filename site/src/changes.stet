@@ -21,6 +21,7 @@ pub type Change =
 pub fn after(take patent: Patent, change: Change) -> Patent {
   claim succeeds == is_allowed(old patent, change)
   claim if succeeds { is_done(old patent, result, change) }
+  claim never panics
 
   match change {
     :replace(other) => patent = other

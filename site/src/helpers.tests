@@ -63,6 +63,23 @@ pub fn cascade(document_count: Int, wires: [List<Number>]) -> Patent {
   patent
 }
 
+// Every document has claim 1's feature, and each lacks that of a different dependent claim. So no
+// two chains are covered by the same documents, and the last claim has half of all those sets.
+pub fn thicket(document_count: Int) -> Patent {
+  documents = up_to(document_count)
+  cascade(
+    document_count,
+    List.filled_by(document_count + 1, index => documents.filter(it => it != index)),
+  )
+}
+
+// Claim 20 has 2,048 + 32 + 16 + 4 different outcomes, which is just as many as are allowed.
+pub fn brimful() -> Patent {
+  var patent = thicket(12)
+  patent.put_claim(20, Claim { parents: Set.of([13, 7, 6, 4]) })
+  patent
+}
+
 // Twelve documents, each of which lacks the feature of a different dependent claim.
 pub fn tangle() -> Patent {
   cascade(12, List.filled_by(14, index => up_to(12).filter(document => document != index)))

@@ -65,7 +65,11 @@ pub fn Patent.claim_numbers(self) -> List<Number> {
   @claims.keys().sorted()
 }
 
-pub fn Patent.document_numbers(self) -> List<Number> { @documents.keys().sorted() }
+pub fn Patent.document_numbers(self) -> List<Number> {
+  claim result.strictly_sorted((a, b) => a < b)
+
+  @documents.keys().sorted()
+}
 
 // The claims that name this one as a parent.
 pub fn Patent.children(self, parent: Number) -> List<Number> {

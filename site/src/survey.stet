@@ -3,10 +3,12 @@
 // Claims that each depend on "any preceding claim" double their chains with every claim, so thirty
 // of them have half a billion. Where a claim has too many to list, those that come out the same are
 // counted together. They stay alike whatever is added to them, so no verdict is lost that way.
-import ./expansion { Chain, is_chain }
+import ./expansion { Chain, is_chain, leads_to }
 import ./outcome { Outcome, describes, outcome_after }
 import ./patent { Number, Patent }
 import ./verdict { Coverage }
+
+part proofs/survey
 
 // A claim with up to this many alternatives has each of them listed.
 pub const most_listed = 12
@@ -14,24 +16,27 @@ pub const most_listed = 12
 // Counts stop here, and are then shown as "at least" this many.
 pub const most_counted = 1_000_000_000_000
 
-// Past this many different outcomes for one claim, the page would hang. It takes a dozen documents
-// that each cover an independent claim, and each a different part of what's below it.
+// Past this many different outcomes for one claim, the page would hang.
 const most_outcomes = 2100
 
 pub data TooTangled {}
 
+pub type Count = Int where 0 <= it <= most_counted
+
 // `chain` stands for `count` chains in all, which have the same outcome.
-pub data Alternative { chain: Chain, outcome: Outcome, count: Int = 1 }
+pub data Alternative { chain: Chain, outcome: Outcome, count: Count = 1 }
 
 // Each claim's alternatives.
 pub type Survey = Map<Number, List<Alternative>>
 
 pub spec fn are_sound(alternatives: [Alternative], patent: Patent, number: Number) -> Bool {
-  every it in alternatives {
-    is_chain(patent, it.chain)
-      and it.chain.last() == number
-      and describes(it.outcome, patent, it.chain)
-  }
+  every it in alternatives { is_sound(it, patent, number) }
+}
+
+spec fn is_sound(it: Alternative, patent: Patent, number: Number) -> Bool {
+  leads_to(patent, it.chain, number)
+    and describes(it.outcome, patent, it.chain)
+    and it.outcome.covered_by.strictly_sorted((a, b) => a < b)
 }
 
 // These alternatives go on from every outcome of every parent.
@@ -68,6 +73,17 @@ pub spec fn is_whole(found: Survey, patent: Patent) -> Bool {
   }
 }
 
+// The documents that lack no feature of some independent claim. No other can cover anything.
+spec fn contenders(patent: Patent) -> [Number] {
+  patent.documents.keys().filter(document => is_contender(patent, document))
+}
+
+spec fn is_contender(patent: Patent, document: Number) -> Bool {
+  any _, claim in patent.claims {
+    claim.parents.is_empty() and (every feature in claim.features { feature.wires.has(document) })
+  }
+}
+
 pub fn survey(patent: Patent) -> Survey {
   // Each alternative is a real chain to its claim, and its outcome is true of that chain alone.
   claim if succeeds {
@@ -76,6 +92,10 @@ pub fn survey(patent: Patent) -> Survey {
 
   claim if succeeds { is_whole(result, patent) }
   claim if succeeds { result.keys() == patent.claim_numbers() }
+
+  // However many claims there are, it takes twelve such documents to be refused.
+  claim if fails { contenders(patent).size >= 12 }
+  claim never panics
 
   var found: Survey = Map()
   numbers = patent.claim_numbers()
@@ -87,7 +107,11 @@ pub fn survey(patent: Patent) -> Survey {
 
     all = alternatives_of(patent, number, found)
     kept = if all.size <= most_listed { all } else { merge_alike(all) }
-    if kept.size > most_outcomes { fail TooTangled {} }
+    if kept.size > most_outcomes {
+      proof outcomes_are_few(kept, patent, number)
+      fail TooTangled {}
+    }
+
     found[number] = kept
   }
 
@@ -115,6 +139,8 @@ pub proof fn misses_no_chain(found: Survey, patent: Patent, chain: [Number]) {
 }
 
 fn alternatives_of(patent: Patent, number: Number, earlier: Survey) -> List<Alternative> {
+  proved require patent.claims.has(number)
+  proved require every parent in patent.claims[number].parents { earlier.has(parent) }
   proved require every done, alternatives in earlier { are_sound(alternatives, patent, done) }
   claim are_sound(result, patent, number)
   claim are_whole(result, patent, number, earlier)
@@ -184,6 +210,8 @@ fn merge_alike(alternatives: [Alternative]) -> List<Alternative> {
   claim every it in alternatives {
     any kept in result { kept.outcome == it.outcome }
   }
+
+  claim result.all_distinct(it => it.outcome)
 
   var merged = Map<Outcome, Alternative>()
   for at, alternative in alternatives {

@@ -1,5 +1,9 @@
+import ./changes
 import ./example { plant_pot }
-import ./helpers { Sketch, cascade, every_chain, patent_of, tangle }
+import ./helpers {
+  Sketch, brimful, cascade, every_chain, patent_of, scattered, tangle, thicket, up_to,
+}
+import ./patent { Claim, Feature }
 
 fn compare_with_model(patent: Patent) {
   found = survey(patent)
@@ -15,6 +19,10 @@ fn compare_with_model(patent: Patent) {
 
 test "it counts what judging each chain in turn would" (sketches: List<Sketch>) {
   compare_with_model(patent_of(sketches))
+}
+
+test "it does so when the numbers have gaps, and are stored out of order" (sketches: List<Sketch>) {
+  compare_with_model(scattered(sketches))
 }
 
 test "it does so when every claim depends on any preceding one" (wires: [u8; 8]) {
@@ -42,6 +50,27 @@ test "a count stops at its limit" {
 
 test "it gives up on a tangle that would hang the page" {
   expect survey(tangle()) fails TooTangled {}
+}
+
+test "the worst that eleven documents can do is still judged" {
+  var patent = thicket(11)
+  patent.put_claim(13, Claim {})
+  patent.put_claim(14, Claim { features: [Feature { text: "a new part" }] })
+  patent.put_claim(15, Claim { parents: Set.of(up_to(14)) })
+  last = survey(patent)[15]
+  expect Coverage.all.map(it => (it.name, with_coverage(last, it).size))
+    == [("single", 2047), ("combined", 1), ("unfound", 1), ("blank", 1)]
+}
+
+test "a claim may have 2,100 different outcomes, and no more" {
+  expect survey(brimful())[20].size == 2100
+  expect survey(changes.after(brimful(), :link(1, 20))) fails TooTangled {}
+}
+
+test "twelve documents can make a tangle below a claim that has no features to cover" {
+  var patent = tangle()
+  patent.put_claim(1, Claim {})
+  expect survey(patent) fails TooTangled {}
 }
 
 test "every chain can be selected" (sketches: List<Sketch>) {
