@@ -41,8 +41,7 @@ pub fn delete_claim(number: Number) {
     (false, false) => " Its dependent claims now depend on what it did."
   }
 
-  workspace.change(:delete_claim(number))
-  toasts.show("Deleted claim {number}.{consequence}")
+  if workspace.change(:delete_claim(number)) { toasts.show("Deleted claim {number}.{consequence}") }
 }
 
 pub fn add_document() { @form = :document(none, Document { title: "" }) }
@@ -53,8 +52,7 @@ pub fn edit_document(number: Number) {
 }
 
 pub fn delete_document(number: Number) {
-  workspace.change(:delete_document(number))
-  toasts.show("Deleted D{number} and its wires.")
+  if workspace.change(:delete_document(number)) { toasts.show("Deleted D{number} and its wires.") }
 }
 
 // Opens another application. The browser keeps only one, so this asks before it replaces real work.
