@@ -91,6 +91,19 @@ test "deleting a claim hands its dependents to its parent, and can be undone" {
   expect tab.texts(css(".chain h4")) == ["From claim 1", "From claim 4", "Claim 9's own"]
 }
 
+test "a renumbered claim keeps its parent, its dependents and its passages" {
+  tab = open_tab("/")
+  tab.click("Claim 6: Insect flap")
+  tab.click("Delete")
+  tab.double_click("Claim 4: Sensor and pump")
+  tab.type("Number", "6")
+  tab.click("Save claim")
+  tab.click("Claim 9: Frost guard")
+  expect tab.texts(css(".included small")) == ["1.1", "1.2", "1.3", "6.1", "6.2", "9.1", "9.2"]
+  expect tab.attribute("D4 discloses 6.1", "data-tip") == "D4 discloses 6.1 at page 5"
+  expect tab.count(css(".claim")) == 8
+}
+
 test "a claim can still be saved after another tab deletes a document that it cites" {
   tab = editing_claim_4()
   tab.type("Feature 1", "a probe")
