@@ -22,6 +22,10 @@ pub CoverageRow is fields.Fields
 pub FeatureEntry is fields.Fields
 
 pub fn coverage_rows(patent: Patent, found: Survey) -> List<CoverageRow> {
+  // The chart and the report have a row for each listed alternative, and no other.
+  claim result.map(row => (row.chain, row.coverage, row.count)) == found.values()
+    .flat_map(all => all.map(it => (it.chain, it.outcome.coverage(), Int(it.count))))
+
   var rows = List<CoverageRow>()
   for claim, alternatives in found {
     title = patent.claims[claim].title

@@ -258,3 +258,17 @@ pub proof fn never_overstates(found: Survey, patent: Patent, chain: [Number]) {
 
   misses_no_chain(found, patent, chain)
 }
+
+// Whichever heading the overview puts a claim under is true of each of its chains.
+pub proof fn agreement_is_real(found: Survey, patent: Patent, chain: [Number]) {
+  require is_whole(found, patent) and is_chain(patent, chain)
+  claim if agreed_coverage(found[chain[chain.size - 1]]) is some(coverage) {
+    coverage == verdict.coverage_of(patent, chain)
+  }
+
+  misses_no_chain(found, patent, chain)
+  alternatives = found[chain[chain.size - 1]]
+  if alternatives.first_where(it => describes(it.outcome, patent, chain)) is some(alike) {
+    outcome.agrees_with_judge(alike.outcome, patent, chain)
+  }
+}
