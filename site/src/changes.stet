@@ -87,7 +87,6 @@ fn add_claims(edit patent: Patent, claims: [(Number, Claim)]) {
   claim if succeeds { change_rules.adds(old patent, patent, claims) }
 
   for at, (number, content) in claims {
-    invariant change_rules.can_add(old patent, claims[..at])
     invariant change_rules.adds(old patent, patent, claims[..at])
 
     add_claim(edit patent, number, content)

@@ -83,6 +83,7 @@ pub proof fn extent_is_exact(patent: Patent, document: Number, number: Number) {
       and extent.partly.has(number) == (covers_one and misses_one)
   }
 
+  // The survey lists a covered chain if there is one, and likewise one that isn't covered.
   if survey(patent) returns found and found.has(number) {
     rows_speak_for_chains(found, patent, document, number, true)
     rows_speak_for_chains(found, patent, document, number, false)

@@ -92,7 +92,4 @@ proof fn chain_grows(patent: Patent, above: [Number], number: Number) {
 proof fn chain_shrinks(patent: Patent, above: [Number], number: Number) {
   require above.size > 0 and is_chain(patent, above + [number])
   claim is_chain(patent, above) and has_link(patent, above[above.size - 1], number)
-
-  prove every at, it in above { (above + [number])[at] == it }
-  prove (above + [number])[above.size] == number
 }

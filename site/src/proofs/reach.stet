@@ -28,9 +28,6 @@ proof fn rows_speak_for_chains(
     }
   } by {
     survey.misses_no_chain(found, patent, chain)
-    if found[number].first_where(it => describes(it.outcome, patent, chain)) is some(row) {
-      outcome_tells(row.outcome, patent, document, chain)
-    }
   }
 }
 
