@@ -37,24 +37,46 @@ These are proved, for every set of claims, documents and wires.
   to all of them, and exactly those documents are named. It's covered by a combination just when
   every feature has a wire but no document has them all, and the combination that's named leaves no
   feature out. Otherwise the features that have no wire are named (verdict.stet).
+- The overview's list of unfound features has exactly those with no wire, each once and in order
+  (verdict.stet). The feature chart's entries call the same ones unfound (chart_rows.stet).
 - Alternatives are judged separately. Each that's listed is a real chain, with the coverage of that
-  chain alone, and every chain's outcome is among those listed. A claim as a whole is marked covered
-  by one document only if each of its chains is (survey.stet). This holds whenever the survey gives
-  an answer. That it gives one, short of the limit below, is only tested.
+  chain alone, and every chain's outcome is among those listed. A claim as a whole gets a verdict
+  only if each of its chains has that verdict (survey.stet).
+- That survey gives an answer, however many claims there are, unless twelve or more documents each
+  lack no feature of some independent claim.
+- In the chart's scores and the panel's shortfalls, a document has everything just when the verdict
+  names it as covering that chain, and it lacks exactly the features that it isn't wired to. Its own
+  panel has it covering a claim just when it covers every chain to that claim, and "some
+  alternatives" just when it covers some but not all (reach.stet).
+- A change to the claims, documents or wires does what it names, and leaves all the rest as it was.
+  It's refused only if something that it needs is missing, a claim's number is taken, or a claim
+  would depend on one that isn't earlier (changes.stet and change_rules.stet). The page then surveys
+  the result, and may still refuse it for the limit below.
+- Deleting a claim that has parents leaves every other claim with exactly its old chains, less that
+  claim, and with its own features and wires. Renumbering a claim leaves the same chains under the
+  new number (change_harms.stet).
+- The number that's picked for a new claim or document is a free one.
 
 These are only tested.
 
-- What the page draws and says from those answers: the boxes, lines, panels, charts and report.
+- What the page draws and says from those answers: the boxes, lines, panels, charts and report. The
+  overview, the coverage chart, the shortfalls and what each document covers are read back against a
+  slow model, on nine small applications.
 - The counts of alternatives, and that up to twelve are each listed. Both are compared with a slow
   model that lists every chain.
+- That with twelve or more such documents, the limit falls just past 2,100 rows.
 - That a combination has the fewest documents, when four or fewer will do.
-- That each edit does what was asked, along with Undo, saving, files and two tabs at once.
+- That each control and form asks for the right change, along with Undo, saving, files and two tabs
+  at once.
 - Reading pasted claims. That's a guess from English wording, so check its preview.
+
+A file, or the work that's saved in the browser, is checked each time that it's read. It's refused if
+it breaks the first rule above, or is past the limit.
 
 ## Where the brief was silent
 
 - Claims keep their numbers, so deleting one leaves a gap. Its dependent claims then depend on its
-  parents, if it had any.
+  parents. If it had none, they keep their other parents, or else become independent.
 - Nothing covers a claim that has no features at all.
 - A claim counts as covered by one document even if that's a different one for each alternative. If
   its alternatives get different kinds of verdict, the overview says "Alternatives differ".
@@ -67,14 +89,15 @@ These are only tested.
   be expanded, by picking a parent at each fork. Counts stop at a trillion.
 - A change or a file that would give one claim over 2,100 such rows is refused, so that the page
   can't hang on it. That takes at least twelve documents that each lack no feature of some
-  independent claim. Any twelve will do if an independent claim has no features.
+  independent claim. No document lacks a feature of a claim that has none. Even a deletion can be
+  refused this way, if it would set apart chains that were alike.
 - The browser keeps one application. A reload, or a change in another tab, clears Undo.
 
 ## The code
 
-It's all in site/src. The rules have no vars or views: they are the four files named above, with
-outcome, combination and changes. The state is in workspace, selection, editing, wiring and
-viewport, and the views start from app.stet.
+It's all in site/src. The rules have no vars or views: they are the files named above, with outcome
+and combination, and their longer lemmas are in site/src/proofs. The state is in workspace,
+selection, editing, wiring and viewport, and the views start from app.stet.
 
 It uses Stet's look, data_table, sortable, panes, gestures, undo, uploads, icons, dialog, toasts,
 tabs, menus, tooltips, shortcuts and combobox. Two parts that might have fitted were left:
