@@ -55,7 +55,8 @@ These are proved, for every set of claims, documents and wires.
 - Deleting a claim that has parents leaves every other claim with exactly its old chains, less that
   claim, and with its own features and wires. Renumbering a claim leaves the same chains under the
   new number (change_harms.stet).
-- The number that's picked for a new claim or document is a free one.
+- Given the numbers that are in use, the one that's picked for a new claim or document is free
+  (changes.stet). That the forms give it those numbers is only tested.
 
 These are only tested.
 
@@ -70,8 +71,8 @@ These are only tested.
   at once.
 - Reading pasted claims. That's a guess from English wording, so check its preview.
 
-A file, or the work that's saved in the browser, is checked each time that it's read. It's refused if
-it breaks the first rule above, or is past the limit.
+A file, or the work that's saved in the browser, is checked each time that it's read. It's refused
+if it breaks the first rule above, or is past the limit.
 
 ## Where the brief was silent
 
