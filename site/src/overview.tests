@@ -15,12 +15,16 @@ test "the overview sorts the claims by coverage, and lists the unfound features"
   expect tab.texts(css(".missing b")) == ["6.1", "9.2"]
 }
 
-test "a claim with alternatives counts as covered only once each of them is" {
+test "a claim with alternatives is covered by one document only once the same one covers each" {
   tab = open_tab("/")
   tab.click("D2 discloses 5.1")
+  expect tab.texts(css("#claim-5 .finding")) == ["Via 2: D1 alone", "Via 3: D2 alone"]
+  expect tab.texts(css(".standing.is-single button")) == ["1", "2", "3", "8"]
+  expect tab.texts(css(".standing.is-separate")) == ["One document per alternative 5"]
+  tab.click("D1 discloses 3.1")
   expect tab.texts(css(".standing.is-single button")) == ["1", "2", "3", "5", "8"]
   tab.click("Expand claim 5")
-  expect tab.texts(css(".alternatives .finding")) == ["Via 2: D1 alone", "Via 3: D2 alone"]
+  expect tab.texts(css(".alternatives .finding")) == ["Via 2: D1 alone", "Via 3: D1 or D2 alone"]
 }
 
 test "the unfound features follow the wires, and stay in order once a claim is deleted" {
