@@ -4,20 +4,12 @@ import ./editing
 import ./expansion { feature_at }
 import ./patent { Number }
 import ./selection
-import ./survey { agreed_coverage }
-import ./verdict { Coverage, unfound_features }
+import ./standing { Standing, standing_of }
+import ./verdict { unfound_features }
 import ./workspace
 
-table Standing | coverage: Coverage? | heading: Str {
-  single       | :single             | "Covered by one document"
-  combined     | :combined           | "Only by a combination"
-  unfound      | :unfound            | "With a feature unfound"
-  mixed        | none                | "Alternatives differ"
-  blank        | :blank              | "No features yet"
-}
-
 fn claims_with(standing: Standing) -> List<Number> {
-  workspace.alternatives.filter((_, all) => agreed_coverage(all) == standing.coverage).keys()
+  workspace.alternatives.filter((_, all) => standing_of(all) == standing).keys()
 }
 
 pub view Overview() {

@@ -1,0 +1,55 @@
+// Says where a claim stands as a whole, over all its alternatives.
+import ./expansion { leads_to }
+import ./outcome
+import ./patent { Number, Patent }
+import ./survey { Alternative, Survey, agreed_coverage }
+import ./verdict { Coverage, covers }
+
+// `coverage` is what each of the claim's alternatives has.
+pub table Standing | coverage: Coverage? | heading: Str {
+  single           | :single             | "Covered by one document"
+  combined         | :combined           | "Only by a combination"
+  unfound          | :unfound            | "With a feature unfound"
+  mixed            | none                | "Alternatives differ"
+  blank            | :blank              | "No features yet"
+}
+
+pub fn standing_of(alternatives: [Alternative]) -> Standing {
+  claim result.coverage == agreed_coverage(alternatives)
+
+  // The same document has to cover every alternative, and that's enough.
+  claim (result == :single)
+    == (agreed_coverage(alternatives) == Coverage.single
+      and (any document: Number {
+        every it in alternatives { it.outcome.covered_by.has(document) }
+      }))
+
+  match agreed_coverage(alternatives) {
+    some(:single) => :single
+    some(:combined) => :combined
+    some(:unfound) => :unfound
+    some(:blank) => :blank
+    none => :mixed
+  }
+}
+
+// A claim is never marked as covered by one document unless there's a document that's wired to
+// every feature, whichever chain is taken to it.
+pub proof fn one_document_has_it_all(found: Survey, patent: Patent, number: Number) {
+  require survey.is_whole(found, patent) and patent.claims.has(number)
+  claim if standing_of(found[number]) returns :single {
+    any document: Number {
+      every chain: List<Number> {
+        if leads_to(patent, chain, number) { covers(patent, document, chain) }
+      }
+    }
+  }
+
+  prove every chain: List<Number> {
+    if leads_to(patent, chain, number) {
+      any it in found[number] { outcome.describes(it.outcome, patent, chain) }
+    }
+  } by {
+    survey.misses_no_chain(found, patent, chain)
+  }
+}
