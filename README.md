@@ -42,7 +42,9 @@ These are proved, for every set of claims, documents and wires.
 - Alternatives are judged separately. Each that's listed is a real chain, with the coverage of that
   chain alone, and every chain's outcome is among those listed. A claim as a whole gets a verdict
   only if each of its chains has that verdict (survey.stet).
-- That survey gives an answer, however many claims there are, unless twelve or more documents each
+- The overview's heading for a claim is "Covered by one document" just when the same document covers
+  every one of its alternatives (standing.stet).
+- The survey gives an answer, however many claims there are, unless twelve or more documents each
   lack no feature of some independent claim.
 - In the chart's scores and the panel's shortfalls, a document has everything just when the verdict
   names it as covering that chain, and it lacks exactly the features that it isn't wired to. Its own
@@ -79,8 +81,9 @@ if it breaks the first rule above, or is past the limit.
 - Claims keep their numbers, so deleting one leaves a gap. Its dependent claims then depend on its
   parents. If it had none, they keep their other parents, or else become independent.
 - Nothing covers a claim that has no features at all.
-- A claim counts as covered by one document even if that's a different one for each alternative. If
-  its alternatives get different kinds of verdict, the overview says "Alternatives differ".
+- If each of a claim's alternatives is covered by one document, but no document covers them all, the
+  overview says "One document per alternative". If they get different kinds of verdict, it says
+  "Alternatives differ".
 - A feature belongs to one claim, so the same words in two claims are wired separately. Rewording a
   feature keeps its wires.
 - "Combination" means only that the documents have every feature between them. Whether combining

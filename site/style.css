@@ -16,7 +16,7 @@
 h2 { font: 700 22px/1.2 var(--font-heading) }
 
 /* An element takes its color from --tone, which a coverage or a document sets. */
-.is-single { --tone: light-dark(#b92d28, #ff8f85) }
+.is-single, .is-separate { --tone: light-dark(#b92d28, #ff8f85) }
 .is-combined { --tone: light-dark(#996000, #f2bb50) }
 .is-unfound { --tone: light-dark(#1b7843, #6fd69a) }
 .is-blank, .is-mixed { --tone: light-dark(#63666f, #aaa9a6) }

@@ -34,14 +34,21 @@ fn kind_of(patent: Patent, chain: [Number]) -> Text {
   }
 }
 
+fn heading_of(patent: Patent, chains: [List<Number>]) -> Text {
+  if patent.documents.any((number, _) => chains.all(chain => has_all(patent, number, chain))) {
+    return "single"
+  }
+
+  kinds = Set.of(chains.map(chain => kind_of(patent, chain))).keys()
+  if kinds.size > 1 { "mixed" } else if kinds[0] == "single" { "separate" } else { kinds[0] }
+}
+
 fn check_overview(tab: BrowserTab, patent: Patent) {
   numbers = patent.claim_numbers()
-  standings = Map.of(numbers, number => {
-    kinds = Set.of(every_chain(patent, number).map(chain => kind_of(patent, chain))).keys()
-    (number, if kinds.size == 1 { kinds[0] } else { "mixed" })
-  })
+  standings =
+    Map.of(numbers, number => { (number, heading_of(patent, every_chain(patent, number))) })
 
-  for kind in ["single", "combined", "unfound", "blank", "mixed"] {
+  for kind in ["single", "separate", "combined", "unfound", "blank", "mixed"] {
     expected = numbers.filter(number => standings[number] == kind).map(number => "{number}")
     expect tab.texts(css(".standing.is-{kind} button")) == expected
   }
