@@ -1,4 +1,4 @@
-import test_tabs { BrowserTab, css, open_tab }
+import test_tabs { BrowserTab, css, open_tab, wait }
 
 with test_tabs
 
@@ -55,4 +55,14 @@ test "a link that would close a loop is refused with a reason" {
   expect tab.is_disabled("Undo") and not tab.is_visible("New claim")
   tab.click("Add a claim that depends on claim 9")
   expect tab.is_visible("New claim")
+}
+
+test "a document that's let go over the details isn't wired to a feature that they hide" {
+  tab = open_tab("/")
+  tab.resize(850, 800)
+  wait(1s)
+  expect tab.bounding_box(css("#claim-6 .feature")).x > tab.bounding_box("Details").x
+  pull_d2_to_claim_6(tab)
+  tab.pointer_up()
+  expect tab.texts(css("#claim-6 .finding")) == ["6.1 unfound"]
 }
