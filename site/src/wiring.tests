@@ -66,3 +66,31 @@ test "a document that's let go over the details isn't wired to a feature that th
   tab.pointer_up()
   expect tab.texts(css("#claim-6 .finding")) == ["6.1 unfound"]
 }
+
+// The details are beside the diagram in the first window, and under it in the second.
+test "a wire or a link is made just when it's let go over a part of its target that shows" {
+  set_time_limit(120s)
+  (width, height) = each((1000, 800), (760, 650))
+  handle = each("D2: Lindqvist", "Add a claim that depends on claim 1")
+  tab = open_tab("/")
+  tab.resize(width, height)
+  wait(1s)
+  canvas = tab.bounding_box("Claim diagram")
+  var seen = Set<Bool>()
+  for (number, x) in [(5, 20.0), (6, 150.0), (7, 20.0), (7, 150.0)] {
+    target = css("#claim-{number} .feature")
+    box = tab.bounding_box(target)
+    shows = box.x + x < canvas.x + canvas.width and box.y + 10.0 < canvas.y + canvas.height
+    seen.add(shows)
+    tab.point_at(handle, 6.0, 6.0)
+    tab.pointer_down()
+    tab.point_at("Claim 1: Plant pot", 40.0, 10.0)
+    tab.point_at(target, x, 10.0)
+    expect tab.count(css(".target")) == if shows { 1 } else { 0 }
+    tab.pointer_up()
+    expect tab.is_enabled("Undo") == shows
+    if shows { tab.click("Undo") }
+  }
+
+  expect seen.size == 2
+}
