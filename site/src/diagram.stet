@@ -39,8 +39,7 @@ view Canvas() {
   fn move(event: PointerEvent) {
     motion = @pointers.move(event) else return
     if wiring.source is none { return viewport.follow(motion) }
-    (x, y) = viewport.placement.point_under(event.x, event.y)
-    wiring.pull_to(x, y)
+    wiring.pull_to(event.x, event.y)
   }
 
   fn lift(event: PointerEvent) {

@@ -1,6 +1,7 @@
 // Which part of the diagram is in view.
 import page { Rect }
 import extra/gestures { Motion, Placement }
+import ./layout { Point }
 import ./scene
 
 pub const min_scale = 0.1
@@ -32,6 +33,14 @@ fn fitted(least_scale: F64) -> Placement {
 
 pub fn set_frame(measured: Rect?) {
   if measured is some(rect) and rect.width > 0.0 { @frame = rect }
+}
+
+// These two take a position from the canvas's corner.
+pub fn shows(x: F64, y: F64) -> Bool { 0.0 <= x < @frame.width and 0.0 <= y < @frame.height }
+
+pub fn point_under(x: F64, y: F64) -> Point? {
+  (across, down) = @placement.point_under(x, y)
+  Point { x: try across.round().to_int(), y: try down.round().to_int() }
 }
 
 pub fn reset() { @moved = none }

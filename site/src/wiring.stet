@@ -3,6 +3,7 @@ import ./changes { Change }
 import ./layout { Point }
 import ./patent { Number }
 import ./scene
+import ./viewport
 import ./workspace
 
 pub type Source = document(Number) | parent(Number)
@@ -15,11 +16,20 @@ pub live fixed_end: Point? = match @source {
   none => none
 }
 
-// Where the loose end is in the diagram. It's none until the pointer has moved.
-pub var loose_end: Point? = none
+// Where the pointer is, from the canvas's corner. It's none until the pointer has moved.
+var pointer: (F64, F64)? = none
+
+pub live loose_end: Point? = if @pointer is some((x, y)) {
+  viewport.point_under(x, y)
+} else {
+  none
+}
+
+// The diagram goes on behind the toolbar and the details, where nothing can be aimed at.
+live aim: Point? = if @pointer is some((x, y)) and viewport.shows(x, y) { @loose_end } else { none }
 
 // What letting go would do. The diagram highlights its target, so what's shown is what happens.
-pub live planned: Change? = match (@source, @loose_end) {
+pub live planned: Change? = match (@source, @aim) {
   (some(:document(document)), some(point)) =>
     scene.plan.feature_under(point).map(place => Change.wire(document, place))
   (some(:parent(parent)), some(point)) => link_to(parent, scene.plan.claim_under(point))
@@ -35,13 +45,11 @@ pub fn grab(from: Source, event: PointerEvent) {
   if event.button == 0 { @source = from }
 }
 
-pub fn pull_to(x: F64, y: F64) {
-  @loose_end = Point { x: x.round().to_int() else return, y: y.round().to_int() else return }
-}
+pub fn pull_to(x: F64, y: F64) { @pointer = (x, y) }
 
 pub fn let_go() {
   if @planned is some(change) { workspace.change(change) }
   cancel()
 }
 
-pub fn cancel() { (@source, @loose_end) = (none, none) }
+pub fn cancel() { (@source, @pointer) = (none, none) }
