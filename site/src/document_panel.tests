@@ -49,3 +49,11 @@ test "a renamed document keeps its wires" {
   tab.click("Save document")
   expect tab.is_visible("D4: Moreau et al.") and tab.count(css(".wire.ink-4")) == 3
 }
+
+test "a passage that's being typed is kept when Escape closes the panel" {
+  tab = open_tab("/")
+  tab.click("D1: Okafor")
+  tab.type("Passage for 1.1", "abstract")
+  tab.press("escape")
+  expect tab.attribute("D1 discloses 1.1", "data-tip") == "D1 discloses 1.1 at abstract"
+}
