@@ -92,3 +92,29 @@ test "clicking and typing at random breaks nothing" {
   set_time_limit(120s)
   open_tab("/").run_random_steps(80)
 }
+
+type Leaving = enter | tab_key | escape | other_card | reload | new_tab
+
+test "what's typed in a field outside a form is kept, however the field is left" {
+  set_time_limit(120s)
+  field = each("Title of the application", "Passage for 1.1")
+  var tab = open_tab("/")
+  for leaving in Leaving.all {
+    tab.click("D1: Okafor")
+    tab.type(field, " by {leaving.name} ")
+    match leaving {
+      :enter => tab.press("enter")
+      :tab_key => tab.press("tab")
+      :escape => tab.press("escape")
+      :other_card => tab.click("D2: Lindqvist")
+      :reload => tab.reload()
+      :new_tab => {
+        tab.close()
+        tab = open_tab("/")
+      }
+    }
+
+    tab.click("D1: Okafor")
+    expect tab.value(field) == "by {leaving.name}"
+  }
+}
