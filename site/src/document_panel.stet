@@ -4,6 +4,7 @@ import ./editing
 import ./expansion { Place, feature_at, places_in }
 import ./marks { IconButton, ink }
 import ./patent { Number }
+import ./saved_field { SavedField }
 import ./selection
 import ./wording
 import ./workspace
@@ -47,12 +48,12 @@ view Disclosure(document: Number, place: Place) {
       <span><small>"{place.label()} "</small>{feature.text}</span>
     </label>
     if feature.wires.get(document) is some(passage) {
-      <input
+      <SavedField
         class="passage"
-        aria-label="Passage for {place.label()}"
+        label="Passage for {place.label()}"
         placeholder="Where?"
-        value={passage}
-        on.change={workspace.change(:cite(document, place, value.trim()))}
+        saved={passage}
+        change_to={text => :cite(document, place, text)}
       />
     }
   </div>

@@ -1,4 +1,4 @@
-import test_tabs { css, open_tab }
+import test_tabs { css, open_tab, wait }
 
 with test_tabs
 
@@ -56,4 +56,24 @@ test "a passage that's being typed is kept when Escape closes the panel" {
   tab.type("Passage for 1.1", "abstract")
   tab.press("escape")
   expect tab.attribute("D1 discloses 1.1", "data-tip") == "D1 discloses 1.1 at abstract"
+}
+
+test "a passage is saved at a pause and not at each letter, and its field keeps the last space" {
+  tab = open_tab("/")
+  tab.click("D1: Okafor")
+  for text in ["p", "p.", "p. "] { tab.type("Passage for 1.1", text) }
+  wait(2s)
+  expect tab.attribute("D1 discloses 1.1", "data-tip") == "D1 discloses 1.1 at p."
+  expect tab.value("Passage for 1.1") == "p. "
+  tab.click("Undo")
+  expect tab.value("Passage for 1.1") == "fig. 1" and tab.is_disabled("Undo")
+}
+
+test "a passage that's being typed is kept when the window narrows and the panel moves" {
+  tab = open_tab("/")
+  tab.click("D1: Okafor")
+  tab.type("Passage for 1.1", "abstract")
+  tab.resize(390, 800)
+  wait(2s)
+  expect tab.value("Passage for 1.1") == "abstract"
 }

@@ -3,17 +3,18 @@ import icons { Icon }
 import widgets/menus
 import ./commands
 import ./marks { IconButton }
+import ./saved_field { SavedField }
 import ./workspace
 
 pub view Toolbar() {
   <header class="toolbar">
     <h1><Icon name={icons.network}/><span>"Patent Claim Tree"</span></h1>
-    <input
+    <SavedField
       class="title"
-      aria-label="Title of the application"
+      label="Title of the application"
       placeholder="Untitled application"
-      value={workspace.patent.title}
-      on.change={workspace.change(:retitle(value.trim()))}
+      saved={workspace.patent.title}
+      change_to={title => :retitle(title)}
     />
     <IconButton label="Undo" disabled={not workspace.can_undo} on.click={commands.run(:undo)}>
       <Icon name={icons.undo_2}/>
