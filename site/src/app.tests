@@ -118,3 +118,34 @@ test "what's typed in a field outside a form is kept, however the field is left"
     expect tab.value(field) == "by {leaving.name}"
   }
 }
+
+test "the browser asks before a reload just when a form has something to lose" {
+  set_time_limit(120s)
+  (button, field) = each(
+    ("Add claim", "Feature 1"),
+    ("Add document", "Name"),
+    ("Paste your own claims", "Numbered claims, in English"),
+  )
+
+  tab = open_tab("/")
+  tab.click(button)
+  tab.reload()
+  expect tab.browser_messages().is_empty()
+  tab.click(button)
+  tab.type(field, "a lid")
+  tab.reload()
+  expect tab.browser_messages() == ["Leave site?"]
+}
+
+test "the browser asks before a reload for as long as the work couldn't be saved" {
+  tab = open_tab("/")
+  tab.set_storage_full(true)
+  tab.click("D2 discloses 6.1")
+  tab.reload()
+  expect tab.browser_messages() == ["Leave site?"]
+  tab.click("D2 discloses 6.1")
+  tab.set_storage_full(false)
+  tab.click("D3 discloses 9.2")
+  tab.reload()
+  expect tab.browser_messages().size == 1 and tab.count(css(".wire")) == 18
+}
