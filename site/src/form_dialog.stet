@@ -1,8 +1,9 @@
 // The frame that the forms share.
+import router
 import widgets/dialog
 import ./editing
 
-// If the form `is_changed`, Escape asks before it throws the work away.
+// If the form `is_changed`, Escape and a reload ask before they throw the work away.
 pub view FormDialog(
   title: Str,
   accept: Str,
@@ -11,6 +12,12 @@ pub view FormDialog(
   on.save,
   children: view(),
 ) {
+  task guard_draft {
+    run while is_changed
+
+    await router.ask_before_leaving("Leave without saving this form?")
+  }
+
   action dismiss() {
     skip if running
 

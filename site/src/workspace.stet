@@ -1,4 +1,5 @@
 // The patent that's open. It's saved in the browser after every change, and each can be undone.
+import router
 import storage
 import extra/undo { History }
 import widgets/toasts
@@ -25,6 +26,12 @@ pub live can_undo = @history.can_undo()
 pub live can_redo = @history.can_redo()
 
 pub live alternatives = survey(@patent) catch _ { panic("a tangled patent is never let in") }
+
+task guard_unsaved_work {
+  run while @slot.has_failed
+
+  await router.ask_before_leaving("Your work couldn't be saved in this browser. Leave anyway?")
+}
 
 // Makes a change, or else returns why it can't be made.
 pub fn try_change(change: Change) -> Text? {
