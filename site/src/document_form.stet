@@ -20,7 +20,8 @@ pub view DocumentForm(number: Number?, first: Document) {
     }
 
     chosen = number else next_number(workspace.patent.document_numbers()) else return
-    workspace.change(:put_document(chosen, document))
+    @problem = workspace.try_change(:put_document(chosen, document))
+    if @problem is not none { return }
     selection.select_document(chosen)
     editing.close()
   }

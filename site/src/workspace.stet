@@ -10,6 +10,8 @@ import ./patent { Number, Patent }
 import ./saved
 import ./survey { survey }
 
+const out_of_date = "This application was changed in another tab. Check it, and try again."
+
 var history = History<Patent>.new(max_steps: 200)
 
 // If the history outlasted another tab's change, Undo would erase that tab's work.
@@ -41,9 +43,21 @@ pub fn try_change(change: Change) -> Text? {
   }
 
   if next == @patent { return none }
-  @history.record(@patent)
-  @slot.set(next)
+  before = copy @patent
+  if not save(next) { return out_of_date }
+  @history.record(before)
   none
+}
+
+// A tab that was frozen may have missed another's save. Then this shows that work and returns
+// false.
+fn save(next: Patent) -> Bool {
+  shown = copy @patent
+  @slot.change(newest => {
+    is_shown = newest == shown
+    if is_shown { newest = next }
+    is_shown
+  })
 }
 
 // Makes a change, or else tells the person why not and returns false.
@@ -57,12 +71,16 @@ pub fn set_wired(document: Number, place: Place, is_wired: Bool) {
   change(if is_wired { :wire(document, place) } else { :unwire(document, place) })
 }
 
+fn restore(version: Patent) {
+  if not save(version) { toasts.show(out_of_date, kind: :warning) }
+}
+
 pub fn undo_change() {
   var current = copy @patent
-  if @history.undo(edit current) { @slot.set(current) }
+  if @history.undo(edit current) { restore(current) }
 }
 
 pub fn redo_change() {
   var current = copy @patent
-  if @history.redo(edit current) { @slot.set(current) }
+  if @history.redo(edit current) { restore(current) }
 }
