@@ -1,5 +1,10 @@
 // A form that's open in one tab, while another tab changes what it's about.
+import json
 import test_tabs { BrowserTab, css, open_tab }
+import ./changes { Change }
+import ./example { plant_pot }
+import ./expansion { Place }
+import ./patent { Document, Patent }
 
 with test_tabs
 
@@ -32,4 +37,59 @@ test "a document's form warns before it overwrites another that has taken its nu
     == ["D4 was changed in another tab, and is now Novak. Save again to rename it."]
   tab.click("Save document")
   expect other.is_visible("D4: Moreau")
+}
+
+const solar_cell = Place { claim: 7, index: 0 }
+const novak = Change.put_document(4, Document { title: "Novak" })
+const renaming = Change.put_document(4, Document { title: "Moreau et al." })
+
+// What another tab does, and then the documents that truly disclose 7.1, with their passages.
+const meddling: List<(List<Change>, List<Text>)> = [
+  ([:delete_document(4)], []),
+  ([:delete_document(4), novak], []),
+  ([:delete_document(4), novak, :wire(4, solar_cell)], ["Novak: "]),
+  ([:delete_document(4), novak, :delete_claim(7)], []),
+  ([renaming], ["Moreau et al.: fig. 3"]),
+  ([renaming, :link(2, 7)], ["Moreau et al.: fig. 3"]),
+  ([:delete_claim(7)], ["Moreau: fig. 3"]),
+]
+
+fn save_elsewhere(tab: BrowserTab, steps: [Change]) {
+  var patent = copy plant_pot
+  for step in steps { patent = changes.after(patent, step) }
+  tab.store(:local, "patent", json.encode(patent))
+}
+
+fn stored(tab: BrowserTab) -> Patent { json.decode<Patent>(tab.stored(:local, "patent") else "") }
+
+test "whatever another tab does, a saved claim is wired to just the documents that disclose it" {
+  set_time_limit(120s)
+  (steps, expected) = meddling[each(0..meddling.size)]
+  tab = open_tab("/")
+  tab.double_click("Claim 7: Solar rim")
+  tab.type("Short name", "Sunny rim")
+  save_elsewhere(tab, steps)
+  tab.click("Save claim")
+  if tab.count(css(".problem")) > 0 { tab.click("Save claim") }
+  patent = stored(tab)
+  expect patent.claims[7].title == "Sunny rim"
+  wires = patent.claims[7].features[0].wires
+  expect wires.map((number, passage) => "{patent.documents[number].title}: {passage}") == expected
+}
+
+test "whatever another tab does, a document's form warns just when that document has changed" {
+  set_time_limit(120s)
+  steps = meddling[each(0..meddling.size)].0
+  tab = open_tab("/")
+  tab.double_click("D4: Moreau")
+  tab.type("Name", "Moreau & Fils")
+  save_elsewhere(tab, steps)
+  before = stored(tab)
+  tab.click("Save document")
+  if before.documents.get(4) != plant_pot.documents[4] {
+    expect stored(tab) == before and tab.has_text(css(".problem"), "in another tab")
+    tab.click("Save document")
+  }
+
+  expect stored(tab).documents[4].title == "Moreau & Fils" and stored(tab).claims == before.claims
 }
