@@ -24,9 +24,15 @@ pub fn ClaimDraft.set_text(edit self, id: Int, text: Str) {
   if edit @rows.first_where(row => row.id == id) is some(row) { row.feature.text = text }
 }
 
-pub fn ClaimDraft.keep_wires_from(edit self, documents: [Number]) {
+// Another tab may have given a document's number to a different one. So a row keeps only the wires
+// of the `unchanged` documents, and takes the rest from the `saved` feature with the same words.
+pub fn ClaimDraft.renew_wires(edit self, unchanged: [Number], saved: [Feature]) {
   for edit row in @rows {
-    row.feature.wires.retain((document, _) => documents.has(document))
+    row.feature.wires.retain((document, _) => unchanged.has(document))
+    twin = saved.first_where(it => it.text == row.feature.text) else continue
+    for document, passage in twin.wires {
+      if not unchanged.has(document) { row.feature.wires[document] = passage }
+    }
   }
 }
 

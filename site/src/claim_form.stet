@@ -15,7 +15,10 @@ pub view ClaimForm(first_number: Number, first: Claim, is_new: Bool) {
   var number: Number? = first_number
   var draft = ClaimDraft(first)
   var last_seen: Claim? = first
+  var first_documents = workspace.patent.documents
   var problem: Text? = none
+  live unchanged_documents =
+    @first_documents.filter((cited, it) => workspace.patent.documents.get(cited) == it).keys()
 
   fn save() {
     chosen = @number else {
@@ -24,9 +27,12 @@ pub view ClaimForm(first_number: Number, first: Claim, is_new: Bool) {
     }
 
     current: Claim? = copy workspace.patent.claims.get(first_number)
+    if not is_new and current != first {
+      @draft.renew_wires(@unchanged_documents, current?.features else [])
+    }
+
     if not is_new and current != @last_seen {
       @last_seen = current
-      @draft.keep_wires_from(workspace.patent.document_numbers())
       @problem = "This claim was changed in another tab. Save again to replace that version."
       return
     }
