@@ -76,3 +76,17 @@ test "canceled claims are left out, and can't be a parent" {
 test "no text makes it panic" (first: Text, second: Text) {
   _ = read_claims(Patent(), "1. {first}\n{second}\n2. {second} claim 1 {first}") catch _ { return }
 }
+
+test "a wrapped line that starts with a number and ends in 'deleted' is part of its claim" {
+  reading = fifth("The pot of claim 1, wherein a log is kept until\n5 days after it is deleted.")
+  expect texts(reading) == ["a log is kept until 5 days after it is deleted"]
+}
+
+test "a claim's numbered steps aren't claims" {
+  readings = read_claims(Patent(), "1. A method comprising:\n1) heating; and\n2) cooling.")
+  expect readings.map(it => texts(it)) == [["A method", "1) heating", "2) cooling"]]
+}
+
+test "a run of canceled claims, as the US office prints it, isn't a claim" {
+  expect read_claims(Patent(), "1.-20. (canceled)\n21. A pot.").map(it => it.number) == [21]
+}
