@@ -90,3 +90,44 @@ test "a claim's numbered steps aren't claims" {
 test "a run of canceled claims, as the US office prints it, isn't a claim" {
   expect read_claims(Patent(), "1.-20. (canceled)\n21. A pot.").map(it => it.number) == [21]
 }
+
+// Each is a claim's text, which has none of the words that join features.
+const bodies = [
+  "A pot that holds 3.5 litres",
+  "A log of 2 orders that stays until 5 days after it is deleted",
+  "A method: 1) heating; 2) cooling; 3) canceled",
+  "A recipe: 1. mix; 2. bake; 3. serve (hot)",
+]
+
+const cancellations = [
+  "FROM. (Canceled)", "FROM. Deleted.", "FROM. (Cancelled) A lid.", "FROM-TO. (Canceled)",
+  "FROM.-TO. (canceled)", "Claims FROM to TO (Cancelled)",
+]
+
+// `breaks` has a bit for each space, which says whether the line wraps there.
+data Typeset { body: u8, breaks: u16, cancellation: u8? }
+
+fn words_of(text: Str) -> List<Text> { text.split(' ').list().map(word => bare(word)) }
+
+test "however they're wrapped, pasted claims keep their numbers and every word" (
+  claims: List<Typeset>,
+) {
+  var text = "What is claimed is:", expected = List<(Int, List<Text>)>(), number = 1
+  for it in claims[..min(claims.size, 6)] {
+    body = bodies[Int(it.body) % bodies.size]
+    expected.push((number, words_of(body)))
+    text.add("\n{number}.")
+    for at, word in body.split(' ').list() {
+      text.add(if (Int(it.breaks) >> at) & 1 == 1 { "\n{word}" } else { " {word}" })
+    }
+
+    text.add(".")
+    number += 1
+    form = cancellations[Int(it.cancellation else continue) % cancellations.size]
+    text.add("\n" + form.replace("FROM", "{number}").replace("TO", "{number + 1}"))
+    number += 2
+  }
+
+  readings = read_claims(Patent(), text)
+  expect readings.map(it => (Int(it.number), words_of(texts(it).join(" ")))) == expected
+}
