@@ -64,9 +64,16 @@ fn subject_of(patent: Patent, parents: [Number]) -> Text {
 fn blocks_in(text: Str) -> List<Block> {
   var blocks = List<Block>(), has_ended = true
   for line in text.lines().map(it => tidy(it)) {
-    if heading_of(line) is some(block) and (has_ended or continues(blocks, block)) {
+    if is_canceled_range(line) {
+      has_ended = true
+      continue
+    }
+
+    if heading_of(line) is some(block)
+        and (blocks.is_empty() or has_ended or continues(blocks, block))
+        and not is_step(blocks.last()?.text else "", block.number) {
       blocks.push(block)
-    } else if edit blocks.last() is some(last) and not is_canceled_range(line) {
+    } else if edit blocks.last() is some(last) {
       last.text = tidy("{last.text} {line}")
     }
 
@@ -80,6 +87,13 @@ fn continues(blocks: [Block], next: Block) -> Bool {
   blocks.last()?.number == Number.of(next.number - 1) and not next.text.is_empty()
 }
 
+// Whether a number is that of the next step in a claim that so far reads "A method: 1) heating;".
+fn is_step(so_far: Str, number: Number) -> Bool {
+  words = so_far.split(' ').list()
+  [";", ":", ",", " and"].any(ending => so_far.ends_with(ending))
+    and (number == 1 or words.has("{number - 1})") or words.has("{number - 1}."))
+}
+
 // Reads a line that starts "4.", "4)" or "Claim 4:".
 fn heading_of(line: Str) -> Block? {
   rest = line.strip_prefix("Claim ") else line
@@ -89,12 +103,18 @@ fn heading_of(line: Str) -> Block? {
   Block { number: try Number.of(try rest[..end].to_int()), text: rest[end + 1..].trim() }
 }
 
-fn is_canceled(text: Str) -> Bool { bare(text) is "canceled" | "cancelled" | "deleted" }
+// A note in parentheses may be followed by the words that the claim once had.
+fn is_canceled(text: Str) -> Bool {
+  note = if text.starts_with("(") { text.cut(')').0 } else { text }
+  bare(note) is "canceled" | "cancelled" | "deleted"
+}
 
-// This is a line such as "3-5. (Canceled)".
+// This is a line such as "3-5. (Canceled)", "3.-5. (canceled)" or "Claims 3 to 5 (Deleted)".
 fn is_canceled_range(line: Str) -> Bool {
-  (numbers, some(status)) = line.cut_last(' ') else return false
-  numbers.bytes.first() is some('0'..='9') and is_canceled(status)
+  (range, some(status)) = line.cut_last(' ') else return false
+  words = bare(range).replace("-", " ").replace(".", " ").replace(",", " ").words().list()
+  numbers = words.filter(word => word is not "claims" | "claim" | "to" | "through" | "and")
+  is_canceled(status) and numbers.size > 1 and numbers.all(it => it.to_int() is not none)
 }
 
 // Drops a note such as "(Currently amended)".

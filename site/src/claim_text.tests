@@ -131,3 +131,10 @@ test "however they're wrapped, pasted claims keep their numbers and every word" 
   readings = read_claims(Patent(), text)
   expect readings.map(it => (Int(it.number), words_of(texts(it).join(" ")))) == expected
 }
+
+test "the first claim is found after a heading, whatever its number and wherever its text begins" {
+  for (text, number) in [("1.\nA pot.", 1), ("21. A pot.", 21)] {
+    expect read_claims(Patent(), "What is claimed is:\n{text}").map(it => Int(it.number))
+      == [number]
+  }
+}
