@@ -138,3 +138,13 @@ test "the first claim is found after a heading, whatever its number and wherever
       == [number]
   }
 }
+
+test "no parent is left out for want of a space, or for a long dash" {
+  expect fifth("The pot of claim 1,2 or 3, wherein it is blue.").content.parents.keys() == [1, 2, 3]
+  expect fifth("The pot of claim 1 or 3—4, wherein it is blue.").content.parents.keys() == [1, 3, 4]
+}
+
+test "a quantity that follows the reference stays in its feature" {
+  reading = fifth("The pot of claim 1, 2.5 litres in size.")
+  expect reading.content.parents.keys() == [1] and texts(reading)[0].ends_with("2.5 litres in size")
+}
