@@ -148,3 +148,39 @@ test "a quantity that follows the reference stays in its feature" {
   reading = fifth("The pot of claim 1, 2.5 litres in size.")
   expect reading.content.parents.keys() == [1] and texts(reading)[0].ends_with("2.5 litres in size")
 }
+
+const plain_references: List<(Text, List<Number>)> = [
+  ("claim 2", [2]),
+  ("claim 1 or 3", [1, 3]),
+  ("claim 1,2 or 4", [1, 2, 4]),
+  ("any of claims 1,3", [1, 3]),
+  ("claim 1 or 3—4", [1, 3, 4]),
+  ("any of claims 2‑4", [2, 3, 4]),
+  ("any preceding claim", [1, 2, 3, 4]),
+  ("the preceding claim", [4]),
+]
+
+const odd_references: List<(Text, List<Number>)> = [
+  ("claim 1/2", [1, 2]),
+  ("claim 1 or 2/3", [1, 2, 3]),
+  ("the immediately preceding claim", [4]),
+  ("either of the two preceding claims", [3, 4]),
+  ("any preceding claim except 3", [1, 2, 4]),
+  ("any of claims 1 to 4, excluding 2", [1, 3, 4]),
+]
+
+const plain_endings = [", wherein it is blue", " wherein it is blue", " having legs", ", with legs"]
+const odd_endings = [",wherein it is blue", ", 3 of whose legs fold", ", 2.5 m tall", ", 10% clay"]
+
+test "a reference is read rightly or else flagged, and the words after it are kept" {
+  all = plain_references + odd_references
+  for at, (words, parents) in all {
+    for ending in plain_endings.map(it => (it, true)) + odd_endings.map(it => (it, false)) {
+      (tail, is_plain) = ending
+      reading = fifth("The pot of {words}{tail}.")
+      expect reading.is_doubtful or reading.content.parents.keys() == parents
+      expect texts(reading).join(" ").ends_with(tail.replace(",", "").replace("wherein", "").trim())
+      if is_plain and at < plain_references.size { expect not reading.is_doubtful }
+    }
+  }
+}
