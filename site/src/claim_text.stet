@@ -33,8 +33,10 @@ fn read_claim(patent: Patent, number: Number, text: Str) -> Reading {
   reference = references.find(words, patent.claim_numbers().filter(it => it < number))
   parents = reference?.parents else []
 
-  // "The pot of claim 1" adds nothing, but "A kit with a lid and the pot of claim 1" does.
+  // "The pot of claim 1" adds nothing, but "A kit with a lid and the pot of claim 1" does. An
+  // unclear reference is kept, so that the person can see what it said.
   skipped = match reference {
+    some(it) if it.is_unclear => 0
     some(it) if references.only_names(words[..it.start], subject_of(patent, parents)) => it.end
     else => 0
   }
@@ -47,7 +49,7 @@ fn read_claim(patent: Patent, number: Number, text: Str) -> Reading {
   }
 
   has_unread_mention = words[(reference?.end else 0)..].any(word => bare(word).starts_with("claim"))
-  is_doubtful = has_unread_mention or (reference?.may_mean_all else false)
+  is_doubtful = has_unread_mention or (reference is some(it) and (it.may_mean_all or it.is_unclear))
   Reading { number, content, is_doubtful }
 }
 

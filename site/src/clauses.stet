@@ -16,13 +16,17 @@ const name_enders = [
   "comprises", "includes", "configured", "and",
 ]
 
+const dashes = ["\u{2010}", "\u{2011}", "\u{2013}", "\u{2014}", "\u{2212}"]
+
 const most_name_words = 3
 
-// A word in lower case, without the punctuation round it.
+// A word in lower case, without the punctuation round it, and with a hyphen for any dash.
 pub fn bare(word: Str) -> Text {
   var rest = word.strip_prefix("(") else word
   while rest.bytes.last() is some(',' | ';' | ':' | '.' | ')') { rest = rest[..rest.size - 1] }
-  rest.lower_ascii().replace("–", "-")
+  var plain = rest.lower_ascii()
+  for dash in dashes { plain = plain.replace(dash, "-") }
+  plain
 }
 
 // A feature ends at a semicolon or a colon, before "wherein", and before the first "comprising".

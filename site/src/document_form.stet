@@ -57,9 +57,8 @@ pub view DocumentForm(number: Number?, first: Document) {
 
 // This gives the new name, since the number may now belong to a different document.
 fn warning_about(number: Number, current: Document?) -> Text {
-  document = current else {
-    return "D{number} was deleted in another tab. Save again to add it back, without its wires."
-  }
+  document = current
+    else return "D{number} was deleted in another tab. Save again to add it back, without its wires."
 
   "D{number} was changed in another tab, and is now {document.title}. Save again to rename it."
 }

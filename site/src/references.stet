@@ -3,11 +3,25 @@ import ./clauses { bare }
 import ./patent { Number }
 
 // The reference runs from the word "claim" at `start` up to `end`. It `may_mean_all` of its parents
-// at once if it says "claims 1 and 2", without "any" or "either".
-pub data Reference { parents: List<Number>, start: Size, end: Size, may_mean_all: Bool }
+// at once if it says "claims 1 and 2", without "any" or "either". It `is_unclear` if the words
+// round it may change which claims it names, or some of its numbers may be quantities.
+pub data Reference {
+  parents: List<Number>,
+  start: Size,
+  end: Size,
+  may_mean_all: Bool,
+  is_unclear: Bool,
+}
 
 const backward = ["preceding", "previous", "foregoing", "above", "earlier"]
 const choosing = ["any", "anyone", "one", "either"]
+const joining = ["or", "and", "and/or", "to", "through", "-", "claim", "claims", ""]
+
+// A number that's followed by one of these isn't a quantity.
+const following = [
+  "wherein", "whereby", "where", "characterized", "characterised", "further", "comprising",
+  "including", "having", "which", "in", "with",
+]
 
 const linking = [
   "a", "an", "the", "of", "according", "to", "as", "in", "claimed", "recited", "defined", "set",
@@ -21,19 +35,43 @@ pub fn find(words: [Str], earlier: [Number]) -> Reference? {
   lead_in = plain[max(start - 5, 0)..start]
   has_choice = lead_in.any(word => choosing.has(word))
 
-  listed = number_list(plain[start + 1..])
+  // In "the preceding claim, 3 of whose legs fold", the number is no claim's.
+  listed = if words[start].ends_with(",") { [] } else { number_list(plain[start + 1..]) }
   if not listed.is_empty() {
     parents = numbers_in(listed, earlier)
     if parents.is_empty() { return none }
     may_mean_all = listed.has("and") and not has_choice
-    return Reference { parents, start, end: start + 1 + listed.size, may_mean_all }
+    end = start + 1 + listed.size
+    is_unclear = goes_on(plain[end..]) or (listed.size > 1 and may_be_quantity(words[end - 1..]))
+    return Reference { parents, start, end, may_mean_all, is_unclear }
   }
 
   if earlier.is_empty() or not lead_in.any(word => backward.has(word)) { return none }
   is_just_last =
     plain[start] == "claim" and start >= 2 and plain[start - 2] == "the" and not has_choice
   parents = if is_just_last { earlier[earlier.size - 1..] } else { earlier }
-  Reference { parents, start, end: start + 1, may_mean_all: false }
+  is_unclear = goes_on(plain[start + 1..]) or is_qualified(lead_in)
+  Reference { parents, start, end: start + 1, may_mean_all: false, is_unclear }
+}
+
+// Whether the words after a reference may still be part of it, as "or 2/3" and "except 3" are.
+fn goes_on(rest: [Text]) -> Bool {
+  next = rest.first_where(word => not joining.has(word)) else return false
+  next is "except" | "excluding" or next.bytes.first() is some('0'..='9')
+}
+
+// Whether the number that starts these words runs on into the next, as in "3 of whose legs fold".
+fn may_be_quantity(words: [Str]) -> Bool {
+  [number, next, ..] = words else return false
+  number.bytes.last() is some('0'..='9')
+    and not following.has(bare(next))
+    and not bare(next).is_empty()
+}
+
+// Whether there's more to it than "the preceding" or "any previous", as in "the two preceding".
+fn is_qualified(lead_in: [Text]) -> Bool {
+  [.., first, second] = lead_in else return true
+  not (backward.has(second) and (first is "the" | "of" or choosing.has(first)))
 }
 
 // Whether these words say nothing but the name of the subject, as "A pot according to any" does.
@@ -48,10 +86,9 @@ pub fn only_names(words: [Str], subject: Str) -> Bool {
 fn number_list(words: [Text]) -> [Text] {
   var end = 0
   for at, word in words {
-    if word.bytes.first() is some('0'..='9') {
+    if word.bytes.any(it => it.is_digit()) and word.bytes.all(it => it is '0'..='9' | ',' | '-') {
       end = at + 1
-    } else if word is not "or" | "and" | "and/or" | "to" | "through" | "-" | "claim" | "claims"
-        | "" {
+    } else if not joining.has(word) {
       break
     }
   }
@@ -62,7 +99,7 @@ fn number_list(words: [Text]) -> [Text] {
 // A range has only the claims that exist, since it may span some that were canceled.
 fn numbers_in(listed: [Text], earlier: [Number]) -> List<Number> {
   var numbers = List<Number>(), is_range = false
-  for word in listed.join(" ").replace("-", " to ").split(' ') {
+  for word in listed.join(" ").replace(",", " ").replace("-", " to ").split(' ') {
     if word is "to" | "through" { is_range = true }
     number = Number.of(word.to_int() else continue) else continue
     if is_range and numbers.pop() is some(first) {

@@ -8,7 +8,7 @@ import ./verdict { Coverage, covers }
 // `coverage` is what each of the claim's alternatives has.
 pub table Standing | coverage: Coverage? | heading: Str {
   single           | :single             | "Covered by one document"
-  separate | :single | "One document per alternative"
+  separate         | :single             | "One document per alternative"
   combined         | :combined           | "Only by a combination"
   unfound          | :unfound            | "With a feature unfound"
   mixed            | none                | "Alternatives differ"
@@ -35,10 +35,9 @@ pub fn standing_of(alternatives: [Alternative]) -> Standing {
 }
 
 fn share_a_document(alternatives: [Alternative]) -> Bool {
-  alternatives.first() is some(first)
-    and first.outcome.covered_by.any(document => {
-      alternatives.all(it => it.outcome.covered_by.has(document))
-    })
+  alternatives.first() is some(first) and first.outcome.covered_by.any(document => {
+    alternatives.all(it => it.outcome.covered_by.has(document))
+  })
 }
 
 // A claim is never marked as covered by one document unless there's a document that's wired to
