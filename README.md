@@ -32,7 +32,7 @@ These are proved, for every set of claims, documents and wires.
 - A claim depends only on earlier claims that exist, and a wire runs only from a document that
   exists (patent.stet).
 - An expanded claim has exactly its own features and those along one chain of parents, up to an
-  independent claim (expansion.stet).
+  independent claim. Given one of its chains, that's the one that's expanded (expansion.stet).
 - An expanded claim is covered by one document just when it has features and some document is wired
   to all of them, and exactly those documents are named. It's covered by a combination just when
   every feature has a wire but no document has them all, and the combination that's named leaves no

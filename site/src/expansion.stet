@@ -86,12 +86,39 @@ pub fn chain_to(patent: Patent, number: Number, preferred: [Number]) -> Chain {
   require patent.claims.has(number)
   claim is_chain(patent, result) and result.last() == number
 
+  // The alternative that's expanded is the one that was picked.
+  claim if leads_to(patent, preferred, number) { result == preferred }
+
   var chain: Chain = [number]
   loop {
     invariant is_linked(patent, chain) and chain.last() == number
+    invariant if leads_to(patent, preferred, number) {
+      chain.size <= preferred.size and chain == preferred[preferred.size - chain.size..]
+    }
+
+    proof {
+      if leads_to(patent, preferred, number) and chain.size < preferred.size {
+        latest_parent_is_next(patent, preferred, preferred.size - chain.size)
+      }
+    }
 
     parents = patent.claims[chain[0]].parents.keys()
     parent = parents.filter(it => preferred.has(it)).max() else parents.min() else return chain
     chain.insert(0, parent)
   }
+}
+
+// A chain's numbers rise, so of a claim's parents in it, the latest is the one just before it.
+proof fn latest_parent_is_next(patent: Patent, chain: [Number], at: Int) {
+  require is_chain(patent, chain) and 0 < at < chain.size
+
+  spec parents = patent.claims[chain[at]].parents.keys().filter(it => chain.has(it))
+  claim parents.max() == chain[at - 1]
+
+  prove every step in 1..chain.size { chain[step - 1] < chain[step] }
+  prove chain.strictly_sorted((a, b) => a < b)
+  prove every it in chain { it <= chain[at - 1] or it >= chain[at] }
+  prove parents.has(chain[at - 1])
+  prove every it in parents { it < chain[at] and chain.has(it) }
+  prove every it in parents { it <= chain[at - 1] }
 }
