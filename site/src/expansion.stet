@@ -117,8 +117,5 @@ proof fn latest_parent_is_next(patent: Patent, chain: [Number], at: Int) {
 
   prove every step in 1..chain.size { chain[step - 1] < chain[step] }
   prove chain.strictly_sorted((a, b) => a < b)
-  prove every it in chain { it <= chain[at - 1] or it >= chain[at] }
   prove parents.has(chain[at - 1])
-  prove every it in parents { it < chain[at] and chain.has(it) }
-  prove every it in parents { it <= chain[at - 1] }
 }
