@@ -11,6 +11,28 @@ It's written in Stet, whose pages are experimental. It has been tried only in Ch
     stet prove
     stet release    # writes the site to site/dist
 
+## Questions for the owner
+
+The brief doesn't settle these. The first three can leave a claim marked covered when a reader might
+not expect it.
+
+1. **Should deleting an independent claim be refused while others depend on it?** Today they become
+   independent, or lose the alternatives that began with it. Delete claim 1 of the example, and
+   claim 4 goes from a combination to one document. A notice says that they lost its features.
+2. **Should rewording a feature clear its wires, or ask?** Today it keeps them, which suits a typo.
+   But change "a float" to "a laser" in claim 2, and D1 still covers it.
+3. **Should a pasted claim's opening words always be kept?** Today they're dropped if they only
+   repeat the parent's. After "A metal or plastic pot", "The plastic pot of claim 1" adds nothing.
+   Keeping them would add a feature to wire to every dependent claim.
+4. **Is one row enough for alternatives that come out alike?** Past twelve they share one, which
+   names only its own unfound features or combination. The chart and the report don't list the rest.
+5. **Is the limit of 2,100 rows acceptable?** It can refuse a wire, a file or even a deletion.
+6. **Should removing a wire keep its passage?** Today only Undo brings that back, so a double click
+   on a socket leaves the wire and loses the passage.
+7. **Is the browser's ordinary storage safe enough?** A browser that's killed can lose its last
+   minute. Saved work that can't be read is set aside under the key "patent.unread" at the next
+   change, and the page offers no way to get it.
+
 ## Using it
 
 It opens on a made-up example.
@@ -68,10 +90,13 @@ These are only tested.
 - The counts of alternatives, and that up to twelve are each listed. Both are compared with a slow
   model that lists every chain.
 - That with twelve or more such documents, the limit falls just past 2,100 rows.
-- That a combination has the fewest documents, when four or fewer will do.
+- That a combination has the fewest documents, when four or fewer will do. A larger one may name a
+  document that it doesn't need.
 - That each control and form asks for the right change, along with Undo, saving, files and two tabs
-  at once.
-- Reading pasted claims. That's a guess from English wording, so check its preview.
+  at once. The proofs know a document only by its number, so it's only tested that a form left open
+  doesn't wire a new document that has taken a deleted one's number.
+- Reading pasted claims. That's a guess from English wording, so check its preview, which flags the
+  references that it isn't sure of.
 
 A file, or the work that's saved in the browser, is checked each time that it's read. It's refused
 if it breaks the first rule above, or is past the limit.
@@ -95,7 +120,11 @@ if it breaks the first rule above, or is past the limit.
   can't hang on it. That takes at least twelve documents that each lack no feature of some
   independent claim. No document lacks a feature of a claim that has none. Even a deletion can be
   refused this way, if it would set apart chains that were alike.
-- The browser keeps one application. A reload, or a change in another tab, clears Undo.
+- The browser keeps one application. A reload, or a change in another tab, clears Undo. A tab that
+  missed another's change refuses its own next one, and shows the newer work.
+- The title and the passages are saved when you pause or leave the field. The browser asks before
+  you leave a half-filled form, or work that it had no room to save.
+- A wire or a link that's let go outside the diagram does nothing.
 
 ## The code
 
