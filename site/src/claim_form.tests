@@ -114,3 +114,25 @@ test "a claim can still be saved after another tab deletes a document that it ci
   tab.click("Save claim")
   expect tab.texts(css("#claim-4 .text"))[0] == "a probe" and tab.count(css(".wire")) == 13
 }
+
+fn rewording_the_float(text: Str) -> BrowserTab {
+  tab = open_tab("/")
+  tab.double_click("Claim 2: Level float")
+  tab.type("Feature 1", text)
+  tab
+}
+
+const laser = "a laser that shows the water level"
+
+test "a reworded feature loses its wires, and one Undo brings back its words, wire and passage" {
+  tab = rewording_the_float(laser)
+  tab.click("Save claim")
+  expect tab.texts(css("#claim-2 .finding")) == ["2.1 unfound"] and tab.count(css(".wire")) == 15
+  tab.click("Close")
+  expect tab.texts(css(".standing.is-unfound strong")) == ["With a feature unfound"]
+  expect tab.texts(css(".standing.is-unfound button")) == ["2", "6", "9"]
+  tab.click("Undo")
+  expect tab.texts(css("#claim-2 .text")) == ["a float that shows the water level"]
+  expect tab.attribute("D1 discloses 2.1", "data-tip") == "D1 discloses 2.1 at fig. 4"
+  expect tab.is_disabled("Undo")
+}
