@@ -2,14 +2,23 @@
 import unicode
 import ./patent { Claim, Feature, Number }
 
-// The id lets a row keep its field and its wires when the rows are put in another order.
-pub data DraftRow { key id: Int, feature: Feature }
+// The id lets a row keep its field and its wires when the rows are put in another order. The
+// wires were made for `saved_text`, and `keeps_wires` says that they suit the new words too.
+pub data DraftRow {
+  key id: Int,
+  feature: Feature,
+  saved_text: Text = "",
+  keeps_wires: Bool = false,
+}
 
 pub data ClaimDraft { title: Text, parents: List<Number>, rows: List<DraftRow> }
 
 pub fn ClaimDraft.new(content: Claim) -> ClaimDraft {
   features = if content.features.is_empty() { [Feature { text: "" }] } else { content.features }
-  rows = List.filled_by(features.size, id => DraftRow { id, feature: features[id] })
+  rows = List.filled_by(features.size, id => {
+    DraftRow { id, feature: features[id], saved_text: features[id].text }
+  })
+
   ClaimDraft { title: content.title, parents: content.parents.keys().sorted(), rows }
 }
 
@@ -38,6 +47,19 @@ pub fn ClaimDraft.renew_wires(edit self, unchanged: [Number], saved: [Feature]) 
 
 // Rows that were left blank are dropped.
 pub fn ClaimDraft.content(self) -> Claim {
+  spec filled = @rows.filter(row => not tidy(row.feature.text).is_empty())
+  claim result.features.map(it => it.text) == filled.map(row => tidy(row.feature.text))
+
+  // A wire is never saved against other words than it was made for, unless the person says so.
+  // Every other feature has just the wires and passages that it had.
+  claim every at, row in filled {
+    if words_key(row.feature.text) == words_key(row.saved_text) or row.keeps_wires {
+      identical(result.features[at].wires, row.feature.wires)
+    } else {
+      result.features[at].wires.is_empty()
+    }
+  }
+
   features = @rows.map(row => Feature { ..row.feature, text: tidy(row.feature.text) })
   Claim {
     title: tidy(@title),
@@ -45,6 +67,9 @@ pub fn ClaimDraft.content(self) -> Claim {
     features: features.filter(feature => not feature.text.is_empty()),
   }
 }
+
+// Two texts have the same key if they differ only in capitals and in the space between their words.
+fn words_key(text: Str) -> Text { unicode.name_key(tidy(text)) }
 
 // Puts text on one line, with single spaces between its words.
 pub fn tidy(text: Str) -> Text {
