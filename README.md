@@ -79,6 +79,10 @@ These are proved, for every set of claims, documents and wires.
 - Deleting a claim that has parents leaves every other claim with exactly its old chains, less that
   claim, and with its own features and wires. Renumbering a claim leaves the same chains under the
   new number (change_harms.stet).
+- In the claim that a form saves, a reworded feature has no wires unless its box is ticked, and
+  every other feature has just the wires and passages that it had in the form (claim_draft.stet).
+  Telling a rewording from new capitals or spacing is only tested, and so is keeping each feature's
+  old words, wires and tick together while the form is open.
 - Given the numbers that are in use, the one that's picked for a new claim or document is free
   (changes.stet). That the forms give it those numbers is only tested.
 
@@ -109,8 +113,10 @@ if it breaks the first rule above, or is past the limit.
 - If each of a claim's alternatives is covered by one document, but no document covers them all, the
   overview says "One document per alternative". If they get different kinds of verdict, it says
   "Alternatives differ".
-- A feature belongs to one claim, so the same words in two claims are wired separately. Rewording a
-  feature keeps its wires.
+- A feature belongs to one claim, so the same words in two claims are wired separately.
+- Saving a reworded feature removes its wires and passages, unless you tick "Keep its wires". A
+  change of capitals, or of the space between words, isn't a rewording. Joining or splitting a word
+  is one, since "1 5 mm" isn't "15 mm". Typing the old words back clears the tick.
 - "Combination" means only that the documents have every feature between them. Whether combining
   them was obvious, and whether they are really earlier, is for the examiner.
 - "Any preceding claim" doubles the chains with each claim. Past twelve, those with the same kind of

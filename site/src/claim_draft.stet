@@ -11,6 +11,15 @@ pub data DraftRow {
   keeps_wires: Bool = false,
 }
 
+pub fn DraftRow.is_reworded(self) -> Bool { words_key(@feature.text) != words_key(@saved_text) }
+
+pub fn DraftRow.is_blank(self) -> Bool { tidy(@feature.text).is_empty() }
+
+fn DraftRow.finished(self) -> Feature {
+  text = tidy(@feature.text)
+  if @is_reworded() and not @keeps_wires { Feature { text } } else { Feature { ..@feature, text } }
+}
+
 pub data ClaimDraft { title: Text, parents: List<Number>, rows: List<DraftRow> }
 
 pub fn ClaimDraft.new(content: Claim) -> ClaimDraft {
@@ -29,16 +38,24 @@ pub fn ClaimDraft.insert_row(edit self, at: Int) -> Int {
   id
 }
 
+// Typing the old words back clears `keeps_wires`, so the next rewording is asked about afresh.
 pub fn ClaimDraft.set_text(edit self, id: Int, text: Str) {
-  if edit @rows.first_where(row => row.id == id) is some(row) { row.feature.text = text }
+  if edit @rows.first_where(row => row.id == id) is some(row) {
+    row.feature.text = text
+    if not row.is_reworded() { row.keeps_wires = false }
+  }
+}
+
+pub fn ClaimDraft.set_keeps_wires(edit self, id: Int, keeps_wires: Bool) {
+  if edit @rows.first_where(row => row.id == id) is some(row) { row.keeps_wires = keeps_wires }
 }
 
 // Another tab may have given a document's number to a different one. So a row keeps only the wires
-// of the `unchanged` documents, and takes the rest from the `saved` feature with the same words.
+// of the `unchanged` documents, and takes the rest from the `saved` feature that it began as.
 pub fn ClaimDraft.renew_wires(edit self, unchanged: [Number], saved: [Feature]) {
   for edit row in @rows {
     row.feature.wires.retain((document, _) => unchanged.has(document))
-    twin = saved.first_where(it => it.text == row.feature.text) else continue
+    twin = saved.first_where(it => it.text == row.saved_text) else continue
     for document, passage in twin.wires {
       if not unchanged.has(document) { row.feature.wires[document] = passage }
     }
@@ -60,12 +77,8 @@ pub fn ClaimDraft.content(self) -> Claim {
     }
   }
 
-  features = @rows.map(row => Feature { ..row.feature, text: tidy(row.feature.text) })
-  Claim {
-    title: tidy(@title),
-    parents: Set.of(@parents),
-    features: features.filter(feature => not feature.text.is_empty()),
-  }
+  features = @rows.filter(row => not row.is_blank()).map(row => row.finished())
+  Claim { title: tidy(@title), parents: Set.of(@parents), features }
 }
 
 // Two texts have the same key if they differ only in capitals and in the space between their words.

@@ -2,7 +2,9 @@
 .naming input { width: 100% }
 .field { display: grid; gap: 6px }
 .field strong { font-weight: 500 }
-.draft-row { display: flex; flex: 1; align-items: center; gap: 4px }
-.draft-row textarea { flex: 1; width: 0; min-height: 0; resize: none }
+.draft { flex: 1 }
+.draft-row { display: flex; align-items: center; gap: 4px }
+.draft-row textarea { flex: 1; width: 0; min-width: 0; min-height: 0; resize: none }
 .tags { display: flex; flex-wrap: wrap; gap: 3px; max-width: min(140px, 17vw) }
+.rewording { display: flex; flex-wrap: wrap; align-items: center; justify-content: space-between; gap: 2px 12px; margin-top: 4px }
 .add { justify-self: start }

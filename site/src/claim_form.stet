@@ -3,7 +3,7 @@ import icons { Icon }
 import extra/sortable { Sortable }
 import widgets/combobox
 import ./changes { Change }
-import ./claim_draft { ClaimDraft }
+import ./claim_draft { ClaimDraft, DraftRow }
 import ./editing
 import ./form_dialog { FormDialog }
 import ./marks { DocumentTag, IconButton }
@@ -107,30 +107,63 @@ view Features(edit draft: ClaimDraft) {
     >
       view row(it) {
         position = (@draft.rows.find_where(other => other.id == it.id) else return) + 1
-        <div class="draft-row">
-          <textarea
-            id="feature-{it.id}"
-            rows="1"
-            aria-label="Feature {position}"
-            placeholder="One feature. Enter starts the next."
-            value={it.feature.text}
-            on.input={@draft.set_text(it.id, value)}
-            on.keydown.enter.prevent={add_row(position)}
-          ></textarea>
-          <span class="tags">
-            for document in it.feature.wires.keys().sorted() { <DocumentTag document={document}/> }
-          </span>
-          <IconButton
-            label="Remove feature {position}"
-            on.click={@draft.rows.retain(other => other.id != it.id)}
-          >
-            <Icon name={icons.x}/>
-          </IconButton>
+        <div class="draft">
+          <div class="draft-row">
+            <textarea
+              id="feature-{it.id}"
+              rows="1"
+              aria-label="Feature {position}"
+              placeholder="One feature. Enter starts the next."
+              value={it.feature.text}
+              on.input={@draft.set_text(it.id, value)}
+              on.keydown.enter.prevent={add_row(position)}
+            ></textarea>
+            <span class="tags">
+              for document in it.feature.wires.keys().sorted() {
+                <DocumentTag document={document}/>
+              }
+            </span>
+            <IconButton
+              label="Remove feature {position}"
+              on.click={@draft.rows.retain(other => other.id != it.id)}
+            >
+              <Icon name={icons.x}/>
+            </IconButton>
+          </div>
+          if it.is_reworded() and not it.feature.wires.is_empty() {
+            <Rewording row={it} on.keep={@draft.set_keeps_wires(it.id, value)}/>
+          }
         </div>
       }
     </Sortable>
     <button type="button" class="small add" on.click={add_row(@draft.rows.size)}>
       <Icon name={icons.plus}/>"Add a feature"
     </button>
+  </div>
+}
+
+// Says what saving will do to a reworded feature's wires.
+view Rewording(row: DraftRow, on.keep: Bool) {
+  notice = if row.is_blank() {
+    "Left blank, this feature will be removed with its wires."
+  } else if row.keeps_wires {
+    "This feature is reworded, and will keep its wires."
+  } else {
+    "This feature is reworded, and will lose its wires."
+  }
+
+  <div class="rewording">
+    <small id="rewording-{row.id}" class="warning" role="status">{notice}</small>
+    if not row.is_blank() {
+      <label>
+        <input
+          type="checkbox"
+          aria-describedby="rewording-{row.id}"
+          checked={row.keeps_wires}
+          on.change={on.keep(checked)}
+        />
+        "Keep its wires"
+      </label>
+    }
   </div>
 }

@@ -107,6 +107,7 @@ test "a renumbered claim keeps its parent, its dependents and its passages" {
 test "a claim can still be saved after another tab deletes a document that it cites" {
   tab = editing_claim_4()
   tab.type("Feature 1", "a probe")
+  tab.click("Keep its wires")
   other = open_tab("/")
   other.click("D4: Moreau")
   other.click("Delete")
@@ -126,6 +127,8 @@ const laser = "a laser that shows the water level"
 
 test "a reworded feature loses its wires, and one Undo brings back its words, wire and passage" {
   tab = rewording_the_float(laser)
+  expect tab.is_visible("This feature is reworded, and will lose its wires.")
+  expect not tab.is_checked("Keep its wires")
   tab.click("Save claim")
   expect tab.texts(css("#claim-2 .finding")) == ["2.1 unfound"] and tab.count(css(".wire")) == 15
   tab.click("Close")
@@ -135,4 +138,56 @@ test "a reworded feature loses its wires, and one Undo brings back its words, wi
   expect tab.texts(css("#claim-2 .text")) == ["a float that shows the water level"]
   expect tab.attribute("D1 discloses 2.1", "data-tip") == "D1 discloses 2.1 at fig. 4"
   expect tab.is_disabled("Undo")
+}
+
+test "a reworded feature keeps its wires and passages if the box is ticked" {
+  tab = rewording_the_float(laser)
+  tab.click("Keep its wires")
+  expect tab.is_visible("This feature is reworded, and will keep its wires.")
+  tab.click("Save claim")
+  expect tab.texts(css("#claim-2 .text")) == [laser]
+  expect tab.texts(css("#claim-2 .finding")) == ["D1 alone"]
+  expect tab.attribute("D1 discloses 2.1", "data-tip") == "D1 discloses 2.1 at fig. 4"
+}
+
+test "new capitals and spacing, or the old words typed back, offer no box and lose nothing" {
+  tab = rewording_the_float(each("a float that shows the water level", laser, ""))
+  tab.type("Feature 1", "A  Float that shows the water level")
+  expect tab.count(css(".rewording")) == 0
+  tab.click("Save claim")
+  expect tab.texts(css("#claim-2 .text")) == ["A Float that shows the water level"]
+  expect tab.attribute("D1 discloses 2.1", "data-tip") == "D1 discloses 2.1 at fig. 4"
+}
+
+test "a tick lasts while the new words are typed, but not for another rewording" {
+  tab = rewording_the_float("a laser")
+  tab.click("Keep its wires")
+  tab.type("Feature 1", laser)
+  expect tab.is_checked("Keep its wires")
+  tab.type("Feature 1", "a float that shows the water level")
+  tab.type("Feature 1", "a lamp")
+  expect not tab.is_checked("Keep its wires")
+}
+
+test "no box is offered for a feature that has no wires, or is left blank" {
+  tab = open_tab("/")
+  tab.double_click("Claim 9: Frost guard")
+  tab.type("Feature 2", "a heater")
+  tab.type("Feature 1", " ")
+  expect tab.texts(css(".rewording"))
+    == ["Left blank, this feature will be removed with its wires."]
+}
+
+test "each reworded feature has its own box, which moves with it" {
+  tab = editing_claim_4()
+  tab.type("Feature 1", "a probe")
+  tab.click("Keep its wires")
+  tab.type("Feature 2", "a valve")
+  tab.press_in(css("dialog li:first-child > button"), "space")
+  tab.press("down")
+  tab.press("space")
+  tab.click("Save claim")
+  expect tab.texts(css("#claim-4 .text")) == ["a valve", "a probe"]
+  expect tab.texts(css("#claim-4 .finding")) == ["4.1 unfound"] and tab.count(css(".wire")) == 15
+  expect tab.attribute("D4 discloses 4.2", "data-tip") == "D4 discloses 4.2 at page 5"
 }

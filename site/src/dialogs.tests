@@ -62,19 +62,36 @@ fn save_elsewhere(tab: BrowserTab, steps: [Change]) {
 
 fn stored(tab: BrowserTab) -> Patent { json.decode<Patent>(tab.stored(:local, "patent") else "") }
 
+// Saves claim 7's form after another tab has taken these steps, and lists the wires of 7.1.
+fn wires_once_saved(tab: BrowserTab, steps: [Change]) -> List<Text> {
+  save_elsewhere(tab, steps)
+  tab.click("Save claim")
+  if tab.count(css(".problem")) > 0 { tab.click("Save claim") }
+  patent = stored(tab)
+  wires = patent.claims[7].features[0].wires
+  wires.map((number, passage) => "{patent.documents[number].title}: {passage}")
+}
+
 test "whatever another tab does, a saved claim is wired to just the documents that disclose it" {
   set_time_limit(120s)
   (steps, expected) = meddling[each(0..meddling.size)]
   tab = open_tab("/")
   tab.double_click("Claim 7: Solar rim")
   tab.type("Short name", "Sunny rim")
-  save_elsewhere(tab, steps)
-  tab.click("Save claim")
-  if tab.count(css(".problem")) > 0 { tab.click("Save claim") }
-  patent = stored(tab)
-  expect patent.claims[7].title == "Sunny rim"
-  wires = patent.claims[7].features[0].wires
-  expect wires.map((number, passage) => "{patent.documents[number].title}: {passage}") == expected
+  expect wires_once_saved(tab, steps) == expected
+  expect stored(tab).claims[7].title == "Sunny rim"
+}
+
+test "whatever another tab does, a reworded feature keeps its wires just when the box is ticked" {
+  set_time_limit(120s)
+  (steps, expected) = meddling[each(0..meddling.size)]
+  keeps_wires = each(false, true)
+  tab = open_tab("/")
+  tab.double_click("Claim 7: Solar rim")
+  tab.type("Feature 1", "a solar panel")
+  if keeps_wires { tab.click("Keep its wires") }
+  expect wires_once_saved(tab, steps) == if keeps_wires { expected } else { [] }
+  expect stored(tab).claims[7].features[0].text == "a solar panel"
 }
 
 test "whatever another tab does, a document's form warns just when that document has changed" {
