@@ -184,3 +184,20 @@ test "a reference is read rightly or else flagged, and the words after it are ke
     }
   }
 }
+
+test "a lead-in stays at the front of the next feature, and the short name skips it" {
+  readings = read_claims(Patent(), """
+    1. A system comprising: a processor; and a memory.
+    2. The system of claim 1, wherein the operations further comprise: estimating a state; and lowering a threshold.
+    3. The system of claim 1, the operations further comprising activating a pump.
+    4. The system of claim 1, further comprising a fan.
+    """)
+  expect readings.map(it => texts(it)) == [
+    ["A system", "a processor", "a memory"],
+    ["the operations further comprise: estimating a state", "lowering a threshold"],
+    ["the operations further comprising activating a pump"],
+    ["a fan"],
+  ]
+  expect readings.map(it => it.content.title)
+    == ["System", "Estimating state", "Activating pump", "Fan"]
+}
