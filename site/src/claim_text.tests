@@ -201,3 +201,45 @@ test "a lead-in stays at the front of the next feature, and the short name skips
   expect readings.map(it => it.content.title)
     == ["System", "Estimating state", "Activating pump", "Fan"]
 }
+
+const lead_in_verbs = [
+  "comprise", "comprises", "comprising", "comprised", "include", "includes", "including",
+  "included",
+]
+
+test "whatever its words and wherever it stands, a lead-in is kept whole with what follows it" {
+  subject = each("the base", "said base further", "The second base (12) also")
+  lead_in = "{subject} {lead_in_verbs[each(0..lead_in_verbs.size)]}{each(":", ";")}"
+  expected: List<Text> = ["{lead_in} a foot", "a drain"]
+  for joint in [", ", ", wherein ", " in which ", ", characterized in that "] {
+    reading = fifth("The pot of claim 1{joint}{lead_in} a foot; and a drain.")
+    expect texts(reading) == expected and reading.content.title == "Foot"
+  }
+
+  for joint in ["; ", "; and ", ", and wherein "] {
+    reading = fifth("A tub comprising: a lid{joint}{lead_in} a foot; and a drain.")
+    expect texts(reading)[..2] == ["A tub", "a lid"] and texts(reading)[2..] == expected
+  }
+
+  nested = fifth("The pot of claim 1, wherein {lead_in} {lead_in} a foot.")
+  expect texts(nested) == ["{lead_in} {lead_in} a foot"] and nested.content.title == "Foot"
+}
+
+test "words that aren't a lead-in, or that nothing is cut from, are a feature like any other" {
+  cases: List<(Text, List<Text>, Text)> = [
+    ("the base comprises a foot", ["the base comprises a foot"], "Base"),
+    ("the base has: a foot", ["the base has", "a foot"], "Base"),
+    ("a base includes: a foot", ["a base includes", "a foot"], "Base"),
+    (
+      "thermal insulation includes: wool",
+      ["thermal insulation includes", "wool"],
+      "Thermal insulation",
+    ),
+    ("the lid is included", ["the lid is included"], "Lid"),
+  ]
+
+  for (words, features, title) in cases {
+    reading = fifth("The pot of claim 1, wherein {words}.")
+    expect texts(reading) == features and reading.content.title == title
+  }
+}
