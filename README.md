@@ -132,6 +132,19 @@ if it breaks the first rule above, or is past the limit.
   you leave a half-filled form, or work that it had no room to save.
 - A wire or a link that's let go outside the diagram does nothing.
 
+## How pasted claims are read
+
+A claim is cut into features at each colon and semicolon, before "wherein", and at its first
+"comprising". These rules go by the words alone, so check the preview.
+
+- **A lead-in** is a piece that begins with "the" or "said" and ends in a form of "comprise" or
+  "include", such as "the operations further comprise:". It stays, whole, at the front of the next
+  feature, and the short name skips it.
+  - Other introductions still become features, such as "the base has:", "each leg includes:", "the
+    method comprises the steps of:" and "A method of potting, the method comprising:".
+  - A real feature can fit the rule. Then "the lid is included;" or "The red pot of claim 1, further
+    comprising" is joined to the next, with all its words.
+
 ## The code
 
 It's all in site/src. The rules have no vars or views: they are the files named above, with outcome

@@ -41,11 +41,11 @@ fn read_claim(patent: Patent, number: Number, text: Str) -> Reading {
     else => 0
   }
 
-  texts = features_in(words[skipped..])
+  found = features_in(words[skipped..])
   content = Claim {
-    title: short_name(texts.first() else ""),
+    title: short_name(found.first()?.body else ""),
     parents: Set.of(parents),
-    features: texts.map(it => Feature { text: it }),
+    features: found.map(it => Feature { text: it.text() }),
   }
 
   has_unread_mention = words[(reference?.end else 0)..].any(word => bare(word).starts_with("claim"))
@@ -58,7 +58,14 @@ fn subject_of(patent: Patent, parents: [Number]) -> Text {
   roots = parents
     .filter(it => patent.claims.has(it))
     .map(it => patent.claims[chain_to(patent, it, [])[0]])
-  roots.map(root => "{root.title} {root.features.first()?.text else ""}").join(" ")
+  roots.map(root => name_of(root)).join(" ")
+}
+
+// In "The pot comprising: a metal base", only the lead-in names the subject.
+fn name_of(root: Claim) -> Text {
+  first = root.features.first()?.text else ""
+  lead_in = features_in(first.split(' ').list()).first()?.lead_in else ""
+  if lead_in.is_empty() { "{root.title} {first}" } else { lead_in }
 }
 
 // A wrapped line may happen to start with a number. So one starts a claim only if it's the next in

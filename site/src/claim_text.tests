@@ -243,3 +243,18 @@ test "words that aren't a lead-in, or that nothing is cut from, are a feature li
     expect texts(reading) == features and reading.content.title == title
   }
 }
+
+test "a claim's own opening can be a lead-in, and what follows it doesn't name the subject" {
+  readings = read_claims(Patent(), """
+    1. The pot comprising: a metal base; and a rim.
+    2. The metal pot of claim 1, wherein the rim is rolled.
+    3. The pot of claim 1, wherein the rim is flat.
+    4. The red pot of claim 1, further comprising a lid.
+    """)
+  expect readings.map(it => texts(it)) == [
+    ["The pot comprising: a metal base", "a rim"],
+    ["The metal pot of claim 1", "the rim is rolled"],
+    ["the rim is flat"],
+    ["The red pot of claim 1, further comprising a lid"],
+  ]
+}

@@ -9,6 +9,11 @@ const connectives = [
   "in which",
 ]
 
+const lead_in_enders = [
+  "comprise", "comprises", "comprising", "comprised", "include", "includes", "including",
+  "included",
+]
+
 const articles = ["a", "an", "the", "said"]
 
 const name_enders = [
@@ -29,24 +34,53 @@ pub fn bare(word: Str) -> Text {
   plain
 }
 
-// A feature ends at a semicolon or a colon, before "wherein", and before the first "comprising".
-pub fn features_in(words: [Str]) -> List<Text> {
-  var parts: List<Text> = [""]
-  for word in words {
-    if openers.has(bare(word))
-        or (parts.size == 1 and bare(word) == "comprising" and parts[0].trim() != "further") {
-      parts.push("")
-    }
+// One feature. Its `lead_in` is empty, or else has words such as "the steps further comprise:".
+pub data Clause { lead_in: Text, body: Text }
 
-    parts[parts.size - 1] += "{word} "
-    if word.ends_with(";") or word.ends_with(":") { parts.push("") }
+pub fn Clause.text(self) -> Text { "{@lead_in} {@body}".trim() }
+
+// A lead-in discloses nothing by itself, so it stays at the front of the next feature.
+pub fn features_in(words: [Str]) -> List<Clause> {
+  var found = List<Clause>(), lead_in = ""
+  parts = parts_of(words).filter(part => not body_of(part).is_empty())
+  for at, part in parts {
+    if is_lead_in(part) and at + 1 < parts.size {
+      lead_in.add(" {without_connectives(part)}")
+    } else {
+      found.push(Clause { lead_in: lead_in.trim(), body: body_of(part) })
+      lead_in.clear()
+    }
   }
 
-  parts.map(part => without_connectives(part)).filter(part => not part.is_empty())
+  found
+}
+
+// A part ends at a semicolon or a colon, before "wherein", and at the first "comprising". That word
+// starts the next part, unless it ends a lead-in.
+fn parts_of(words: [Str]) -> List<Text> {
+  var parts: List<Text> = [""]
+  for word in words {
+    is_first_cut = parts.size == 1 and bare(word) == "comprising" and parts[0].trim() != "further"
+    ends_lead_in = is_first_cut and is_lead_in(parts[0] + word)
+    if openers.has(bare(word)) or (is_first_cut and not ends_lead_in) { parts.push("") }
+    parts[parts.size - 1] += "{word} "
+    if ends_lead_in or word.ends_with(";") or word.ends_with(":") { parts.push("") }
+  }
+
+  parts
+}
+
+fn is_lead_in(part: Str) -> Bool {
+  [first, .., last] = body_of(part).words().list().map(word => bare(word)) else return false
+  first is "the" | "said" and lead_in_enders.has(last)
+}
+
+fn body_of(part: Str) -> Text {
+  without_connectives(without_stop(without_stop(part).strip_suffix(" and") else part))
 }
 
 fn without_connectives(part: Str) -> Text {
-  var rest = without_stop(without_stop(part).strip_suffix(" and") else part)
+  var rest = part.trim()
   for phrase in connectives {
     if "{rest.lower_ascii()} ".starts_with("{phrase} ") { rest = rest[phrase.size..].trim() }
   }
