@@ -258,3 +258,18 @@ test "a claim's own opening can be a lead-in, and what follows it doesn't name t
     ["The red pot of claim 1, further comprising a lid"],
   ]
 }
+
+test "an opening that picks one of the independent claim's two choices is a feature" {
+  readings = read_claims(Patent(), """
+    1. A metal or plastic pot comprising: a base; and a rim.
+    2. The plastic pot of claim 1, wherein the rim is rolled.
+    3. The pot of claim 1, wherein the base is flat.
+    4. The metal or plastic pot of claim 1, wherein the base is round.
+    """)
+  expect readings[1].content.parents.keys() == [1]
+  expect readings[1..].map(it => texts(it)) == [
+    ["The plastic pot of claim 1", "the rim is rolled"],
+    ["the base is flat"],
+    ["the base is round"],
+  ]
+}
