@@ -273,3 +273,52 @@ test "an opening that picks one of the independent claim's two choices is a feat
     ["the base is round"],
   ]
 }
+
+// Each has an independent claim's name, the openings that narrow it, and some that don't.
+const choices: List<(Text, List<Text>, List<Text>)> = [
+  (
+    "A metal or plastic pot",
+    ["The metal pot", "A Plastic pot", "The red plastic pot"],
+    ["The pot", "A plastic or metal pot"],
+  ),
+  ("A pot of metal, or plastic", ["The pot of plastic", "The metal pot"], ["The pot"]),
+  ("A kit or a set", ["The kit", "A set"], ["The kit or set"]),
+  ("A tall or squat pot or tub", ["The tall pot or tub", "The tub"], ["The pot or tub"]),
+  ("A pot with one or more feet", [], ["The pot", "The pot with one or more feet"]),
+  ("A plastic pot", [], ["The plastic pot"]),
+]
+
+const choice_references = [
+  "of claim 1",
+  "according to claim 3",
+  "of any one of claims 1 to 3",
+  "as claimed in any preceding claim",
+]
+
+const choice_endings: List<(Text, List<Text>)> = [
+  ("", []),
+  (", wherein it is blue", ["it is blue"]),
+  (", further comprising a lid", ["a lid"]),
+  (" having legs", ["having legs"]),
+  (", the base further comprising a foot", ["the base further comprising a foot"]),
+]
+
+test "an opening is a feature of its own just when it narrows a choice, whatever comes after it" {
+  (name, narrower, same) = choices[each(0..choices.size)]
+  reference = choice_references[each(0..choice_references.size)]
+  above = "1. {name}, comprising: a base.\n2. The device of claim 1.\n3. The device of claim 2.\n"
+  for opening in narrower + same {
+    for (ending, features) in choice_endings {
+      reading = read_claims(Patent(), "{above}4. {opening} {reference}{ending}.")[3]
+      kept: List<Text> = if narrower.has(opening) { ["{opening} {reference}"] } else { [] }
+      expect texts(reading) == kept + features
+    }
+  }
+}
+
+test "a choice counts in whichever independent claim it's inherited from, and in no other" {
+  above = "1. A plastic pot.\n2. A metal or plastic pot.\n3. The pot of claim 1 or 2.\n"
+  expect texts(read_claims(Patent(), above + "4. The plastic pot of claim 3.")[3])
+    == ["The plastic pot of claim 3"]
+  expect texts(read_claims(Patent(), above + "4. The plastic pot of claim 1.")[3]).is_empty()
+}
