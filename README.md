@@ -144,6 +144,13 @@ A claim is cut into features at each colon and semicolon, before "wherein", and 
     method comprises the steps of:" and "A method of potting, the method comprising:".
   - A real feature can fit the rule. Then "the lid is included;" or "The red pot of claim 1, further
     comprising" is joined to the next, with all its words.
+- **An opening** such as "The pot of claim 1" is dropped if it only repeats words from the name or
+  the first feature of the independent claim above. But if that feature says "X or Y", and the
+  opening has one of those two words without the other, the opening is a feature of its own.
+  - X and Y are the single words on either side of "or", not counting "a", "an", "the" or "said".
+    So "The metal pot" still loses "metal" after "A metal, glass or plastic pot", "A metal and/or
+    plastic pot" or "A plastic or cast metal pot". Add that feature by hand.
+  - Every claim that repeats the one word gets the feature, even if its parent has it already.
 
 ## The code
 

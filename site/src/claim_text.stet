@@ -33,15 +33,18 @@ fn read_claim(patent: Patent, number: Number, text: Str) -> Reading {
   reference = references.find(words, patent.claim_numbers().filter(it => it < number))
   parents = reference?.parents else []
 
-  // "The pot of claim 1" adds nothing, but "A kit with a lid and the pot of claim 1" does. An
-  // unclear reference is kept, so that the person can see what it said.
-  skipped = match reference {
-    some(it) if it.is_unclear => 0
-    some(it) if references.only_names(words[..it.start], subject_of(patent, parents)) => it.end
-    else => 0
+  // "The pot of claim 1" adds nothing, but "A kit with a lid and the pot of claim 1" does, and so
+  // does "The plastic pot of claim 1" after "A metal or plastic pot". An unclear reference is kept,
+  // so that the person can see what it said.
+  found = match reference {
+    some(it) if it.is_unclear => features_in(words)
+    some(it) if narrows(patent, parents, words[..it.start]) =>
+      features_in(words[..it.end]) + features_in(words[it.end..])
+    some(it) if references.only_names(words[..it.start], subject_of(patent, parents)) =>
+      features_in(words[it.end..])
+    else => features_in(words)
   }
 
-  found = features_in(words[skipped..])
   content = Claim {
     title: short_name(found.first()?.body else ""),
     parents: Set.of(parents),
@@ -51,6 +54,22 @@ fn read_claim(patent: Patent, number: Number, text: Str) -> Reading {
   has_unread_mention = words[(reference?.end else 0)..].any(word => bare(word).starts_with("claim"))
   is_doubtful = has_unread_mention or (reference is some(it) and (it.may_mean_all or it.is_unclear))
   Reading { number, content, is_doubtful }
+}
+
+// Whether an opening makes a choice that's left open by any independent claim above these parents.
+fn narrows(patent: Patent, parents: [Number], opening: [Str]) -> Bool {
+  var above = Set.of(parents)
+  for number in reverse patent.claim_numbers() {
+    if not above.has(number) { continue }
+    ancestor = patent.claims[number]
+    above.extend(ancestor.parents.keys())
+    if ancestor.parents.is_empty()
+        and references.picks_one(opening, ancestor.features.first()?.text else "") {
+      return true
+    }
+  }
+
+  false
 }
 
 // What the independent claims above these parents are about.

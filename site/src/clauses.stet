@@ -14,7 +14,7 @@ const lead_in_enders = [
   "included",
 ]
 
-const articles = ["a", "an", "the", "said"]
+pub const articles = ["a", "an", "the", "said"]
 
 const name_enders = [
   "that", "which", "is", "are", "has", "for", "in", "on", "of", "to", "from", "with", "having",

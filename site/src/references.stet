@@ -1,5 +1,5 @@
 // Finds the words by which a claim refers to its parents, such as "any one of claims 2 to 4".
-import ./clauses { bare }
+import ./clauses { articles, bare }
 import ./patent { Number }
 
 // The reference runs from the word "claim" at `start` up to `end`. It `may_mean_all` of its parents
@@ -77,9 +77,31 @@ fn is_qualified(lead_in: [Text]) -> Bool {
 // Whether these words say nothing but the name of the subject, as "A pot according to any" does.
 pub fn only_names(words: [Str], subject: Str) -> Bool {
   known = subject.split(' ').list().map(word => bare(word))
-  words.map(word => bare(word)).all(word => {
-    known.has(word) or linking.has(word) or choosing.has(word) or backward.has(word)
-  })
+  words.map(word => bare(word)).all(word => known.has(word) or leads_to_reference(word))
+}
+
+// Whether a feature says "X or Y", and these words repeat one of the two without the other.
+pub fn picks_one(words: [Str], feature: Str) -> Bool {
+  said = before_reference(words.map(word => bare(word)))
+  offered = feature.split(' ').list().map(word => bare(word)).filter(word => not articles.has(word))
+  for at in 1..offered.size - 1 {
+    if offered[at] == "or" and said.has(offered[at - 1]) != said.has(offered[at + 1]) {
+      return true
+    }
+  }
+
+  false
+}
+
+// Drops an ending such as "of any one of", whose "one" is no pick from "one or more".
+fn before_reference(words: [Text]) -> List<Text> {
+  from = (words.find_last_where(word => not leads_to_reference(word)) else -1) + 1
+  start = words[from..].find_where(word => word is "of" | "according" | "as" | "in")
+  words[..from + (start else words.size - from)]
+}
+
+fn leads_to_reference(word: Str) -> Bool {
+  linking.has(word) or choosing.has(word) or backward.has(word)
 }
 
 // The leading words that make up a list of numbers, such as "1 3 or 5 to 7".
