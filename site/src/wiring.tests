@@ -94,3 +94,12 @@ test "a wire or a link is made just when it's let go over a part of its target t
 
   expect seen.size == 2
 }
+
+test "a socket that's clicked twice keeps its passage, unless another change came between" {
+  tab = open_tab("/")
+  tab.double_click("D1 discloses 2.1")
+  expect tab.attribute("D1 discloses 2.1", "data-tip") == "D1 discloses 2.1 at fig. 4"
+  for socket in ["D1 discloses 2.1", "D2 discloses 6.1", "D1 discloses 2.1"] { tab.click(socket) }
+  expect tab.attribute("D1 discloses 2.1", "aria-pressed") == "true"
+  expect tab.attribute("D1 discloses 2.1", "data-tip") == "D1 discloses 2.1"
+}
