@@ -1,6 +1,7 @@
 import json
 import test_tabs { BrowserTab, css, open_tab }
 import ./example { plant_pot }
+import ./patent { Patent }
 
 with test_tabs
 
@@ -65,4 +66,84 @@ test "changes still add up, and can be undone, while the storage is full" {
   for label in ["6.1", "7.1", "9.1"] { tab.click("D2 discloses {label}") }
   tab.click("Undo")
   expect tab.count(css(".wire")) == 19
+}
+
+const socket = "D1 discloses 2.1"
+const tick_box = "2.1 a float that shows the water level"
+
+// Each of these, from D1's panel, ends with a change that removes D1's wire to 2.1.
+const ways_to_unwire: List<List<Text>> = [
+  [socket],
+  [tick_box],
+  [socket, "Undo", "Redo"],
+  [socket, socket, "Undo"],
+]
+
+test "a wire that's put straight back has its passage, whichever controls are used" {
+  set_time_limit(120s)
+  steps = ways_to_unwire[each(0..ways_to_unwire.size)]
+  tab = open_tab("/")
+  tab.click("D1: Okafor")
+  for control in [socket, tick_box, "drag"] {
+    // The passage is still being typed when the wire is removed.
+    tab.type("Passage for 2.1", "fig. 4, by {control}")
+    for step in steps { tab.click(step) }
+    expect not tab.is_checked(tick_box)
+    if control == "drag" {
+      tab.drag("D1: Okafor", css("#claim-2 .feature .text"))
+    } else {
+      tab.click(control)
+    }
+
+    expect tab.attribute(socket, "data-tip") == "{socket} at fig. 4, by {control}"
+  }
+}
+
+// What comes between a wire's removal and its return, and the passage that it then has.
+table Interlude  | passage: Str {
+  selection      | "fig. 4"
+  refused_link   | "fig. 4"
+  unaltered_form | "fig. 4"
+  other_wire     | ""
+  other_unwire   | ""
+  undone_change  | ""
+  new_title      | ""
+  other_tab      | ""
+  reload         | ""
+}
+
+test "a wire gets its passage back just when nothing has changed since it was removed" {
+  set_time_limit(120s)
+  interlude = Interlude.all[each(0..Interlude.all.size)]
+  tab = open_tab("/")
+  tab.click(socket)
+  match interlude {
+    :selection => tab.click("D2: Lindqvist")
+    :refused_link => tab.drag("Add a claim that depends on claim 2", "Claim 1: Plant pot")
+    :unaltered_form => for step in ["Claim 2: Level float", "Edit", "Save claim"] {
+      tab.click(step)
+    }
+    :other_wire => tab.click("D2 discloses 2.1")
+    :other_unwire => tab.click("D1 discloses 1.1")
+    :undone_change => for step in ["D2 discloses 6.1", "Undo"] { tab.click(step) }
+    :new_title => tab.type("Title of the application", "EP 123")
+    :other_tab => open_tab("/").double_click("D2 discloses 6.1")
+    :reload => tab.reload()
+  }
+
+  tab.click(socket)
+  features = json.decode<Patent>(tab.stored(:local, "patent") else "").claims[2].features
+  expect features[0].wires.get(1) == interlude.passage
+  expect features[0].wires.all((document, passage) => document == 1 or passage == "")
+}
+
+test "a passage doesn't come back to other words than it was noted for" {
+  (claim, document) = each((2, 1), (9, 3))
+  tab = open_tab("/")
+  tab.double_click(css("#claim-{claim} .heading"))
+  if claim == 2 { tab.type("Feature 1", "a laser") } else { tab.click("Remove feature 1") }
+  tab.click("Save claim")
+  label = "D{document} discloses {claim}.1"
+  tab.press_in(label, "enter")
+  expect tab.attribute(css("[aria-label='{label}']"), "data-tip") == label
 }
