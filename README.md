@@ -75,7 +75,8 @@ These are proved, for every set of claims, documents and wires.
 - A change to the claims, documents or wires does what it names, and leaves all the rest as it was.
   It's refused only if something that it needs is missing, a claim's number is taken, or a claim
   would depend on one that isn't earlier (changes.stet and change_rules.stet). The page then surveys
-  the result, and may still refuse it for the limit below.
+  the result, and may still refuse it for the limit below. A wire that's made may also get the
+  passage that it had before the last change. Just when it does is only tested.
 - Deleting a claim that has parents leaves every other claim with exactly its old chains, less that
   claim, and with its own features and wires. Renumbering a claim leaves the same chains under the
   new number (change_harms.stet).
@@ -117,6 +118,9 @@ if it breaks the first rule above, or is past the limit.
 - Saving a reworded feature removes its wires and passages, unless you tick "Keep its wires". A
   change of capitals, or of the space between words, isn't a rewording. Joining or splitting a word
   is one, since "1 5 mm" isn't "15 mm". Typing the old words back clears the tick.
+- If a change only removes a wire, and the very next one puts that wire back, its passage returns.
+  Any control will do for either, and Undo and Redo count as changes. After any other change, one in
+  another tab or a reload, the wire returns empty. So does one that was lost to a rewording.
 - "Combination" means only that the documents have every feature between them. Whether combining
   them was obvious, and whether they are really earlier, is for the examiner.
 - "Any preceding claim" doubles the chains with each claim. Past twelve, those with the same kind of

@@ -48,6 +48,14 @@ pub spec fn is_done(was: Patent, now: Patent, change: Change) -> Bool {
   }
 }
 
+// The change makes a wire that `previous` had, and gives it that passage.
+pub spec fn rewires(previous: Patent?, was: Patent, now: Patent, change: Change) -> Bool {
+  earlier = previous else return false
+  :wire(document, place) = change else return false
+  passage = passage_at(earlier, document, place) else return false
+  sets_wire(was, now, document, place, passage)
+}
+
 // Each claim has a new number, and may depend on those that are added before it.
 pub spec fn can_add(was: Patent, claims: [(Number, Claim)]) -> Bool {
   every at, (number, content) in claims {

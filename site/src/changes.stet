@@ -1,6 +1,6 @@
 // Everything that a person can do to a patent. Each change is one step for Undo.
 import ./change_rules { is_allowed, is_done }
-import ./expansion { Place }
+import ./expansion { Place, feature_at }
 import ./patent { Claim, Document, Feature, Number, Patent, Refusal, max_number }
 
 pub type Change =
@@ -45,6 +45,21 @@ pub fn after(take patent: Patent, change: Change) -> Patent {
   }
 
   patent
+}
+
+// Like `after`, but if the last change only removed a wire and this one puts it back, its passage
+// returns too. `previous` is the patent as it was before that change, if there was one.
+pub fn after_last(previous: Patent?, patent: Patent, change: Change) -> Patent {
+  claim succeeds == is_allowed(patent, change)
+  claim if succeeds {
+    is_done(patent, result, change) or change_rules.rewires(previous, patent, result, change)
+  }
+
+  next = after(patent, change)
+  (some(earlier), :wire(document, place)) = (previous, change) else return next
+  passage = feature_at(earlier, place)?.wires.get(document) else return next
+  if after(earlier, :unwire(document, place)) != patent { return next }
+  after(next, :cite(document, place, passage))
 }
 
 // The number after the highest, or else the first that's free.

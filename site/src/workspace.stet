@@ -14,12 +14,15 @@ const out_of_date = "This application was changed in another tab. Check it, and 
 
 var history = History<Patent>.new(max_steps: 200)
 
+// The patent before this tab's last save, which may have been an Undo or a Redo.
+var previous: Patent? = none
+
 // If the history outlasted another tab's change, Undo would erase that tab's work.
 live slot = storage.slot(
   "patent",
   example.plant_pot,
   from_text: saved.parse,
-  on.outside_change: @history.clear(),
+  on.outside_change: forget_the_past(),
 )
 
 pub live patent = @slot.value
@@ -35,9 +38,14 @@ task guard_unsaved_work {
   await router.ask_before_leaving("Your work couldn't be saved in this browser. Leave anyway?")
 }
 
+fn forget_the_past() {
+  @history.clear()
+  @previous = none
+}
+
 // Makes a change, or else returns why it can't be made.
 pub fn try_change(change: Change) -> Text? {
-  next = changes.after(@patent, change) catch refusal { return refusal.reason() }
+  next = changes.after_last(@previous, @patent, change) catch refusal { return refusal.reason() }
   _ = survey(next) catch _ {
     return "That would leave too many different alternatives to judge."
   }
@@ -53,11 +61,14 @@ pub fn try_change(change: Change) -> Text? {
 // false.
 fn save(next: Patent) -> Bool {
   shown = copy @patent
-  @slot.change(newest => {
+  is_saved = @slot.change(newest => {
     is_shown = newest == shown
     if is_shown { newest = next }
     is_shown
   })
+
+  if is_saved { @previous = shown }
+  is_saved
 }
 
 // Makes a change, or else tells the person why not and returns false.

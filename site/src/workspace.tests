@@ -127,7 +127,10 @@ test "a wire gets its passage back just when nothing has changed since it was re
     :other_unwire => tab.click("D1 discloses 1.1")
     :undone_change => for step in ["D2 discloses 6.1", "Undo"] { tab.click(step) }
     :new_title => tab.type("Title of the application", "EP 123")
-    :other_tab => open_tab("/").double_click("D2 discloses 6.1")
+    :other_tab => {
+      other = open_tab("/")
+      for step in ["D2 discloses 6.1", "Undo"] { other.click(step) }
+    }
     :reload => tab.reload()
   }
 
