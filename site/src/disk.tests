@@ -1,6 +1,6 @@
 import json
 import test_tabs { BrowserTab, css, open_tab }
-import ./helpers { tangle }
+import ./helpers { one_claim, tangle }
 
 with test_tabs
 
@@ -57,4 +57,17 @@ test "the report has each alternative's verdict and each feature's passages" {
   ] {
     expect lines.has(line)
   }
+}
+
+test "the panel, the chart and the report name no document that a combination doesn't need" {
+  tab = open_tab("/")
+  patent = one_claim(6, [[1, 2], [1, 3], [1, 4], [2], [3], [4], [5], [6]])
+  tab.store(:local, "patent", json.encode(patent))
+  sentence = "Covered only by a combination, such as D2 + D3 + D4 + D5 + D6."
+  tab.click("Expand claim 1")
+  expect tab.texts(css(".verdict")) == [sentence]
+  tab.click("Coverage chart")
+  expect tab.texts(css("tbody .finding")) == ["D2 + D3 + D4 + D5 + D6 combined"]
+  choose(tab, "Download a report")
+  expect tab.downloads()[0].text().contains("Claim 1: {sentence}\n")
 }

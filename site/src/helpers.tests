@@ -50,6 +50,13 @@ pub fn every_chain(patent: Patent, number: Number) -> List<Chain> {
   parents.flat_map(parent => every_chain(patent, parent)).map(above => above + [number])
 }
 
+// A claim that has a feature for each of the lists of wires.
+pub fn one_claim(document_count: Int, wires: [List<Number>]) -> Patent {
+  var patent = with_documents(document_count)
+  patent.put_claim(1, Claim { features: wires.map(documents => wired_to(documents)) })
+  patent
+}
+
 // Claims that each have one feature, with the given wires, and depend on any preceding claim.
 pub fn cascade(document_count: Int, wires: [List<Number>]) -> Patent {
   var patent = with_documents(document_count)
