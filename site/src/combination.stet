@@ -9,6 +9,7 @@ const most_searched = 4
 pub fn choose(needs: [List<Number>]) -> List<Number> {
   require needs.all(sources => not sources.is_empty())
   claim meets(result, needs)
+  claim every document in result { is_needed(document, result, needs) }
 
   for limit in 1..=most_searched {
     if search(needs, limit) is some(found) { return found.sorted() }
@@ -20,6 +21,14 @@ pub fn choose(needs: [List<Number>]) -> List<Number> {
 pub spec fn meets(documents: [Number], needs: [List<Number>]) -> Bool {
   every sources in needs {
     any document in documents { sources.has(document) }
+  }
+}
+
+// Some feature has this document, and no other of the `documents`.
+spec fn is_needed(document: Number, documents: [Number], needs: [List<Number>]) -> Bool {
+  any sources in needs {
+    sources.has(document)
+      and (every other in documents { other == document or not sources.has(other) })
   }
 }
 

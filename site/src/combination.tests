@@ -27,3 +27,11 @@ test "no smaller set of documents would do" (choices: List<Choice>) {
     if other.size <= most_searched and is_enough(other, needs) { expect chosen.size <= other.size }
   }
 }
+
+// D7 to D10 each have a feature to themselves, which takes the answer past those that are searched.
+test "a large combination falls short without any one of its documents" (choices: List<Choice>) {
+  needs = choices.map(choice => documents_in(choice)) + [[7], [8], [9], [10]]
+  chosen = choose(needs)
+  expect is_enough(chosen, needs)
+  for at in 0..chosen.size { expect not is_enough(chosen[..at] + chosen[at + 1..], needs) }
+}

@@ -81,6 +81,17 @@ pub fn judge(patent: Patent, chain: [Number]) -> Verdict {
     }
   }
 
+  // It needs each of its documents, since each has a feature that the rest lack.
+  claim if result is :combined(documents) {
+    every document in documents {
+      any place in expand(patent, chain) {
+        every other in documents {
+          patent.claims[place.claim].features[place.index].wires.has(other) == (other == document)
+        }
+      }
+    }
+  }
+
   // The examiner is told of every feature that has no wire, and of no other.
   claim if result is :unfound(missing) {
     every place: Place {
@@ -137,6 +148,12 @@ fn covering_documents(patent: Patent, chain: [Number]) -> List<Number> {
 fn combine(patent: Patent, places: [Place]) -> List<Number> {
   claim every place in places {
     any document in result { discloses(patent, document, place) }
+  }
+
+  claim every document in result {
+    any place in places {
+      every other in result { discloses(patent, other, place) == (other == document) }
+    }
   }
 
   combination.choose(places.map(place => sources(patent, place)))
