@@ -58,7 +58,8 @@ These are proved, for every set of claims, documents and wires.
 - An expanded claim is covered by one document just when it has features and some document is wired
   to all of them, and exactly those documents are named. It's covered by a combination just when
   every feature has a wire but no document has them all, and the combination that's named leaves no
-  feature out. Otherwise the features that have no wire are named (verdict.stet).
+  feature out, and would leave one out without any one of its documents. Otherwise the features
+  that have no wire are named (verdict.stet).
 - The overview's list of unfound features has exactly those with no wire, each once and in order
   (verdict.stet). The feature chart's entries call the same ones unfound (chart_rows.stet).
 - Alternatives are judged separately. Each that's listed is a real chain, with the coverage of that
@@ -95,8 +96,8 @@ These are only tested.
 - The counts of alternatives, and that up to twelve are each listed. Both are compared with a slow
   model that lists every chain.
 - That with twelve or more such documents, the limit falls just past 2,100 rows.
-- That a combination has the fewest documents, when four or fewer will do. A larger one may name a
-  document that it doesn't need.
+- That a combination has the fewest documents, when four or fewer will do. A larger one needn't be
+  the smallest.
 - That each control and form asks for the right change, along with Undo, saving, files and two tabs
   at once. The proofs know a document only by its number, so it's only tested that a form left open
   doesn't wire a new document that has taken a deleted one's number.

@@ -5,17 +5,28 @@ import ./patent { Number }
 const most_searched = 4
 
 // `needs` has, for each feature, the documents that disclose it. If up to `most_searched` documents
-// will do, this returns the fewest. Otherwise it returns enough of them.
+// will do, this returns the fewest. Otherwise it returns enough of them, and none that's needless.
 pub fn choose(needs: [List<Number>]) -> List<Number> {
   require needs.all(sources => not sources.is_empty())
   claim meets(result, needs)
   claim every document in result { is_needed(document, result, needs) }
 
-  for limit in 1..=most_searched {
-    if search(needs, limit) is some(found) { return found.sorted() }
+  // A greedy pick can be made needless by later ones, so each is dropped if the rest will do.
+  proposed = propose(needs)
+  var kept = Set.of(proposed)
+  for at, document in proposed {
+    invariant meets(kept.keys(), needs)
+    invariant every it in kept { proposed.has(it) }
+    invariant every it in proposed[..at] { not kept.has(it) or is_needed(it, kept.keys(), needs) }
+
+    is_spare = needs.all(sources => {
+      not sources.has(document) or sources.any(other => other != document and kept.has(other))
+    })
+
+    if is_spare { kept.swap_remove(document) }
   }
 
-  choose_greedily(needs).sorted()
+  kept.keys().sorted()
 }
 
 pub spec fn meets(documents: [Number], needs: [List<Number>]) -> Bool {
@@ -30,6 +41,17 @@ spec fn is_needed(document: Number, documents: [Number], needs: [List<Number>]) 
     sources.has(document)
       and (every other in documents { other == document or not sources.has(other) })
   }
+}
+
+fn propose(needs: [List<Number>]) -> List<Number> {
+  require needs.all(sources => not sources.is_empty())
+  claim meets(result, needs)
+
+  for limit in 1..=most_searched {
+    if search(needs, limit) is some(found) { return found }
+  }
+
+  choose_greedily(needs)
 }
 
 // One of the rarest feature's documents has to be in the answer, so this tries each of those.
