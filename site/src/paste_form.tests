@@ -57,3 +57,18 @@ test "real work is replaced only after a question, and Undo brings it back" {
   tab.click("Undo")
   expect tab.texts(css("#claim-6 .finding")) == ["D2 alone"]
 }
+
+test "a paste that's refused for a claim's parent says which claim that is" {
+  tab = open_tab("/")
+  paste(tab, "")
+  first = "1. A stool comprising: a seat; and a leg.\n"
+  rest = "The stool of claim 2, wherein the leg is red."
+  for (text, problem) in [
+    ("{first}2. (Canceled)\n3. {rest}", "Claim 3 depends on claim 2, but there is no claim 2."),
+    ("{first}2. {rest}", "Claim 2 can't depend on itself."),
+  ] {
+    tab.type("Numbered claims, in English", text)
+    tab.click("Start a new application")
+    expect tab.texts(css(".problem")) == [problem] and tab.count(css(".claim")) == 9
+  }
+}
