@@ -322,3 +322,18 @@ test "a choice counts in whichever independent claim it's inherited from, and in
     == ["The plastic pot of claim 3"]
   expect texts(read_claims(Patent(), above + "4. The plastic pot of claim 1.")[3]).is_empty()
 }
+
+fn refusal_of(text: Str) -> Text? {
+  _ = read_claims(Patent(), text) catch refusal { return refusal.reason() }
+  none
+}
+
+test "any claim that's refused is named, along with the parent that it can't have" {
+  (number, parent) = (each(3..=6), each(1..=7))
+  reason =
+    refusal_of("1. A pot.\n2. (Canceled)\n3. A tub.\n{number}. The pot of claim 1 or {parent}.")
+  expect (reason is none) == (number != 3 and parent is 1 | 3)
+  said = (reason else return).lower_ascii()
+  expect said.contains("claim {number}")
+  if number != 3 { expect said.contains("claim {parent}") }
+}
