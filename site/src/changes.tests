@@ -54,9 +54,8 @@ test "deleting an independent claim ends the alternatives that began with it" {
 test "added claims may depend on those before them, but can't share a number" {
   child = Claim { parents: Set.of([10]) }
   expect after(plant_pot, :add_claims([(10, Claim {}), (11, child)])).children(10) == [11]
-  expect after(plant_pot, :add_claims([(11, child), (10, Claim {})])) fails Refusal.no_such_claim(
-    10
-  )
+  too_soon = Change.add_claims([(11, child), (10, Claim {})])
+  expect after(plant_pot, too_soon) fails Refusal.no_such_parent(10, 11)
   expect after(plant_pot, :add_claims([(10, Claim {}), (10, Claim {})])) fails Refusal.number_taken(
     10
   )

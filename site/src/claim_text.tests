@@ -70,7 +70,7 @@ test "canceled claims are left out, and can't be a parent" {
   readings = read_claims(Patent(), start + "5. The pot of claims 1-4, wherein it is blue.")
   expect readings.map(it => (it.number, texts(it))) == [(1, ["A pot"]), (5, ["it is blue"])]
   expect readings[1].content.parents.keys() == [1]
-  expect read_claims(Patent(), start + "5. The pot of claim 2.") fails Refusal.no_such_claim(2)
+  expect read_claims(Patent(), start + "5. The pot of claim 2.") fails Refusal.no_such_parent(2, 5)
 }
 
 test "no text makes it panic" (first: Text, second: Text) {

@@ -16,6 +16,7 @@ pub data Document { title: Text, reference: Text = "" }
 
 pub type Refusal =
   | no_such_claim(Number)
+  | no_such_parent(parent: Number, child: Number)
   | no_such_feature
   | no_such_document
   | parent_not_earlier(parent: Number, child: Number)
@@ -25,9 +26,11 @@ pub type Refusal =
 pub fn Refusal.reason(self) -> Text {
   match self {
     :no_such_claim(number) => "There is no claim {number}."
+    :no_such_parent(parent, child) =>
+      "Claim {child} depends on claim {parent}, but there is no claim {parent}."
     :no_such_feature => "That feature has been removed."
     :no_such_document => "That document has been removed."
-    :parent_not_earlier(parent, child) if parent == child => "A claim can't depend on itself."
+    :parent_not_earlier(parent, child) if parent == child => "Claim {child} can't depend on itself."
     :parent_not_earlier(parent, child) =>
       "Claim {child} can't depend on claim {parent}, which comes after it."
     :has_dependents(number) => "Other claims still depend on claim {number}."
@@ -108,7 +111,7 @@ pub fn Patent.put_claim(edit self, number: Number, content: Claim) {
 
   for parent in content.parents {
     if parent >= number { fail Refusal.parent_not_earlier(parent, number) }
-    if not @claims.has(parent) { fail Refusal.no_such_claim(parent) }
+    if not @claims.has(parent) { fail Refusal.no_such_parent(parent, number) }
   }
 
   if content.features.any(feature => feature.wires.any((cited, _) => not @documents.has(cited))) {

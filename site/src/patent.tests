@@ -13,7 +13,7 @@ test "a claim can depend only on an earlier claim that exists" {
   var patent = two_claims()
   expect patent.put_claim(1, Claim { parents: Set.of([3]) }) fails Refusal.parent_not_earlier(3, 1)
   expect patent.put_claim(3, Claim { parents: Set.of([3]) }) fails Refusal.parent_not_earlier(3, 3)
-  expect patent.put_claim(3, Claim { parents: Set.of([2]) }) fails Refusal.no_such_claim(2)
+  expect patent.put_claim(3, Claim { parents: Set.of([2]) }) fails Refusal.no_such_parent(2, 3)
   expect patent.remove_claim(1) fails Refusal.has_dependents(1)
   expect patent == two_claims()
 }
