@@ -11,28 +11,6 @@ It's written in Stet, whose pages are experimental. It has been tried only in Ch
     stet prove
     stet release    # writes the site to site/dist
 
-## Questions for the owner
-
-The brief doesn't settle these. The first three can leave a claim marked covered when a reader might
-not expect it.
-
-1. **Should deleting an independent claim be refused while others depend on it?** Today they become
-   independent, or lose the alternatives that began with it. Delete claim 1 of the example, and
-   claim 4 goes from a combination to one document. A notice says that they lost its features.
-2. **Should rewording a feature clear its wires, or ask?** Today it keeps them, which suits a typo.
-   But change "a float" to "a laser" in claim 2, and D1 still covers it.
-3. **Should a pasted claim's opening words always be kept?** Today they're dropped if they only
-   repeat the parent's. After "A metal or plastic pot", "The plastic pot of claim 1" adds nothing.
-   Keeping them would add a feature to wire to every dependent claim.
-4. **Is one row enough for alternatives that come out alike?** Past twelve they share one, which
-   names only its own unfound features or combination. The chart and the report don't list the rest.
-5. **Is the limit of 2,100 rows acceptable?** It can refuse a wire, a file or even a deletion.
-6. **Should removing a wire keep its passage?** Today only Undo brings that back, so a double click
-   on a socket leaves the wire and loses the passage.
-7. **Is the browser's ordinary storage safe enough?** A browser that's killed can lose its last
-   minute. Saved work that can't be read is set aside under the key "patent.unread" at the next
-   change, and the page offers no way to get it.
-
 ## Using it
 
 It opens on a made-up example.
@@ -107,10 +85,12 @@ These are only tested.
 A file, or the work that's saved in the browser, is checked each time that it's read. It's refused
 if it breaks the first rule above, or is past the limit.
 
-## Where the brief was silent
+## Rules beyond the brief
 
 - Claims keep their numbers, so deleting one leaves a gap. Its dependent claims then depend on its
-  parents. If it had none, they keep their other parents, or else become independent.
+  parents. If it had none, they drop the alternatives that began with it, or become independent if
+  they have no other parent. That can leave one covered, so a notice says that they lost its
+  features.
 - Nothing covers a claim that has no features at all.
 - If each of a claim's alternatives is covered by one document, but no document covers them all, the
   overview says "One document per alternative". If they get different kinds of verdict, it says
@@ -125,14 +105,18 @@ if it breaks the first rule above, or is past the limit.
 - "Combination" means only that the documents have every feature between them. Whether combining
   them was obvious, and whether they are really earlier, is for the examiner.
 - "Any preceding claim" doubles the chains with each claim. Past twelve, those with the same kind of
-  verdict and the same covering documents share a row, which shows one of them. Any chain can still
-  be expanded, by picking a parent at each fork. Counts stop at a trillion.
+  verdict and the same covering documents share a row, which shows one of them, and names only that
+  one's unfound features or combination. Any chain can still be expanded, by picking a parent at
+  each fork. Counts stop at a trillion.
 - A change or a file that would give one claim over 2,100 such rows is refused, so that the page
   can't hang on it. That takes at least twelve documents that each lack no feature of some
   independent claim. No document lacks a feature of a claim that has none. Even a deletion can be
   refused this way, if it would set apart chains that were alike.
 - The browser keeps one application. A reload, or a change in another tab, clears Undo. A tab that
   missed another's change refuses its own next one, and shows the newer work.
+- The browser's ordinary storage is all that it uses, so a browser that's killed can lose its last
+  minute. Saved work that can't be read is set aside under the key "patent.unread" at the next
+  change, and the page offers no way to get it.
 - The title and the passages are saved when you pause or leave the field. The browser asks before
   you leave a half-filled form, or work that it had no room to save.
 - A wire or a link that's let go outside the diagram does nothing.
@@ -156,6 +140,8 @@ A claim is cut into features at each colon and semicolon, before "wherein", and 
     So "The metal pot" still loses "metal" after "A metal, glass or plastic pot", "A metal and/or
     plastic pot" or "A plastic or cast metal pot". Add that feature by hand.
   - Every claim that repeats the one word gets the feature, even if its parent has it already.
+- **A paste is refused** if a claim depends on itself, or on one that's later, canceled or missing.
+  The message names the claim and that parent.
 
 ## The code
 
