@@ -140,8 +140,9 @@ A claim is cut into features at each colon and semicolon, before "wherein", and 
     So "The metal pot" still loses "metal" after "A metal, glass or plastic pot", "A metal and/or
     plastic pot" or "A plastic or cast metal pot". Add that feature by hand.
   - Every claim that repeats the one word gets the feature, even if its parent has it already.
-- **A paste is refused** if a claim depends on itself, or on one that's later, canceled or missing.
-  The message names the claim and that parent.
+- **A paste is refused** if a claim gives as its parent its own number, or that of a claim that's
+  later, canceled or missing. The message names both. A range such as "claims 1 to 4" just skips
+  those.
 
 ## The code
 

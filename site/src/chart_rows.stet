@@ -1,6 +1,6 @@
 // The rows of the two charts.
 import fields
-import ./expansion { Chain, Place, expand, feature_at }
+import ./expansion { Chain, Place, expand, feature_at, heirs_of }
 import ./patent { Number, Patent }
 import ./survey { Survey }
 import ./verdict { Coverage }
@@ -61,14 +61,4 @@ pub fn feature_entries(patent: Patent) -> List<FeatureEntry> {
   }
 
   entries
-}
-
-// The claims that inherit this one's features, in at least one of their alternatives.
-fn heirs_of(patent: Patent, ancestor: Number) -> List<Number> {
-  var family = Set.of([ancestor])
-  for number in patent.claim_numbers() {
-    if patent.claims[number].parents.has_any(family) { family.add(number) }
-  }
-
-  family.keys().filter(number => number != ancestor)
 }

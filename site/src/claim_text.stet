@@ -3,7 +3,7 @@
 import ./changes
 import ./claim_draft { tidy }
 import ./clauses { bare, features_in, short_name }
-import ./expansion { chain_to }
+import ./expansion { chain_to, heirs_of }
 import ./patent { Claim, Feature, Number, Patent }
 import ./references
 
@@ -58,26 +58,17 @@ fn read_claim(patent: Patent, number: Number, text: Str) -> Reading {
 
 // Whether an opening makes a choice that's left open by any independent claim above these parents.
 fn narrows(patent: Patent, parents: [Number], opening: [Str]) -> Bool {
-  var above = Set.of(parents)
-  for number in reverse patent.claim_numbers() {
-    if not above.has(number) { continue }
-    ancestor = patent.claims[number]
-    above.extend(ancestor.parents.keys())
-    if ancestor.parents.is_empty()
-        and references.picks_one(opening, ancestor.features.first()?.text else "") {
-      return true
-    }
-  }
-
-  false
+  patent.claims.any((number, it) => {
+    it.parents.is_empty()
+      and references.picks_one(opening, it.features.first()?.text else "")
+      and (heirs_of(patent, number) + [number]).any(heir => parents.has(heir))
+  })
 }
 
 // What the independent claims above these parents are about.
 fn subject_of(patent: Patent, parents: [Number]) -> Text {
-  roots = parents
-    .filter(it => patent.claims.has(it))
-    .map(it => patent.claims[chain_to(patent, it, [])[0]])
-  roots.map(root => name_of(root)).join(" ")
+  roots = parents.filter(it => patent.claims.has(it)).map(it => chain_to(patent, it, [])[0])
+  Set.of(roots).map(root => name_of(patent.claims[root])).join(" ")
 }
 
 // In "The pot comprising: a metal base", only the lead-in names the subject.

@@ -80,6 +80,16 @@ pub fn expand(patent: Patent, chain: [Number]) -> List<Place> {
   places
 }
 
+// The claims that inherit this one's features, in at least one of their alternatives.
+pub fn heirs_of(patent: Patent, ancestor: Number) -> List<Number> {
+  var family = Set.of([ancestor])
+  for number in patent.claim_numbers() {
+    if patent.claims[number].parents.has_any(family) { family.add(number) }
+  }
+
+  family.keys().filter(number => number != ancestor)
+}
+
 // Follows a claim's parents up to an independent claim. At each fork it takes the latest parent
 // that's in `preferred`, or else the earliest. So a chain that still holds leads back to itself.
 pub fn chain_to(patent: Patent, number: Number, preferred: [Number]) -> Chain {
