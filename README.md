@@ -16,6 +16,7 @@ It's written in Stet, whose pages are experimental. It has been tried only in Ch
 It opens on a made-up example.
 
 - **Enter claims** with Add claim (C), or paste their numbered text from the File menu.
+- **Take in an amendment** with "Paste amended claims…" in the File menu, which keeps your search.
 - **Link claims** by dragging a claim's ⊕ to a later claim. Several parents are alternatives. To cut
   a link, select the dependent claim and click the scissors.
 - **Wire a document** (D adds one) by clicking its socket beside a feature, or by dragging its card
@@ -94,7 +95,9 @@ if it breaks the first rule above, or is past the limit.
 - Nothing covers a claim that has no features at all.
 - If each of a claim's alternatives is covered by one document, but no document covers them all, the
   overview says "One document per alternative". If they get different kinds of verdict, it says
-  "Alternatives differ".
+  "Alternatives differ", and beneath that, which of those claims have an alternative that's covered
+  by one document.
+- When claims are wholly out of view in the diagram, a button says how many, and fits them all in.
 - A feature belongs to one claim, so the same words in two claims are wired separately.
 - Saving a reworded feature removes its wires and passages, unless you tick "Keep its wires". A
   change of capitals, or of the space between words, isn't a rewording. Joining or splitting a word
@@ -126,6 +129,11 @@ if it breaks the first rule above, or is past the limit.
 A claim is cut into features at each colon and semicolon, before "wherein", and at its first
 "comprising". These rules go by the words alone, so check the preview.
 
+- **Whatever is in [[double brackets]]** is deleted first, in every paste, even across lines. Each
+  "]]" closes the nearest "[[" that's still open, and an unclosed "[[" is ordinary text. No space is
+  left between a word and the comma or stop that followed the deletion.
+- **Struck-out words must be removed by hand.** Pasting loses the line through them, so they'd be
+  read as part of the claim.
 - **A lead-in** is a piece that begins with "the" or "said" and ends in a form of "comprise" or
   "include", such as "the operations further comprise:". It stays, whole, at the front of the next
   feature, and the short name skips it.
@@ -143,6 +151,38 @@ A claim is cut into features at each colon and semicolon, before "wherein", and 
 - **A paste is refused** if a claim gives as its parent its own number, or that of a claim that's
   later, canceled or missing. The message names both. A range such as "claims 1 to 4" just skips
   those.
+
+## How an amendment is taken in
+
+"Paste amended claims…" takes the whole new listing, and reads and refuses it as it would a new
+application. Accepting replaces all the claims, keeps the title and documents, and is one step for
+Undo. "Same words" ignores capitals and spacing, as for a rewording.
+
+- **A claim's closest claim** is the old one that has the most of its own features, in the same
+  words. A feature that the pasted claim repeats counts each time. If several tie, or none has any,
+  it's the one among them with its number, or else there's none. If their first features have the
+  same words, it keeps that claim's short name.
+- **A feature's source** is the old feature whose wires and passages it takes. With no source it has
+  no wires. The same words are looked for in these places, up to the first that has any:
+  1. The closest claim. Repeated words pair off in order, and a surplus takes the last.
+  2. The old claims that depended on that one, directly or not.
+  3. All the old claims.
+
+  If 2 or 3 has several matches that are wired to the same documents, whatever their passages, the
+  lowest numbered is taken. If they differ there's no source, and the preview says "Choose a
+  source". You may accept without choosing. Features that share a source are wired separately.
+- **The preview** has each claim's closest claim, that one's heading in the overview, and its own
+  once accepted. You can change any feature's source to any old feature, or to none. It lists the
+  wired old features that nothing takes from.
+- **"Keep my features"** gives a claim its closest claim's features, wires, passages and short name,
+  in place of what was pasted. Its number and parents still come from the listing. Sources that you
+  chose for the pasted features are set aside until you clear the tick.
+- **Your choices are cleared** when you edit the text, or when another tab changes the claims or
+  their wires.
+- **"New"** marks a feature whose words no old feature had, even if you gave it a source. It shows
+  in the diagram, the claim's panel, the feature chart and the report, and changes no verdict. It's
+  saved, stays with its feature through edits, even a rewording, and lasts until the next amendment.
+  Older saved work has no marks.
 
 ## The code
 
