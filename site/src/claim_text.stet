@@ -18,7 +18,7 @@ const statuses = ["original", "new", "amended", "presented", "withdrawn"]
 // they couldn't be added to that.
 pub fn read_claims(take patent: Patent, text: Str) -> List<Reading> {
   var readings = List<Reading>()
-  for block in blocks_in(text) {
+  for block in blocks_in(without_deletions(text)) {
     if is_canceled(block.text) { continue }
     reading = read_claim(patent, block.number, without_status(block.text))
     patent = changes.after(patent, :add_claims([(reading.number, reading.content)]))
@@ -76,6 +76,39 @@ fn name_of(root: Claim) -> Text {
   first = root.features.first()?.text else ""
   lead_in = features_in(first.split(' ').list()).first()?.lead_in else ""
   if lead_in.is_empty() { "{root.title} {first}" } else { lead_in }
+}
+
+// Deletes whatever is in [[double brackets]]. Each "]]" closes the nearest "[[", so one that's left
+// unclosed doesn't swallow the claims between it and the next deletion.
+fn without_deletions(text: Str) -> Text {
+  var kept = List<Str>(), openings = List<Size>()
+  for at, stretch in text.split_text("[[").list() {
+    if at > 0 {
+      openings.push(kept.size)
+      kept.push("[[")
+    }
+
+    var rest = stretch
+    while rest.cut_text("]]") is (_, some(after)) and openings.pop() is some(start) {
+      kept.truncate(start)
+      rest = after
+    }
+
+    // "Claim 1 [[or 2]], further" has to read as "claim 1, further" does.
+    if starts_with_stop(rest) {
+      while kept.last() is some(last) and last.is_blank() { _ = kept.pop() }
+      if kept.pop() is some(last) { kept.push(last.trim_end()) }
+    }
+
+    kept.push(rest)
+  }
+
+  kept.join("")
+}
+
+fn starts_with_stop(text: Str) -> Bool {
+  text.bytes.first() is some(',' | ';' | ':' | '.')
+    and not (text.bytes.get(1) is some(next) and next.is_digit())
 }
 
 // A wrapped line may happen to start with a number. So one starts a claim only if it's the next in
