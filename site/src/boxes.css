@@ -55,7 +55,12 @@
   line-height: 17px;
 }
 
-.label { flex: none; min-width: 26px; color: var(--muted-foreground); font-size: 11px; text-align: center }
+/* A mark goes under the label, and the two fit in the height of a one-line feature. */
+.margin { display: grid; flex: none; justify-items: center; gap: 1px }
+.margin:has(:global(.new)) .label { line-height: 12px }
+.margin :global(.new) { padding: 0 2px; font-size: 10px; line-height: 12px }
+
+.label { min-width: 26px; color: var(--muted-foreground); font-size: 11px; text-align: center }
 .feature.is-unfound { color: var(--tone) }
 .feature.is-unfound .label { border-radius: 4px; outline: 1px dashed; color: inherit; font-weight: 700 }
 

@@ -3,7 +3,7 @@ import icons { Icon }
 import ./editing
 import ./expansion { Place, feature_at }
 import ./layout { ClaimBox, FeatureRow }
-import ./marks { DocumentTag, FindingButton, ink }
+import ./marks { DocumentTag, FindingButton, NewMark, ink }
 import ./patent { Number }
 import ./selection
 import ./wiring
@@ -101,7 +101,10 @@ view FeatureLine(row: FeatureRow, documents: [Number]) {
     class.is-unfound={feature.wires.is_empty()}
     style.height="{row.height()}px"
   >
-    <span class="label">{row.place.label()}</span>
+    <span class="margin">
+      <span class="label">{row.place.label()}</span>
+      if feature.is_new { <NewMark/> }
+    </span>
     <span class="text lines-{row.lines}" title={feature.text}>{feature.text}</span>
     <span class="sockets" style.padding-left="{layout.lane_margin}px">
       for document in documents {

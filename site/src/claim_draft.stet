@@ -16,8 +16,8 @@ pub fn DraftRow.is_reworded(self) -> Bool { words_key(@feature.text) != words_ke
 pub fn DraftRow.is_blank(self) -> Bool { tidy(@feature.text).is_empty() }
 
 fn DraftRow.finished(self) -> Feature {
-  text = tidy(@feature.text)
-  if @is_reworded() and not @keeps_wires { Feature { text } } else { Feature { ..@feature, text } }
+  wires = if @is_reworded() and not @keeps_wires { Map() } else { @feature.wires }
+  Feature { ..@feature, text: tidy(@feature.text), wires }
 }
 
 pub data ClaimDraft { title: Text, parents: List<Number>, rows: List<DraftRow> }
@@ -51,11 +51,13 @@ pub fn ClaimDraft.set_keeps_wires(edit self, id: Int, keeps_wires: Bool) {
 }
 
 // Another tab may have given a document's number to a different one. So a row keeps only the wires
-// of the `unchanged` documents, and takes the rest from the `saved` feature that it began as.
+// of the `unchanged` documents, and takes the rest from the `saved` feature that it began as. It
+// takes that one's mark too, since the other tab may have taken in an amendment.
 pub fn ClaimDraft.renew_wires(edit self, unchanged: [Number], saved: [Feature]) {
   for edit row in @rows {
     row.feature.wires.retain((document, _) => unchanged.has(document))
     twin = saved.first_where(it => it.text == row.saved_text) else continue
+    row.feature.is_new = twin.is_new
     for document, passage in twin.wires {
       if not unchanged.has(document) { row.feature.wires[document] = passage }
     }
@@ -66,6 +68,7 @@ pub fn ClaimDraft.renew_wires(edit self, unchanged: [Number], saved: [Feature]) 
 pub fn ClaimDraft.content(self) -> Claim {
   spec filled = @rows.filter(row => not tidy(row.feature.text).is_empty())
   claim result.features.map(it => it.text) == filled.map(row => tidy(row.feature.text))
+  claim result.features.map(it => it.is_new) == filled.map(row => row.feature.is_new)
 
   // A wire is never saved against other words than it was made for, unless the person says so.
   // Every other feature has just the wires and passages that it had.

@@ -2,7 +2,7 @@
 import icons { Icon }
 import ./editing
 import ./expansion { Place, expand, feature_at, places_in }
-import ./marks { CoverageIcon, DocumentTag, FindingButton, IconButton, Reach }
+import ./marks { CoverageIcon, DocumentTag, FindingButton, IconButton, NewMark, Reach }
 import ./patent { Number }
 import ./reach
 import ./selection
@@ -101,7 +101,10 @@ view Included(place: Place) {
 
   <div class="included">
     <small>{place.label()}</small>
-    <p>{feature.text}</p>
+    <p>
+      if feature.is_new { <NewMark/>" " }
+      {feature.text}
+    </p>
     <span class="sources">
       for document in sources(workspace.patent, place) {
         <DocumentTag document={document} passage={feature.wires.get(document) else ""}/>

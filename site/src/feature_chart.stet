@@ -3,7 +3,7 @@ import extra/data_table { DataTable, FilterOption, column }
 import ./chart_rows { FeatureEntry, feature_entries }
 import ./coverage_chart
 import ./expansion { Place, feature_at }
-import ./marks { ink }
+import ./marks { NewMark, ink }
 import ./patent { Number }
 import ./workspace
 
@@ -30,7 +30,10 @@ pub view FeatureChart() {
 view Cell(entry: FeatureEntry, field: Str) {
   match field {
     "position" => <b>{entry.place.label()}</b>
-    "text" => <span class="wording">{entry.text}</span>
+    "text" => <span class="wording">
+      if entry.is_new { <NewMark/>" " }
+      {entry.text}
+    </span>
     "heirs" => <span class="heirs">{entry.heirs}</span>
     "is_found" => if entry.is_found {
       "Found"

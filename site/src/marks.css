@@ -9,6 +9,18 @@
   line-height: 18px;
 }
 
+.new {
+  display: inline-block;
+  flex: none;
+  padding: 0 4px;
+  border-radius: 4px;
+  background: var(--ink);
+  color: var(--sheet);
+  font-size: 11px;
+  font-weight: 700;
+  line-height: 16px;
+}
+
 .finding {
   display: flex;
   align-items: center;

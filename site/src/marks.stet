@@ -1,4 +1,4 @@
-// The small marks that stand for a document or a coverage, wherever one is shown.
+// The small marks that stand for a document, a coverage or a new feature, wherever one is shown.
 import icons { Icon }
 import ./patent { Number }
 import ./verdict { Coverage }
@@ -13,6 +13,10 @@ pub view DocumentTag(document: Number, passage: Str = "") {
   <span class="tag ink-{ink(document)}" data-tip={if passage.is_empty() { none } else { passage }}>
     "D{document}"
   </span>
+}
+
+pub view NewMark() {
+  <span class="new" title="The last amendment brought in these words.">"New"</span>
 }
 
 // Each coverage has a shape as well as a color.

@@ -7,7 +7,8 @@ pub const max_number = 9999
 pub type Number = Int where 1 <= it <= max_number, "Use a whole number from 1 to 9999."
 
 // `wires` has each document that discloses the feature, and the passage where it does, if noted.
-pub data Feature { text: Text, wires: Map<Number, Text> = Map() }
+// It `is_new` if the last amendment brought in its words, so that it needs a fresh search.
+pub data Feature { text: Text, wires: Map<Number, Text> = Map(), is_new: Bool = false }
 
 // The parents are alternatives, as in "the pot of claim 2 or 3".
 pub data Claim { title: Text = "", parents: Set<Number> = Set(), features: List<Feature> = [] }
@@ -136,9 +137,10 @@ pub spec fn keeps_other_documents(was: Patent, now: Patent, number: Number) -> B
   }
 }
 
-// The feature has the same words, and every other document's wire with its passage.
+// The feature has the same words and mark, and every other document's wire with its passage.
 pub spec fn differs_only_in_wire(was: Feature, now: Feature, document: Number) -> Bool {
   now.text == was.text
+    and now.is_new == was.is_new
     and (every other: Number {
       other == document or now.wires.get(other) == was.wires.get(other)
     })

@@ -31,7 +31,8 @@ pub fn title_of(patent: Patent) -> Str {
 fn feature_line(patent: Patent, place: Place) -> Text {
   feature = feature_at(patent, place) else panic("expand gives only features that exist")
   cited = sources(patent, place).map(document => with_note("D{document}", feature.wires[document]))
-  "{place.label()} {feature.text}: {if cited.is_empty() { "UNFOUND" } else { cited.join(", ") }}"
+  label = if feature.is_new { "{place.label()} [New]" } else { place.label() }
+  "{label} {feature.text}: {if cited.is_empty() { "UNFOUND" } else { cited.join(", ") }}"
 }
 
 fn with_note(text: Str, note: Str) -> Text {
