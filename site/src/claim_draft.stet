@@ -85,7 +85,7 @@ pub fn ClaimDraft.content(self) -> Claim {
 }
 
 // Two texts have the same key if they differ only in capitals and in the space between their words.
-fn words_key(text: Str) -> Text { unicode.name_key(tidy(text)) }
+pub fn words_key(text: Str) -> Text { unicode.name_key(tidy(text)) }
 
 // Puts text on one line, with single spaces between its words.
 pub fn tidy(text: Str) -> Text {

@@ -1,4 +1,6 @@
-import ./expansion { Chain }
+import ./changes
+import ./claim_text { read_claims }
+import ./expansion { Chain, Place }
 import ./patent { Claim, Document, Feature, Number, Patent }
 
 // A claim to generate. The bits of `parents` choose among the first eight claims, and those of each
@@ -91,6 +93,39 @@ pub fn brimful() -> Patent {
 pub fn tangle() -> Patent {
   cascade(12, List.filled_by(14, index => up_to(12).filter(document => document != index)))
 }
+
+pub const stool_listing: List<Text> = [
+  "1. A stool comprising: a seat; and a leg.",
+  "2. The stool of claim 1, wherein the leg folds.",
+  "3. The stool of claim 2, further comprising a strap.",
+  "4. The stool of claim 1, wherein the seat is 30 cm wide.",
+  "5. A bench comprising: a seat; and a strap.",
+]
+
+// The stool's claims, once they've been searched.
+pub fn stool() -> Patent {
+  var patent = with_documents(3)
+  patent.title = "Seating"
+  for it in read_claims(Patent(), stool_listing.join("\n")) {
+    patent.put_claim(it.number, it.content)
+  }
+
+  patent.put_claim(2, Claim { ..patent.claims[2], title: "Folding" })
+  wires: List<(Number, Place, Text)> = [
+    (1, at(1, 1), ""), (1, at(1, 2), "fig. 1"), (1, at(1, 3), ""), (1, at(4, 1), "col. 3"),
+    (2, at(2, 1), "para. 7"), (2, at(3, 1), "para. 9"),
+    (3, at(5, 1), ""), (3, at(5, 2), ""), (3, at(5, 3), ""),
+  ]
+  for (document, place, passage) in wires {
+    patent = changes.after(patent, :wire(document, place))
+    patent = changes.after(patent, :cite(document, place, passage))
+  }
+
+  patent
+}
+
+// The place whose label is "claim.position".
+pub fn at(claim: Number, position: Int) -> Place { Place { claim, index: position - 1 } }
 
 pub fn up_to(last: Int) -> List<Number> { List.filled_by(last, index => Number(index + 1)) }
 
