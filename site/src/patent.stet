@@ -63,6 +63,8 @@ pub Patent is Json
 
 pub fn Patent.new(title: Str = "") -> Patent { Patent { title, claims: Map(), documents: Map() } }
 
+pub fn Patent.without_claims(self) -> Patent { Patent { ..self, claims: Map() } }
+
 pub fn Patent.claim_numbers(self) -> List<Number> {
   claim result.strictly_sorted((a, b) => a < b)
 
