@@ -16,6 +16,7 @@ pub type Action =
   | deselect
   | start_over
   | paste
+  | amend
   | open_file
   | open_example
   | save_file
@@ -32,6 +33,7 @@ pub const for_keys: List<Command<Action>> = [
 pub const for_files: List<Command<Action>> = [
   Command { id: :start_over, label: "New application" },
   Command { id: :paste, label: "Paste claims…" },
+  Command { id: :amend, label: "Paste amended claims…" },
   Command { id: :open_file, label: "Open a file…" },
   Command { id: :open_example, label: "Open the example" },
   Command { id: :save_file, label: "Save to a file" },
@@ -47,6 +49,7 @@ pub fn run(wanted: Action) {
     :deselect => if wiring.source is none { selection.clear() } else { wiring.cancel() }
     :start_over => editing.switch_to(Patent())
     :paste => editing.paste_claims()
+    :amend => editing.paste_amendment()
     :open_file => editing.choose_file()
     :open_example => editing.switch_to(example.plant_pot)
     :save_file => disk.save_application()

@@ -1,5 +1,6 @@
 // Draws whichever form is open.
 import widgets/dialog
+import ./amendment_form { AmendmentForm }
 import ./claim_form { ClaimForm }
 import ./disk { OpenDialog }
 import ./document_form { DocumentForm }
@@ -21,6 +22,7 @@ pub view Dialogs() {
       />
       :file => <OpenDialog/>
       :paste => <PasteForm/>
+      :amendment => <AmendmentForm/>
       :document(number, document) => <DocumentForm number={number} first={document}/>
     }
   }

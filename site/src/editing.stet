@@ -13,6 +13,7 @@ pub type Form =
   | old_claim(Number, Claim)
   | document(Number?, Document)
   | paste
+  | amendment
   | file
 
 pub var form: Form? = none
@@ -20,6 +21,8 @@ pub var form: Form? = none
 pub fn close() { @form = none }
 
 pub fn paste_claims() { @form = :paste }
+
+pub fn paste_amendment() { @form = :amendment }
 
 pub fn choose_file() { @form = :file }
 
@@ -71,7 +74,11 @@ pub action switch_to(next: Patent) {
     }
   }
 
-  if not workspace.change(:replace(next)) { return }
+  if workspace.change(:replace(next)) { show_afresh() }
+}
+
+// Once all the claims are replaced, what was selected or in view may be another claim.
+pub fn show_afresh() {
   selection.clear()
   viewport.reset()
   close()

@@ -11,6 +11,7 @@ pub view FormDialog(
   problem: Str?,
   on.save,
   children: view(),
+  is_wide: Bool = false,
 ) {
   task guard_draft {
     run while is_changed
@@ -31,7 +32,7 @@ pub view FormDialog(
     }
   }
 
-  <dialog.AlertDialog class="form" aria-label={title} on.close={dismiss()}>
+  <dialog.AlertDialog class={if is_wide { "form roomy" } else { "form" }} aria-label={title} on.close={dismiss()}>
     <form on.submit={on.save()}>
       <h2>{title}</h2>
       children()

@@ -13,9 +13,9 @@ const sample = """
   3. The stool of claim 1 or 2, further comprising a strap.
   """
 
-data Preview { readings: List<Reading> = [], problem: Text? = none }
+pub data Preview { readings: List<Reading> = [], problem: Text? = none }
 
-fn preview_of(base: Patent, text: Str) -> Preview {
+pub fn preview_of(base: Patent, text: Str) -> Preview {
   readings = read_claims(base, text) catch refusal { return Preview { problem: refusal.reason() } }
   if readings.is_empty() {
     return Preview { problem: "Start each claim on a new line, with its number and a full stop." }
@@ -30,7 +30,6 @@ pub view PasteForm() {
   var has_tried = false
   live base = if @keeps_current { workspace.patent } else { Patent() }
   live preview = preview_of(@base, @text)
-  live doubtful = @preview.readings.filter(it => it.is_doubtful).map(it => it.number)
 
   fn save() {
     @has_tried = true
@@ -50,10 +49,7 @@ pub view PasteForm() {
     problem={if @has_tried or not @text.is_blank() { @preview.problem } else { none }}
     on.save={save()}
   >
-    <label>
-      "Numbered claims, in English"
-      <textarea autofocus placeholder={sample} value={edit @text}></textarea>
-    </label>
+    <ListingField text={edit @text}/>
     if not workspace.patent.claims.is_empty() {
       <label>
         <input type="checkbox" checked={edit @keeps_current}/>"Add them to the open application"
@@ -64,20 +60,35 @@ pub view PasteForm() {
         for reading in @preview.readings { <ReadClaim reading={reading}/> }
       </div>
     }
-    if not @doubtful.is_empty() {
-      <p class="alert warning">
-        "The parents of {wording.claims(@doubtful)} may have been misread."
-      </p>
-    }
+    <Doubts readings={@preview.readings}/>
   </FormDialog>
+}
+
+pub view ListingField(edit text: Text) {
+  <label>
+    "Numbered claims, in English"
+    <textarea autofocus placeholder={sample} value={edit @text}></textarea>
+  </label>
+}
+
+pub view Doubts(readings: [Reading]) {
+  doubtful = readings.filter(it => it.is_doubtful).map(it => it.number)
+
+  if not doubtful.is_empty() {
+    <p class="alert warning">"The parents of {wording.claims(doubtful)} may have been misread."</p>
+  }
+}
+
+pub view Dependence(reading: Reading) {
+  <strong>
+    "Claim {reading.number} {wording.dependence(reading.content.parents.keys().sorted())}"
+  </strong>
+  if reading.is_doubtful { <span class="badge warning">"Check its parents"</span> }
 }
 
 view ReadClaim(reading: Reading) {
   <div class="reading">
-    <strong>
-      "Claim {reading.number} {wording.dependence(reading.content.parents.keys().sorted())}"
-    </strong>
-    if reading.is_doubtful { <span class="badge warning">"Check its parents"</span> }
+    <Dependence reading={reading}/>
     <ul>
       for index, feature in reading.content.features key index { <li>{feature.text}</li> }
     </ul>

@@ -11,6 +11,7 @@ import ./saved
 import ./survey { survey }
 
 const out_of_date = "This application was changed in another tab. Check it, and try again."
+pub const too_tangled = "That would leave too many different alternatives to judge."
 
 var history = History<Patent>.new(max_steps: 200)
 
@@ -46,9 +47,7 @@ fn forget_the_past() {
 // Makes a change, or else returns why it can't be made.
 pub fn try_change(change: Change) -> Text? {
   next = changes.after_last(@previous, @patent, change) catch refusal { return refusal.reason() }
-  _ = survey(next) catch _ {
-    return "That would leave too many different alternatives to judge."
-  }
+  _ = survey(next) catch _ { return too_tangled }
 
   if next == @patent { return none }
   before = copy @patent
