@@ -1,30 +1,47 @@
 // The form that takes in amended claims, and shows what will become of the search.
-import ./amendment { AmendedClaim, Choices, Source, amend }
+import ./amendment { AmendedClaim, Choices, Slot, Source, amend }
 import ./claim_text { Reading }
 import ./editing
-import ./expansion { Place, feature_at }
+import ./expansion { Place }
 import ./form_dialog { FormDialog }
-import ./marks { DocumentTag, NewMark }
+import ./marks { NewMark }
 import ./matching { OldClaims }
 import ./paste_form { Dependence, Doubts, ListingField, preview_of }
-import ./patent { Feature, Patent }
+import ./patent { Number, Patent }
+import ./source_picker { OldFeature, SourcePicker }
 import ./standing { standing_of }
 import ./survey { Alternative, Survey, survey }
-import ./verdict
 import ./workspace
 
 pub view AmendmentForm() {
   var text = ""
   var has_tried = false
+  var chosen = Choices {}
+  var chosen_for = workspace.patent.claims
+
+  // A choice knows an old feature only by its number, which another tab may give to another one.
+  live choices = if @chosen_for == workspace.patent.claims { @chosen } else { Choices {} }
   live earlier = OldClaims(workspace.patent)
   live preview = preview_of(Patent(), @text)
   live listing = @preview.readings.map(it => (it.number, it.content))
-  live amended = amend(@earlier, @listing, Choices {}) catch _ {
-    panic("a listing that was read can stand by itself")
+  live amended = amend(@earlier, @listing, @choices) catch _ {
+    panic("a listing that was read can stand by itself, and only old features are offered")
   }
 
   live found = try_survey(@amended.patent)
   live problem: Text? = if @found is none { workspace.too_tangled } else { @preview.problem }
+
+  fn renew_choices() { (@chosen, @chosen_for) = (@choices, workspace.patent.claims) }
+
+  fn keep(number: Number, is_kept: Bool) {
+    renew_choices()
+    if is_kept { @chosen.kept.add(number) } else { @chosen.kept.swap_remove(number) }
+  }
+
+  fn choose(slot: Slot, source: Source) {
+    renew_choices()
+    @chosen.sources[slot] = source
+  }
 
   fn save() {
     @has_tried = true
@@ -39,7 +56,7 @@ pub view AmendmentForm() {
     problem={if @has_tried or not @text.is_blank() { @problem } else { none }}
     on.save={save()}
   >
-    <ListingField text={edit @text}/>
+    <ListingField text={edit @text} on.input={@chosen = Choices {}}/>
     <small class="muted">
       "Paste the whole new listing. Words in [[double brackets]] are deleted, "
       "but struck-out words must be removed by hand."
@@ -51,10 +68,17 @@ pub view AmendmentForm() {
             claim={it}
             reading={@preview.readings[at]}
             alternatives={@found?.get(it.number) else []}
+            on.keep={keep(it.number, value)}
+            on.choose={choose(value.0, value.1)}
           />
         }
       </div>
       <Losses places={@amended.lost}/>
+    }
+    if @choices != @chosen {
+      <p class="alert warning" role="alert">
+        "The claims were changed in another tab, so your choices were cleared."
+      </p>
     }
     <Doubts readings={@preview.readings}/>
   </FormDialog>
@@ -65,9 +89,23 @@ fn try_survey(patent: Patent) -> Survey? {
 }
 
 // There are no `alternatives` while the amendment is too tangled to judge.
-view ClaimPreview(claim: AmendedClaim, reading: Reading, alternatives: [Alternative]) {
+view ClaimPreview(
+  claim: AmendedClaim,
+  reading: Reading,
+  alternatives: [Alternative],
+  on.keep: Bool,
+  on.choose: (Slot, Source),
+) {
   <div class="amended-claim" id="amended-{claim.number}">
-    <div><Dependence reading={reading}/></div>
+    <div class="top">
+      <div><Dependence reading={reading}/></div>
+      if claim.closest is not none {
+        <label>
+          <input type="checkbox" checked={claim.is_kept} on.change={on.keep(checked)}/>
+          "Keep my features"
+        </label>
+      }
+    </div>
     <p class="shift">
       if claim.closest is some(closest) {
         "Closest to old claim {closest}: "
@@ -80,11 +118,25 @@ view ClaimPreview(claim: AmendedClaim, reading: Reading, alternatives: [Alternat
       }
     </p>
     for index, feature in claim.content.features key index {
-      <FeaturePreview
-        place={Place { claim: claim.number, index }}
-        feature={feature}
-        source={claim.sources[index]}
-      />
+      place = Place { claim: claim.number, index }
+      <div class="amended-feature">
+        <small>{place.label()}</small>
+        <p>
+          if feature.is_new { <NewMark/>" " }
+          {feature.text}
+        </p>
+        <SourcePicker
+          place={place}
+          text={feature.text}
+          source={claim.sources[index]}
+          on.choose={on.choose((Slot { place, is_kept: claim.is_kept }, value))}
+        />
+      </div>
+    }
+    if claim.is_kept and not reading.content.features.is_empty() {
+      <small class="muted replaced">
+        "In place of the pasted: {reading.content.features.map(it => it.text).join("; ")}"
+      </small>
     }
   </div>
 }
@@ -93,34 +145,6 @@ view Heading(alternatives: [Alternative]) {
   standing = standing_of(alternatives)
 
   <b class="tinted is-{standing.name}">{standing.heading}</b>
-}
-
-view FeaturePreview(place: Place, feature: Feature, source: Source) {
-  <div class="amended-feature">
-    <small>{place.label()}</small>
-    <p>
-      if feature.is_new { <NewMark/>" " }
-      {feature.text}
-    </p>
-    <div class="source">
-      match source {
-        :feature(it) => <OldFeature place={it}/>
-        :nothing => "No source"
-        :undecided => "Choose a source"
-      }
-    </div>
-  </div>
-}
-
-view OldFeature(place: Place) {
-  feature = feature_at(workspace.patent, place) else return
-
-  <span class="old">
-    <b>"Old {place.label()}"</b>" "<span class="words">{feature.text}</span>
-    for document in verdict.sources(workspace.patent, place) {
-      " "<DocumentTag document={document} passage={feature.wires[document]}/>
-    }
-  </span>
 }
 
 view Losses(places: [Place]) {

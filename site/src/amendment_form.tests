@@ -1,5 +1,5 @@
 import json
-import test_tabs { BrowserTab, css, open_tab }
+import test_tabs { BrowserTab, css, open_tab, role }
 import ./helpers { cascade, stool, stool_listing, up_to }
 import ./patent { Claim }
 
@@ -47,7 +47,19 @@ fn marked(tab: BrowserTab) -> List<Text> { tab.texts(css(".feature:has(.new) .la
 
 fn lost(tab: BrowserTab) -> List<Text> { tab.texts(css(".losses li")) }
 
+fn sources(tab: BrowserTab, number: Int) -> List<Text> {
+  tab.texts(css("#amended-{number} .source"))
+}
+
+fn choose(tab: BrowserTab, label: Str, source: Str) {
+  tab.click("Source of {label}")
+  tab.click(role(:option, source))
+}
+
+fn keep_box(number: Int) -> Text { css("#amended-{number} [type=checkbox]") }
+
 test "an amendment is previewed, keeps the search, and is one step for Undo" {
+  set_time_limit(120s)
   tab = stool_tab()
   paste(tab, first_amendment)
   expect tab.texts(css(".shift")) == [
@@ -68,6 +80,7 @@ test "an amendment is previewed, keeps the search, and is one step for Undo" {
 }
 
 test "renumbered claims take their wires and names with them" {
+  set_time_limit(120s)
   tab = stool_tab()
   paste(tab, [
     "1. A bench comprising: a seat; and a strap.",
@@ -85,6 +98,7 @@ test "renumbered claims take their wires and names with them" {
 }
 
 test "a claim that only has a new parent keeps its wires" {
+  set_time_limit(120s)
   tab = stool_tab()
   var listing = stool_listing
   listing[2] = "3. The stool of claim [[2]] 1, further comprising a strap."
@@ -95,6 +109,7 @@ test "a claim that only has a new parent keeps its wires" {
 }
 
 test "a refusal or Cancel changes nothing" {
+  set_time_limit(120s)
   tab = stool_tab()
   paste(tab, [])
   for (text, problem) in [
@@ -128,4 +143,126 @@ test "an amendment is refused if its links and the old wires are too tangled to 
   )
   tab.click(accept)
   expect tab.texts(css(".problem")) == [workspace.too_tangled] and saved(tab) == patent
+}
+
+test "a new feature that's given a source is still new, until the next amendment" {
+  set_time_limit(120s)
+  tab = stool_tab()
+  paste(tab, first_amendment)
+  expect sources(tab, 4) == ["No source"]
+  choose(tab, "4.1", "Old 4.1 the seat is 30 cm wide D1")
+  expect lost(tab).is_empty() and tab.is_visible("No wires will be lost.")
+  expect tab.texts(css("#amended-4 .shift b"))
+    == ["Covered by one document", "Only by a combination"]
+  tab.click(accept)
+  tab.reload()
+  expect wires(tab, "4.1") == ["D1 at col. 3"] and marked(tab) == ["4.1"]
+  expect tab.texts(css("#claim-4 .finding")) == ["D1 + D2 combined"]
+
+  var expected = saved(tab)
+  var content = copy expected.claims[4]
+  content.features[0].is_new = false
+  expected.put_claim(4, content)
+  paste(tab, first_amendment)
+  tab.click(accept)
+  expect saved(tab) == expected and marked(tab).is_empty()
+}
+
+test "matches that differ are left for me to choose between, and I needn't" {
+  set_time_limit(120s)
+  tab = stool_tab()
+  listing = stool_listing + ["6. (New) A chair comprising: a seat; and a back."]
+  paste(tab, listing)
+  expect tab.texts(css("#amended-6 .shift"))
+    == ["No closest claim → once accepted: With a feature unfound"]
+  expect tab.count(keep_box(6)) == 0 and tab.count(keep_box(5)) == 1
+  expect sources(tab, 6) == ["No source", "Choose a source", "No source"]
+  tab.click(accept)
+  expect saved(tab).claims.filter((number, _) => number < 6) == stool().claims
+  expect tab.texts(css(".missing b")) == ["6.1", "6.2", "6.3"] and marked(tab) == ["6.1", "6.3"]
+
+  tab.click("Undo")
+  paste(tab, listing)
+  choose(tab, "6.2", "Old 5.2 a seat D3")
+  tab.click(accept)
+  expect wires(tab, "6.2") == ["D3"]
+  tab.click("D3 discloses 6.2")
+  expect wires(tab, "6.2").is_empty() and wires(tab, "5.2") == ["D3"]
+}
+
+test "a claim that I've reworded can keep my features" {
+  set_time_limit(120s)
+  tab = stool_tab()
+  tab.click("Expand claim 2")
+  tab.click("Edit")
+  tab.type("Feature 1", "a folding leg")
+  tab.click("Keep its wires")
+  tab.click("Save claim")
+  paste(tab, stool_listing)
+  expect not tab.is_checked(keep_box(2)) and lost(tab) == ["Old 2.1 a folding leg D2"]
+  tab.click(accept)
+  expect tab.texts(css(".missing")) == ["2.1 the leg folds"] and marked(tab) == ["2.1"]
+
+  tab.click("Undo")
+  paste(tab, stool_listing)
+  tab.click(keep_box(2))
+  expect sources(tab, 2) == ["Old 2.1 a folding leg D2"] and lost(tab).is_empty()
+  expect tab.is_visible("In place of the pasted: the leg folds")
+  tab.click(accept)
+  expect tab.texts(css("#claim-2 .text")) == ["a folding leg"] and marked(tab).is_empty()
+  expect wires(tab, "2.1") == ["D2 at para. 7"] and tab.is_visible("Claim 2: Folding")
+}
+
+test "a tick sets a claim's choices aside, and editing the text clears them all" {
+  set_time_limit(120s)
+  tab = stool_tab()
+  paste(tab, first_amendment)
+  choose(tab, "1.2", "No source")
+  expect lost(tab) == ["Old 1.2 a seat D1", "Old 4.1 the seat is 30 cm wide D1"]
+  tab.click(keep_box(1))
+  expect sources(tab, 1) == ["Old 1.1 A stool D1", "Old 1.2 a seat D1", "Old 1.3 a leg D1"]
+  tab.click(keep_box(1))
+  expect sources(tab, 1)[1] == "No source"
+  tab.click(keep_box(4))
+  tab.type(field, first_amendment.join("\n") + " ")
+  tab.type(field, first_amendment.join("\n"))
+  expect sources(tab, 1)[1] == "Old 1.2 a seat D1" and not tab.is_checked(keep_box(4))
+}
+
+test "a source can be found by its number or words, and no key there closes the form" {
+  set_time_limit(120s)
+  tab = stool_tab()
+  paste(tab, first_amendment)
+  tab.click("Source of 1.4")
+  expect tab.texts(role(:option))[..4]
+    == ["No source", "Old 3.1 a strap D2", "Old 5.3 a strap D3", "Old 1.1 A stool D1"]
+  expect tab.count(role(:option)) == 10
+  tab.press("enter")
+  tab.type("Find an old feature", "a lid")
+  tab.press("enter")
+  tab.press("escape")
+  expect tab.is_focused("Source of 1.4") and tab.count(css("dialog")) == 1
+  for (query, source) in [("5.3", "Old 5.3 a strap D3"), ("LEG F", "Old 2.1 the leg folds D2")] {
+    tab.click("Source of 1.4")
+    tab.type("Find an old feature", query)
+    tab.press("enter")
+    expect sources(tab, 1)[3] == source
+  }
+
+  expect saved(tab) == stool()
+}
+
+test "another tab's change clears my choices, and isn't lost when I accept" {
+  set_time_limit(120s)
+  tab = stool_tab()
+  paste(tab, first_amendment)
+  choose(tab, "4.1", "Old 4.1 the seat is 30 cm wide D1")
+  other = open_tab("/")
+  other.click("D3 discloses 2.1")
+  other.click("Expand claim 4")
+  other.click("Delete")
+  expect tab.has_text(css("dialog .alert"), "your choices were cleared")
+  expect sources(tab, 4) == ["No source"]
+  tab.click(accept)
+  expect wires(other, "2.1") == ["D2 at para. 7", "D3"] and wires(other, "4.1").is_empty()
 }

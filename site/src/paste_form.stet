@@ -64,10 +64,10 @@ pub view PasteForm() {
   </FormDialog>
 }
 
-pub view ListingField(edit text: Text) {
+pub view ListingField(edit text: Text, ...textarea) {
   <label>
     "Numbered claims, in English"
-    <textarea autofocus placeholder={sample} value={edit @text}></textarea>
+    <textarea autofocus placeholder={sample} value={edit @text} ...></textarea>
   </label>
 }
 
