@@ -17,7 +17,7 @@ pub view FeatureChart() {
   live columns = [
     column("position", "No.", cell_class: "card-top", searchable: false),
     column("text", "Feature", cell_class: "wrap"),
-    column("heirs", "Inherited by", sortable: false, width: 104, cell_class: "wrap"),
+    column("heirs", "Inherited by", sortable: false, width: 96),
     column("is_found", "Status", options: statuses),
   ] + coverage_chart.document_columns
   live table = data_table.table(@entries, entry => entry.place.label(), @columns)

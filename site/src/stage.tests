@@ -1,6 +1,8 @@
 import json
 import test_tabs { css, open_tab }
+import ./example { plant_pot }
 import ./helpers { cascade }
+import ./patent { Claim, Feature }
 
 with test_tabs
 
@@ -72,4 +74,21 @@ test "each chart can be filtered down to what's unfound" {
     tab.press("escape")
     expect tab.texts(css("tbody tr > :first-child")).join(" ") == first_cells
   }
+}
+
+test "the feature chart gives its room to a long feature, and not to the heirs" {
+  set_time_limit(120s)
+  text = "a capacitive soil moisture sensor that is buried at least thirty millimetres below the "
+    + "surface of the soil and is wired to a controller in the base of the container, by the pump"
+  var patent = plant_pot
+  patent.put_claim(1, Claim { features: [Feature { text }] })
+  tab = open_tab("/")
+  tab.store(:local, "patent", json.encode(patent))
+  tab.resize(1366, 800)
+  tab.click("Feature chart")
+  (long, short) = (tab.bounding_boxes(css(".wording"))[0], tab.bounding_boxes(css(".wording"))[1])
+  expect long.height < 5.5 * short.height
+  expect tab.bounding_boxes(css("td:has(.heirs)"))[0].width < long.width / 3.0
+  tab.resize(390, 800)
+  expect not tab.overflows_horizontally(css(".chart"))
 }
