@@ -5,6 +5,9 @@
 .standing strong { flex: none; color: var(--tone) }
 .standing span { display: flex; flex: 1; flex-wrap: wrap; justify-content: end; gap: 4px }
 
+.standing:has(+ .partly) { padding-bottom: 4px; border-bottom: 0 }
+.partly { margin: 0; padding-bottom: 9px; border-bottom: 1px solid var(--rule); color: var(--tone); font-size: 13px }
+
 .standing button {
   min-width: 26px;
   height: 26px;

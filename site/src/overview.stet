@@ -4,8 +4,9 @@ import ./editing
 import ./expansion { feature_at }
 import ./patent { Number }
 import ./selection
-import ./standing { Standing, standing_of }
+import ./standing { Standing, is_partly_single, standing_of }
 import ./verdict { unfound_features }
+import ./wording
 import ./workspace
 
 fn claims_with(standing: Standing) -> List<Number> {
@@ -61,7 +62,22 @@ view Standings() {
         }
       </span>
     </div>
+    if standing == :mixed { <PartlySingle/> }
   }
+}
+
+view PartlySingle() {
+  numbers = workspace.alternatives.filter((_, all) => is_partly_single(all)).keys()
+
+  if numbers.is_empty() { return }
+  <p class="partly is-single">
+    if numbers.size == 1 {
+      "Claim {numbers[0]} has"
+    } else {
+      "Claims {wording.ranges(numbers)} each have"
+    }
+    " an alternative covered by one document."
+  </p>
 }
 
 view Unfound() {

@@ -1,4 +1,6 @@
+import json
 import test_tabs { css, open_tab }
+import ./helpers { cascade }
 
 with test_tabs
 
@@ -39,4 +41,19 @@ test "the unfound features follow the wires, and stay in order once a claim is d
   ]
   for label in ["4.2", "6.1", "9.2"] { tab.click("D1 discloses {label}") }
   expect tab.count(css(".missing")) == 0 and tab.is_visible("There are none.")
+}
+
+test "beneath 'Alternatives differ' are its claims that have an alternative with one document" {
+  tab = open_tab("/")
+  expect tab.texts(css(".standing.is-mixed + .partly"))
+    == ["Claim 5 has an alternative covered by one document."]
+  tab.click("D1 discloses 2.1")
+  expect tab.texts(css(".standing.is-mixed")) == ["Alternatives differ 5"]
+  expect tab.count(css(".partly")) == 0
+
+  // Claim 5's alternatives differ too, but no document has both its feature and claim 1's.
+  tab.store(:local, "patent", json.encode(cascade(2, [[1], [], [1], [1], [2], [1]])))
+  expect tab.texts(css(".standing.is-mixed")) == ["Alternatives differ 3 4 5 6"]
+  expect tab.texts(css(".partly"))
+    == ["Claims 3–4, 6 each have an alternative covered by one document."]
 }

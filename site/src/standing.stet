@@ -40,6 +40,15 @@ fn share_a_document(alternatives: [Alternative]) -> Bool {
   })
 }
 
+// Whether the alternatives differ, and one document covers at least one of them.
+pub fn is_partly_single(alternatives: [Alternative]) -> Bool {
+  claim result
+    == ((any it in alternatives { it.outcome.coverage() == :single })
+      and (any it in alternatives { it.outcome.coverage() != :single }))
+
+  standing_of(alternatives) == :mixed and alternatives.any(it => it.outcome.coverage() == :single)
+}
+
 // A claim is never marked as covered by one document unless there's a document that's wired to
 // every feature, whichever chain is taken to it.
 pub proof fn one_document_has_it_all(found: Survey, patent: Patent, number: Number) {
