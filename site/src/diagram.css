@@ -13,5 +13,7 @@
 
 .drawing { position: absolute; transform-origin: 0 0 }
 
+.unseen { position: absolute; bottom: 10px; left: 10px; background: var(--ink); color: var(--sheet) }
+
 .invitation { position: absolute; inset: 35% 16px auto; display: grid; justify-items: center; gap: 12px; text-align: center }
 .invitation > * { margin: 0 }

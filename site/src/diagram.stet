@@ -1,4 +1,5 @@
 // The diagram of claims and documents, on a canvas that pans and zooms.
+import icons { Icon }
 import page
 import extra/gestures
 import extra/zoomable/buttons
@@ -14,6 +15,7 @@ pub view Diagram() {
   <div class="diagram">
     <Canvas/>
     if scene.plan.boxes.is_empty() { <NoClaims/> }
+    if viewport.unseen_count > 0 { <Unseen/> }
     // The buttons ask to double or halve the scale, which is too coarse a step for text.
     <buttons.Buttons
       can_zoom_in={viewport.placement.scale < viewport.max_scale}
@@ -103,6 +105,19 @@ view Drawing() {
     }
     <Overlay plan={plan}/>
   </div>
+}
+
+view Unseen() {
+  <button
+    class="small unseen"
+    data-tip="Fit every claim in"
+    on.click={
+      viewport.show_all()
+      Window.focus("canvas")
+    }
+  >
+    <Icon name={icons.scan}/>"{viewport.unseen_count.with_noun("claim", "claims")} out of view"
+  </button>
 }
 
 view NoClaims() {

@@ -1,4 +1,6 @@
-import test_tabs { BoundingBox, css, open_tab, wait }
+import json
+import test_tabs { BoundingBox, BrowserTab, css, open_tab, wait }
+import ./helpers { cascade }
 
 with test_tabs
 
@@ -83,4 +85,44 @@ test "Show all brings back what zooming in pushed out of view" {
   expect not tab.bounding_box("D4 discloses 9.2").overlaps(canvas)
   tab.click("Show all")
   expect tab.bounding_box("D4 discloses 9.2").overlaps(canvas)
+}
+
+// How many claims the browser has drawn wholly outside the canvas.
+fn outside(tab: BrowserTab) -> Int {
+  canvas = tab.bounding_box("Claim diagram")
+  tab.bounding_boxes(css(".claim")).count(box => not box.overlaps(canvas))
+}
+
+test "a button counts the claims that are out of view, and fits them in however many there are" {
+  set_time_limit(120s)
+  (claims, width, unseen) = each((15, 1440, 10), (20, 390, 18))
+  tab = open_tab("/")
+  tab.resize(width, 900)
+  tab.store(:local, "patent", json.encode(cascade(2, List.filled(claims, [1]))))
+  wait(1s)
+  expect outside(tab) == unseen
+  tab.click("{unseen} claims out of view")
+  expect outside(tab) == 0 and tab.count(css(".unseen")) == 0 and tab.is_focused("Claim diagram")
+
+  // Panning doesn't undo the fit.
+  fitted = tab.bounding_box(css("#claim-1")).width
+  tab.press("down")
+  expect (tab.bounding_box(css("#claim-1")).width - fitted).abs() < 0.01
+}
+
+test "the count of claims out of view follows a pan in each direction" {
+  set_time_limit(120s)
+  key = each("left", "right", "up", "down")
+  tab = open_tab("/")
+  tab.resize(1440, 900)
+  wait(1s)
+  expect tab.count(css(".unseen")) == 0
+  for _ in 0..3 {
+    for _ in 0..3 { tab.press_in("Claim diagram", key) }
+    count = outside(tab)
+    expected = if count == 0 { [] } else { ["{count.with_noun("claim", "claims")} out of view"] }
+    expect tab.texts(css(".unseen")) == expected
+  }
+
+  expect outside(tab) > 0
 }

@@ -1,12 +1,12 @@
 // Which part of the diagram is in view.
 import page { Rect }
 import extra/gestures { Motion, Placement }
-import ./layout { Point }
+import ./layout { ClaimBox, Point, box_width }
 import ./scene
 
-pub const min_scale = 0.1
 pub const max_scale = 2.0
 
+const usual_min_scale = 0.1
 const margin = 22.0
 
 // Below this the text is too small to read, so a large diagram first shows just its corner.
@@ -20,10 +20,26 @@ var moved: Placement? = none
 
 pub live placement = @moved else fitted(least_readable_scale)
 
+// The scale at which the whole diagram just fits.
+live whole_scale = min(
+  max(@frame.width - 2.0 * margin, 1.0) / F64(scene.plan.width),
+  max(@frame.height - 2.0 * margin, 1.0) / F64(scene.plan.height),
+)
+
+// However large the diagram is, it can be made small enough to show every claim.
+pub live min_scale = min(usual_min_scale, @whole_scale)
+
+// How many claims are wholly out of view.
+pub live unseen_count = scene.plan.boxes.count(box => not shows_part_of(box))
+
+fn shows_part_of(box: ClaimBox) -> Bool {
+  Placement { x, y, scale } = @placement
+  (left, top) = (x + F64(box.x) * scale, y + F64(box.y) * scale)
+  -F64(box_width) * scale < left < @frame.width and -F64(box.height) * scale < top < @frame.height
+}
+
 fn fitted(least_scale: F64) -> Placement {
-  across = (@frame.width - 2.0 * margin) / F64(scene.plan.width)
-  down = (@frame.height - 2.0 * margin) / F64(scene.plan.height)
-  scale = min(across, down).clamp(least_scale, 1.15)
+  scale = @whole_scale.clamp(least_scale, 1.15)
   Placement {
     x: max((@frame.width - F64(scene.plan.width) * scale) / 2.0, margin),
     y: margin,
@@ -45,15 +61,13 @@ pub fn point_under(x: F64, y: F64) -> Point? {
 
 pub fn reset() { @moved = none }
 
+pub fn show_all() { @moved = fitted(@min_scale) }
+
 pub fn follow(motion: Motion) {
   // The zoom buttons and the 0 key ask to see everything by a scale of zero.
-  if motion.scale == 0.0 {
-    @moved = fitted(min_scale)
-    return
-  }
-
+  if motion.scale == 0.0 { return show_all() }
   var next = @placement
-  next.follow(motion, min_scale: min_scale, max_scale: max_scale)
+  next.follow(motion, min_scale: @min_scale, max_scale: max_scale)
   @moved = next
 }
 
