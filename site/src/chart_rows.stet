@@ -16,7 +16,14 @@ pub data CoverageRow {
   count: Int,
 }
 
-pub data FeatureEntry { position: Int, place: Place, text: Text, is_new: Bool, is_found: Bool, heirs: Text }
+pub data FeatureEntry {
+  position: Int,
+  place: Place,
+  text: Text,
+  is_new: Bool,
+  is_found: Bool,
+  heirs: Text,
+}
 
 pub CoverageRow is fields.Fields
 pub FeatureEntry is fields.Fields
@@ -57,7 +64,14 @@ pub fn feature_entries(patent: Patent) -> List<FeatureEntry> {
     feature = feature_at(patent, place) else continue
     heirs = wording.ranges(heirs_of(patent, place.claim))
     is_found = not feature.wires.is_empty()
-    entries.push(FeatureEntry { position, place, text: feature.text, is_new: feature.is_new, is_found, heirs })
+    entries.push(FeatureEntry {
+      position,
+      place,
+      text: feature.text,
+      is_new: feature.is_new,
+      is_found,
+      heirs,
+    })
   }
 
   entries

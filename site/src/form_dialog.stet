@@ -32,7 +32,11 @@ pub view FormDialog(
     }
   }
 
-  <dialog.AlertDialog class={if is_wide { "form roomy" } else { "form" }} aria-label={title} on.close={dismiss()}>
+  <dialog.AlertDialog
+    class={if is_wide { "form roomy" } else { "form" }}
+    aria-label={title}
+    on.close={dismiss()}
+  >
     <form on.submit={on.save()}>
       <h2>{title}</h2>
       children()

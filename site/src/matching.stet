@@ -1,6 +1,6 @@
 // Finds the old claim and the old features that an amended claim most likely comes from.
 import ./claim_draft { words_key }
-import ./expansion { Place, exists, heirs_of }
+import ./expansion { Place, heirs_of }
 import ./patent { Feature, Number, Patent }
 import ./verdict
 
@@ -23,20 +23,19 @@ pub fn OldClaims.new(patent: Patent) -> OldClaims {
 // Two features have the same words just when these are equal.
 pub fn words_of(features: [Feature]) -> List<Text> { features.map(it => words_key(it.text)) }
 
-pub spec fn has_words(patent: Patent, place: Place, words: Str) -> Bool {
-  exists(patent, place)
-    and words_key(patent.claims[place.claim].features[place.index].text) == words
+pub spec fn has_words(earlier: OldClaims, place: Place, words: Str) -> Bool {
+  earlier.words.has(place.claim) and earlier.words[place.claim].get(place.index) == words
 }
 
 // The old claim with this number has features with just these words, in this order.
-pub spec fn is_unchanged(patent: Patent, number: Number, words: [Text]) -> Bool {
-  patent.claims.has(number) and words_of(patent.claims[number].features) == words
+pub spec fn is_unchanged(earlier: OldClaims, number: Number, words: [Text]) -> Bool {
+  earlier.words.has(number) and earlier.words[number] == words
 }
 
 // The old claim that has the most of these words. The claim's own `number` settles a tie.
 pub fn OldClaims.closest_to(self, number: Number, words: [Text]) -> Number? {
   claim if result is some(closest) { @patent.claims.has(closest) }
-  claim if is_unchanged(@patent, number, words) { result == number }
+  claim if is_unchanged(self, number, words) { result == number }
 
   most = @words.map((_, theirs) => shared(words, theirs)).max() else 0
   if @words.get(number) is some(theirs) and shared(words, theirs) == most { return number }
@@ -50,9 +49,12 @@ fn shared(words: [Text], theirs: [Text]) -> Size { words.count(it => theirs.has(
 // Looks for the source of the feature at `index`, in a claim whose features have these words.
 pub fn OldClaims.search(self, closest: Number?, words: [Text], index: Size) -> Match {
   require index < words.size
-  claim if result is :found(place) { has_words(@patent, place, words[index]) }
-  claim (result is :missing) == every place: Place { not has_words(@patent, place, words[index]) }
-  claim if closest is some(number) and is_unchanged(@patent, number, words) {
+  claim if result is :found(place) {
+    has_words(self, place, words[index]) and expansion.exists(@patent, place)
+  }
+
+  claim (result is :missing) == every place: Place { not has_words(self, place, words[index]) }
+  claim if closest is some(number) and is_unchanged(self, number, words) {
     result == Match.found(Place { claim: number, index })
   }
 
@@ -83,6 +85,11 @@ fn twin_in(theirs: [Text], words: [Text], index: Size) -> Size? {
 
   var to_skip = words[..index].count(it => it == words[index]), last: Size? = none
   for at, it in theirs {
+    invariant if last is some(twin) { twin < theirs.size and theirs[twin] == words[index] }
+    invariant if theirs == words {
+      at <= index and to_skip == words[at..index].count(other => other == words[index])
+    }
+
     if it != words[index] { continue }
     if to_skip == 0 { return at }
     (to_skip, last) = (to_skip - 1, at)
@@ -93,11 +100,22 @@ fn twin_in(theirs: [Text], words: [Text], index: Size) -> Size? {
 
 // The old features that have these words, in the order of their numbers.
 pub fn OldClaims.places_with(self, words: Str) -> List<Place> {
-  claim every place: Place { result.has(place) == has_words(@patent, place, words) }
+  claim every place: Place { result.has(place) == has_words(self, place, words) }
 
   var places = List<Place>()
   for number, theirs in @words {
+    invariant every place: Place {
+      places.has(place) == (has_words(self, place, words) and not _rest.has(place.claim))
+    }
+
+    spec before = places
     for index, it in theirs {
+      invariant every place: Place {
+        places.has(place)
+          == (before.has(place)
+            or (place.claim == number and place.index < index and theirs[place.index] == words))
+      }
+
       if it == words { places.push(Place { claim: number, index }) }
     }
   }

@@ -72,11 +72,13 @@ view Search(text: Str, on.pick: Source, on.cancel, on.leave) {
     aria-expanded={@list.is_showing}
     aria-controls={@list.id}
     aria-activedescendant={@list.active_id}
-    placeholder={if @offered.size > most_offered {
-      "Type a number or words to find more"
-    } else {
-      "Type a number or words"
-    }}
+    placeholder={
+      if @offered.size > most_offered {
+        "Type a number or words to find more"
+      } else {
+        "Type a number or words"
+      }
+    }
     value={edit @query}
     on.input={@list.start_over()}
     on.keydown={press(event)}
