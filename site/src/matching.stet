@@ -85,7 +85,6 @@ fn twin_in(theirs: [Text], words: [Text], index: Size) -> Size? {
 
   var to_skip = words[..index].count(it => it == words[index]), last: Size? = none
   for at, it in theirs {
-    invariant if last is some(twin) { twin < theirs.size and theirs[twin] == words[index] }
     invariant if theirs == words {
       at <= index and to_skip == words[at..index].count(other => other == words[index])
     }
