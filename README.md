@@ -45,7 +45,8 @@ These are proved, for every set of claims, documents and wires.
   chain alone, and every chain's outcome is among those listed. A claim as a whole gets a verdict
   only if each of its chains has that verdict (survey.stet).
 - The overview's heading for a claim is "Covered by one document" just when the same document covers
-  every one of its alternatives (standing.stet).
+  every one of its alternatives. It's picked for the line beneath "Alternatives differ" just when
+  one document covers some listed alternative, and some other has no such document (standing.stet).
 - The survey gives an answer, however many claims there are, unless twelve or more documents each
   lack no feature of some independent claim.
 - In the chart's scores and the panel's shortfalls, a document has everything just when the verdict
@@ -61,9 +62,18 @@ These are proved, for every set of claims, documents and wires.
   claim, and with its own features and wires. Renumbering a claim leaves the same chains under the
   new number (change_harms.stet).
 - In the claim that a form saves, a reworded feature has no wires unless its box is ticked, and
-  every other feature has just the wires and passages that it had in the form (claim_draft.stet).
-  Telling a rewording from new capitals or spacing is only tested, and so is keeping each feature's
-  old words, wires and tick together while the form is open.
+  every other feature has just the wires and passages that it had in the form. Each keeps its "New"
+  mark (claim_draft.stet). Telling a rewording from new capitals or spacing is only tested, and so
+  is keeping each feature's old words, wires and tick together while the form is open.
+- After an amendment, each feature has exactly the wires and passages of one old feature, or none.
+  That feature had the same words, unless you chose it. A claim whose number and own features' words
+  are unchanged, in the same order, keeps each feature's wires and passages, but for those whose
+  source you chose (amendment.stet and amendment_rules.stet).
+- An amendment leaves just the listing's claims, with its parents, and with its words unless "Keep
+  my features" is ticked. The title and documents stay. A feature is marked "New" just when no old
+  feature had its words. Each wired old feature is listed as lost, or else some feature has its
+  wires. Any listing whose numbers and parents are in order can be taken in, though the page may
+  still refuse the result for the limit below. What counts as the same words is only tested.
 - Given the numbers that are in use, the one that's picked for a new claim or document is free
   (changes.stet). That the forms give it those numbers is only tested.
 
@@ -80,6 +90,9 @@ These are only tested.
 - That each control and form asks for the right change, along with Undo, saving, files and two tabs
   at once. The proofs know a document only by its number, so it's only tested that a form left open
   doesn't wire a new document that has taken a deleted one's number.
+- In an amendment, which claim is closest to one that has changed, which of several matches is the
+  source, the short name, and what "Keep my features" takes. All are compared with a slow model.
+  That the form passes on your choices, and clears them, is tested on the page.
 - Reading pasted claims. That's a guess from English wording, so check its preview, which flags the
   references that it isn't sure of.
 
@@ -98,6 +111,7 @@ if it breaks the first rule above, or is past the limit.
   "Alternatives differ", and beneath that, which of those claims have an alternative that's covered
   by one document.
 - When claims are wholly out of view in the diagram, a button says how many, and fits them all in.
+  The diagram can shrink to a tenth of its size, or further if it takes that to fit.
 - A feature belongs to one claim, so the same words in two claims are wired separately.
 - Saving a reworded feature removes its wires and passages, unless you tick "Keep its wires". A
   change of capitals, or of the space between words, isn't a rewording. Joining or splitting a word
@@ -172,8 +186,9 @@ Undo. "Same words" ignores capitals and spacing, as for a rewording.
   lowest numbered is taken. If they differ there's no source, and the preview says "Choose a
   source". You may accept without choosing. Features that share a source are wired separately.
 - **The preview** has each claim's closest claim, that one's heading in the overview, and its own
-  once accepted. You can change any feature's source to any old feature, or to none. It lists the
-  wired old features that nothing takes from.
+  once accepted. You can change any feature's source to any old feature, or to none. The list
+  shows a hundred at a time, and typing a number or some words finds the rest. The preview ends with
+  the wired old features that nothing takes from.
 - **"Keep my features"** gives a claim its closest claim's features, wires, passages and short name,
   in place of what was pasted. Its number and parents still come from the listing. Sources that you
   chose for the pasted features are set aside until you clear the tick.
@@ -186,8 +201,8 @@ Undo. "Same words" ignores capitals and spacing, as for a rewording.
 
 ## The code
 
-It's all in site/src. The rules have no vars or views: they are the files named above, with outcome
-and combination, and their longer lemmas are in site/src/proofs. The state is in workspace,
+It's all in site/src. The rules have no vars or views: they are the files named above, with outcome,
+combination and matching, and their longer lemmas are in site/src/proofs. The state is in workspace,
 selection, editing, wiring and viewport, and the views start from app.stet.
 
 It uses Stet's look, data_table, sortable, panes, gestures, undo, uploads, icons, dialog, toasts,
