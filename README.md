@@ -11,6 +11,14 @@ It's written in Stet, whose pages are experimental. It has been tried only in Ch
     stet prove
     stet release    # writes the site to site/dist
 
+## A question for the owner
+
+**Should a combination name the main document even where it adds nothing?** Combinations are to
+start from it, but an older rule that must hold says that a combination needs each of its documents.
+Where the two clash, the older rule is kept. So in the example with D4 as the main document, claim 4
+is still "D1 + D3", since any documents that fill D4's gaps have its features too. "The main
+document", below, has the details.
+
 ## Using it
 
 It opens on a made-up example.
@@ -21,6 +29,7 @@ It opens on a made-up example.
   a link, select the dependent claim and click the scissors.
 - **Wire a document** (D adds one) by clicking its socket beside a feature, or by dragging its card
   there. Select the card to tick off features as you read, and to note the passages.
+- **Choose the document that you argue from** by ticking "Main document" in its panel.
 - **Select a claim** to see it expanded, and to switch between its alternatives.
 - **The two charts** set each alternative, and each feature, against each document.
 - Drag the paper to pan, and pinch or Ctrl+scroll to zoom. Ctrl+Z undoes a change. The File menu
@@ -137,6 +146,27 @@ if it breaks the first rule above, or is past the limit.
 - The title and the passages are saved when you pause or leave the field. The browser asks before
   you leave a half-filled form, or work that it had no room to save.
 - A wire or a link that's let go outside the diagram does nothing.
+
+## The main document
+
+Two rules must always hold.
+
+- Choosing a main document changes only which combination is named, and its order. Each claim stays
+  under the same heading, with the same unfound features and the same documents covering it alone.
+- The main document is always one that you chose, and that still exists.
+
+At most one document is main. Its card says "Main", and its line in the report ends in "[Main]".
+Ticking or unticking is one step for Undo. The choice is saved with the application, and survives an
+amendment. The example, a new application and older saved work have none. Deleting the main document
+leaves none, even if a new one takes its number.
+
+- **A combination starts from it,** and adds the fewest others that supply what it lacks, in number
+  order, as in "D2 + D1 + D4". Past three others, they needn't be the fewest.
+- **A combination still needs each of its documents,** so the others are chosen from those that
+  leave the main one a feature of its own. That can take more of them than filling its gaps would.
+- **It's left out where no combination could need it,** because it has none of that alternative's
+  features, or whatever fills its gaps has them all too. The combination is then the one that's
+  named with no main document.
 
 ## How pasted claims are read
 
