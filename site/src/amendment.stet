@@ -58,13 +58,14 @@ pub fn amend(earlier: OldClaims, listing: [(Number, Claim)], choices: Choices) -
     }
   }
 
-  // No old claim is left over, and the title and the documents stay.
+  // No old claim is left over, and the title, the documents and the main one stay.
   claim if succeeds {
     (every number, _ in result.patent.claims {
       any it in listing { it.0 == number }
     })
       and result.patent.title == was.title
       and identical(result.patent.documents, was.documents)
+      and result.patent.main_document == was.main_document
   }
 
   // No wire is lost without a warning.

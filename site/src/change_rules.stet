@@ -3,7 +3,7 @@ import ./changes { Change }
 import ./expansion { Place }
 import ./patent {
   Claim, Document, Number, Patent, differs_only_in_claim, differs_only_in_wire, fits, holds,
-  keeps_other_documents, loses_only_wires,
+  keeps_other_documents, loses_only_wires, main_without,
 }
 
 pub spec fn is_allowed(was: Patent, change: Change) -> Bool {
@@ -14,6 +14,7 @@ pub spec fn is_allowed(was: Patent, change: Change) -> Bool {
       and (number == former or can_renumber(was, former, number, content))
     :delete_claim(number) | :unlink(_, number) => was.claims.has(number)
     :link(parent, child) => parent < child and was.claims.has(parent) and was.claims.has(child)
+    :set_main(main) => if main is some(number) { was.documents.has(number) } else { true }
     :wire(document, place) => was.documents.has(document) and expansion.exists(was, place)
     :unwire(_, place) | :cite(_, place, _) => expansion.exists(was, place)
   }
@@ -26,6 +27,7 @@ pub spec fn is_done(was: Patent, now: Patent, change: Change) -> Bool {
     :retitle(title) => now.title == title
       and identical(now.claims, was.claims)
       and identical(now.documents, was.documents)
+      and now.main_document == was.main_document
     :add_claims(claims) => adds(was, now, claims)
     :revise_claim(former, number, content) if former == number =>
       holds(now, number, content) and differs_only_in_claim(was, now, number)
@@ -35,10 +37,16 @@ pub spec fn is_done(was: Patent, now: Patent, change: Change) -> Bool {
       was.claims.has(number) and hands_over(was, now, number, was.claims[number].parents.keys())
     :link(parent, child) => sets_link(was, now, parent, child, true)
     :unlink(parent, child) => sets_link(was, now, parent, child, false)
-    :put_document(number, document) =>
-      sets_document(was, now, number, document) and identical(now.claims, was.claims)
-    :delete_document(number) =>
-      sets_document(was, now, number, none) and loses_only_wires(was, now, number)
+    :put_document(number, document) => sets_document(was, now, number, document)
+      and identical(now.claims, was.claims)
+      and now.main_document == was.main_document
+    :delete_document(number) => sets_document(was, now, number, none)
+      and loses_only_wires(was, now, number)
+      and now.main_document == main_without(was, number)
+    :set_main(main) => now.main_document == main
+      and now.title == was.title
+      and identical(now.claims, was.claims)
+      and identical(now.documents, was.documents)
     :wire(document, place) =>
       sets_wire(was, now, document, place, passage_at(was, document, place) else "")
     :unwire(document, place) => sets_wire(was, now, document, place, none)
@@ -83,7 +91,9 @@ spec fn can_renumber(was: Patent, former: Number, number: Number, content: Claim
 }
 
 spec fn differs_only_in_claims(was: Patent, now: Patent) -> Bool {
-  now.title == was.title and identical(now.documents, was.documents)
+  now.title == was.title
+    and identical(now.documents, was.documents)
+    and now.main_document == was.main_document
 }
 
 pub spec fn adds(was: Patent, now: Patent, claims: [(Number, Claim)]) -> Bool {

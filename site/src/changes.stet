@@ -13,6 +13,7 @@ pub type Change =
   | unlink(parent: Number, child: Number)
   | put_document(Number, Document)
   | delete_document(Number)
+  | set_main(Number?)
   | wire(document: Number, place: Place)
   | unwire(document: Number, place: Place)
   | cite(document: Number, place: Place, passage: Text)
@@ -34,6 +35,7 @@ pub fn after(take patent: Patent, change: Change) -> Patent {
       edit_claim(edit patent, child, it => { it.parents.swap_remove(parent) })
     :put_document(number, document) => patent.put_document(number, document)
     :delete_document(number) => patent.remove_document(number)
+    :set_main(main) => patent.set_main(main)
     :wire(document, place) => edit_feature(edit patent, place, it => {
       if not it.wires.has(document) { it.wires[document] = "" }
     })
@@ -134,6 +136,7 @@ fn hand_over(edit patent: Patent, number: Number, heirs: [Number]) {
   children = patent.children(number)
   for at, child in children {
     invariant patent.title == old patent.title and identical(patent.documents, old patent.documents)
+    invariant patent.main_document == old patent.main_document
     invariant every other: Number { patent.claims.has(other) == (old patent).claims.has(other) }
     invariant every other, was in old patent.claims {
       if children[..at].has(other) {

@@ -99,4 +99,13 @@ test "deleting a document leaves the other documents' wires" {
   expect patent.claims[1].features[0].wires == Map.of_pairs([(1, "fig. 1"), (4, "fig. 2")])
 }
 
+test "the main document has to exist, and doesn't outlast its deletion" {
+  expect after(plant_pot, :set_main(5)) fails Refusal.no_such_document
+  patent = after(plant_pot, :set_main(4))
+  expect after(patent, :set_main(none)) == plant_pot
+  expect after(patent, :put_document(4, Document { title: "Moreau et al." })).main_document == 4
+  expect after(patent, :delete_document(3)).main_document == 4
+  expect after(patent, :delete_document(4)) == after(plant_pot, :delete_document(4))
+}
+
 expect next_number([]) == 1 and next_number([4, 2]) == 5 and next_number([1, 9999]) == 2

@@ -39,11 +39,12 @@ pub fn Refusal.reason(self) -> Text {
   }
 }
 
-// The fields have no defaults, or any JSON object would be read as an empty patent.
+// The first three fields have no defaults, or any JSON object would be read as an empty patent.
 pub type Patent {
   pub title: Text,
   pub readonly claims: Map<Number, Claim>,
   pub readonly documents: Map<Number, Document>,
+  pub readonly main_document: Number? = none,  // The one that combinations start from.
 }
   // A claim depends only on earlier claims that exist, so no chain of parents loops or breaks off.
   claim every number, claim in @claims {
@@ -55,6 +56,8 @@ pub type Patent {
       every document, _ in feature.wires { @documents.has(document) }
     }
   }
+  // Nor does it inherit being the main document.
+  claim if @main_document is some(main) { @documents.has(main) }
 
 pub Feature is Json
 pub Claim is Json
@@ -101,6 +104,7 @@ pub spec fn holds(patent: Patent, number: Number, content: Claim) -> Bool {
 pub spec fn differs_only_in_claim(was: Patent, now: Patent, number: Number) -> Bool {
   now.title == was.title
     and identical(now.documents, was.documents)
+    and now.main_document == was.main_document
     and (every other: Number {
       other == number or identical(now.claims.get(other), was.claims.get(other))
     })
@@ -168,14 +172,28 @@ spec fn is_unwired(was: Claim, now: Claim, document: Number) -> Bool {
 pub fn Patent.put_document(edit self, number: Number, document: Document) {
   claim @documents.get(number) == document and keeps_other_documents(old self, self, number)
   claim @title == old @title and identical(@claims, old @claims)
+  claim @main_document == old @main_document
 
   @documents[number] = document
 }
 
-// Removes a document, and every wire that runs from it.
+pub fn Patent.set_main(edit self, main: Number?) {
+  claim fails == (main is some(number) and not (old @documents).has(number))
+  claim identical(self, if fails { old self } else { Patent { ..old self, main_document: main } })
+
+  if main is some(number) and not @documents.has(number) { fail Refusal.no_such_document }
+  @main_document = main
+}
+
+pub spec fn main_without(patent: Patent, document: Number) -> Number? {
+  if patent.main_document == document { none } else { patent.main_document }
+}
+
+// Removes a document, and every wire that runs from it. If it was the main one, there's now none.
 pub fn Patent.remove_document(edit self, document: Number) {
   claim not @documents.has(document) and keeps_other_documents(old self, self, document)
   claim @title == old @title and loses_only_wires(old self, self, document)
+  claim @main_document == main_without(old self, document)
 
   var unwired = Map<Number, Claim>()
   for number, claim in @claims {
@@ -189,6 +207,7 @@ pub fn Patent.remove_document(edit self, document: Number) {
   }
 
   @claims = unwired
+  if @main_document == document { @main_document = none }
   @documents.swap_remove(document)
 }
 

@@ -43,3 +43,11 @@ test "saved text reads back, unless it has a loop or a loose wire" {
   expect json.try_decode<Patent>(text.replace(`"parents":[]`, `"parents":[3]`)) is none
   expect json.try_decode<Patent>(text.replace(`[1,"fig. 2"]`, `[2,"fig. 2"]`)) is none
 }
+
+test "saved text keeps its main document, and is refused if there's no such document" {
+  var patent = two_claims()
+  patent.set_main(1)
+  text = json.encode(patent)
+  expect json.try_decode<Patent>(text) == patent
+  expect json.try_decode<Patent>(text.replace(`"main_document":1`, `"main_document":2`)) is none
+}
