@@ -29,6 +29,50 @@ pub fn choose(needs: [List<Number>]) -> List<Number> {
   kept.keys().sorted()
 }
 
+// Like `choose`, but it starts from the `main` document, if any combination could need that one.
+pub fn choose_from(main: Number, needs: [List<Number>]) -> List<Number> {
+  require needs.all(sources => not sources.is_empty())
+  claim meets(result, needs)
+  claim every document in result { is_needed(document, result, needs) }
+
+  // The main document is needed just if it has a feature to itself. So one of its features is
+  // reserved for it, and the others are chosen from the documents that lack that one.
+  gaps = lacked_by(main, needs)
+  reserved = reserve(needs.filter(sources => sources.has(main)), gaps) else return choose(needs)
+  [main] + choose(gaps.map(sources => sources.filter(document => not reserved.has(document))))
+}
+
+// Picks the one of the main document's `own` features that lets the fewest others fill its `gaps`.
+// Past those that are searched, it picks the one that rules out the fewest documents.
+fn reserve(own: [List<Number>], gaps: [List<Number>]) -> List<Number>? {
+  for limit in 1..most_searched {
+    if left_over(own, gaps, limit) is some(found) { return found }
+  }
+
+  own.sorted_by(sources => sources.size).first_where(sources => can_avoid(sources, gaps))
+}
+
+// Searches as `search` does, for documents that fill the gaps and all lack one of `own`.
+fn left_over(own: [List<Number>], gaps: [List<Number>], limit: Int) -> List<Number>? {
+  first = try own.first()
+  rarest = gaps.min_by(sources => sources.size) else return first
+  if limit == 0 { return none }
+  for document in rarest {
+    found = left_over(lacked_by(document, own), lacked_by(document, gaps), limit - 1)
+    if found is not none { return found }
+  }
+
+  none
+}
+
+fn can_avoid(documents: [Number], needs: [List<Number>]) -> Bool {
+  needs.all(sources => sources.any(source => not documents.has(source)))
+}
+
+fn lacked_by(document: Number, needs: [List<Number>]) -> List<List<Number>> {
+  needs.filter(sources => not sources.has(document))
+}
+
 pub spec fn meets(documents: [Number], needs: [List<Number>]) -> Bool {
   every sources in needs {
     any document in documents { sources.has(document) }

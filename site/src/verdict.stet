@@ -12,7 +12,7 @@ pub table Coverage | label: Str {
 
 pub type Verdict =
   | single(List<Number>)    // Each of these documents covers the claim by itself.
-  | combined(List<Number>)  // No document does, but these do together.
+  | combined(List<Number>)  // No document does, but these do together. The main one is first.
   | unfound(List<Place>)    // No document is wired to these features.
   | blank                   // There's nothing to cover yet.
 
@@ -156,7 +156,9 @@ fn combine(patent: Patent, places: [Place]) -> List<Number> {
     }
   }
 
-  combination.choose(places.map(place => sources(patent, place)))
+  needs = places.map(place => sources(patent, place))
+  main = patent.main_document else return combination.choose(needs)
+  combination.choose_from(main, needs)
 }
 
 // The features of all the claims that no document is wired to.
