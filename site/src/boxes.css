@@ -17,6 +17,20 @@
 
 .document.selected { box-shadow: 0 0 0 3px var(--tone), 0 6px 20px #00000024 }
 
+/* The mark sits on the card's edge, so that it takes no room from the name. */
+.main-mark {
+  position: absolute;
+  top: -9px;
+  right: 10px;
+  padding: 0 6px;
+  border-radius: 5px;
+  background: var(--tone);
+  color: var(--sheet);
+  font-size: 11px;
+  font-weight: 700;
+  line-height: 16px;
+}
+
 .vacant {
   position: absolute;
   display: flex;

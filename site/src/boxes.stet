@@ -12,11 +12,13 @@ import ./workspace
 
 pub view DocumentCard(number: Number, lane: Int) {
   document = workspace.patent.documents.get(number) else return
+  is_main = workspace.patent.main_document == number
 
   <button
     class="plain document ink-{ink(number)}"
     class.selected={selection.document == number}
     aria-label="D{number}: {document.title}"
+    aria-describedby={if is_main { "main-mark" } else { none }}
     id="document-{number}"
     style.left="{layout.card_x(lane)}px"
     style.width="{layout.card_width}px"
@@ -30,6 +32,7 @@ pub view DocumentCard(number: Number, lane: Int) {
       <strong class="clipped">{document.title}</strong>
       <small class="clipped">{document.reference}</small>
     </span>
+    if is_main { <span id="main-mark" class="main-mark">"Main"</span> }
   </button>
 }
 

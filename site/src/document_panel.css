@@ -1,4 +1,5 @@
 .reference { margin: 0; overflow-wrap: anywhere }
+.main-box { display: grid; gap: 2px; margin-top: 14px }
 .extent { margin: 14px 0 0; padding: 12px 14px; border-radius: 8px; font-weight: 600 }
 
 .disclosure { display: flex; align-items: center; gap: 8px; min-height: 32px; padding: 2px 0 }

@@ -25,6 +25,7 @@ pub view DocumentPanel(document: Number) {
       <Icon name={icons.trash}/>"Delete"
     </button>
   </div>
+  <MainBox document={document}/>
   <p class="extent tinted ink-{ink(document)}" role="status">
     {wording.extent(workspace.alternatives, document)}
   </p>
@@ -33,6 +34,21 @@ pub view DocumentPanel(document: Number) {
     if not places.is_empty() { <h3>"What it discloses of claim {number}"</h3> }
     for place in places key place.index { <Disclosure document={document} place={place}/> }
   }
+}
+
+view MainBox(document: Number) {
+  <div class="main-box">
+    <label>
+      <input
+        type="checkbox"
+        aria-describedby="main-hint"
+        checked={workspace.patent.main_document == document}
+        on.change={workspace.change(:set_main(if checked { document } else { none }))}
+      />
+      "Main document"
+    </label>
+    <small id="main-hint" class="muted">"Combinations start from it, unless it would add nothing."</small>
+  </div>
 }
 
 view Disclosure(document: Number, place: Place) {

@@ -1,16 +1,13 @@
 // Writes out the findings as plain text, to quote in a letter.
 import ./chart_rows { coverage_rows }
 import ./expansion { Place, expand, feature_at }
-import ./patent { Patent }
+import ./patent { Number, Patent }
 import ./survey { Survey }
 import ./verdict { judge, sources }
 import ./wording
 
 pub fn report(patent: Patent, found: Survey) -> Text {
-  documents = patent.document_numbers().map(number => {
-    with_note("D{number} {patent.documents[number].title}", patent.documents[number].reference)
-  })
-
+  documents = patent.document_numbers().map(number => document_line(patent, number))
   verdicts = coverage_rows(patent, found).map(row => {
     alike = if row.count > 1 { ", one of {wording.count(row.count)} alike" } else { "" }
     route = if row.chain.size > 1 { row.route + alike } else { "" }
@@ -26,6 +23,12 @@ pub fn report(patent: Patent, found: Survey) -> Text {
 
 pub fn title_of(patent: Patent) -> Str {
   if patent.title.is_blank() { "Untitled application" } else { patent.title }
+}
+
+fn document_line(patent: Patent, number: Number) -> Text {
+  document = patent.documents[number]
+  line = with_note("D{number} {document.title}", document.reference)
+  if patent.main_document == number { "{line} [Main]" } else { line }
 }
 
 fn feature_line(patent: Patent, place: Place) -> Text {
