@@ -1,5 +1,5 @@
 import json
-import test_tabs { BrowserTab, css, open_tab, role }
+import test_tabs { BoundingBox, BrowserTab, css, open_tab, role }
 import ./helpers { cascade, stool, stool_listing, up_to }
 import ./patent { Claim }
 
@@ -250,6 +250,33 @@ test "a source can be found by its number or words, and no key there closes the 
   }
 
   expect saved(tab) == stool()
+}
+
+// Whether a box is between the left and right edges of another.
+fn is_within(inner: BoundingBox, outer: BoundingBox) -> Bool {
+  outer.x <= inner.x and inner.x + inner.width <= outer.x + outer.width
+}
+
+test "a long feature wraps in the list of sources, which stays within the form" {
+  set_time_limit(120s)
+  var patent = stool(), content = copy patent.claims[1]
+  content.features[1].text = "a seat of oak, ".repeat(16) + "and a lock"
+  content.features[2].text = "GATTACA".repeat(35) + " gene"
+  expect content.features[1..].all(it => it.text.size == 250)
+  patent.put_claim(1, content)
+
+  tab = open_tab("/")
+  tab.resize(each(1440, 390), 900)
+  tab.store(:local, "patent", json.encode(patent))
+  paste(tab, first_amendment)
+  tab.click("Source of 1.1")
+  list = tab.bounding_box(css(".floating-panel"))
+  expect is_within(list, tab.bounding_box(css("dialog form")))
+  expect tab.texts(role(:option))[2..4].map(it => "{it[it.size - 7..]}") == ["lock D1", "gene D1"]
+  expect tab.bounding_boxes(css("[role=option] :is(.old, .tag)")).all(it => is_within(it, list))
+  for part in [".floating-panel", "[role=listbox]", "[role=option]"] {
+    expect not tab.overflows_horizontally(css(part))
+  }
 }
 
 test "another tab's change clears my choices, and isn't lost when I accept" {

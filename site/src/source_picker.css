@@ -3,6 +3,10 @@
 /* The search field lies over the button, so that nothing moves when it opens or closes. */
 .picker input { position: absolute; inset: 0; width: 100%; height: 100%; min-height: 0; background: var(--sheet) }
 
+/* The list is as wide as its field, so it stays within the form. The panel's own width is inline. */
+.picker :global(.floating-panel) { width: var(--anchor-width) !important }
+.picker :global([role="option"]) { padding-block: 5px; white-space: normal }
+
 .source {
   display: grid;
   grid-template-columns: minmax(0, 1fr) auto;
