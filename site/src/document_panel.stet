@@ -47,7 +47,9 @@ view MainBox(document: Number) {
       />
       "Main document"
     </label>
-    <small id="main-hint" class="muted">"Combinations start from it, unless it would add nothing."</small>
+    <small id="main-hint" class="muted">
+      "Combinations start from it, unless it would add nothing."
+    </small>
   </div>
 }
 
