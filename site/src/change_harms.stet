@@ -3,6 +3,9 @@
 import ./changes { Change, after }
 import ./expansion { Place, exists, is_chain }
 import ./patent { Claim, Number, Patent }
+import ./standing { standing_of }
+import ./survey { survey }
+import ./verdict { judge }
 
 part proofs/change_harms
 
@@ -57,6 +60,45 @@ pub proof fn other_wires_stay(was: Patent, change: Change, document: Number, pla
     exists(now, place)
       and now.claims[place.claim].features[place.index].wires.get(document)
         == was.claims[place.claim].features[place.index].wires.get(document)
+  }
+}
+
+// No document becomes the main one unless it's chosen, even by taking a deleted one's number. Nor
+// does one stop being the main one, unless it's deleted or the choice is changed.
+pub proof fn main_is_chosen(was: Patent, change: Change, document: Number) {
+  require change is not :replace(_)
+  claim if after(was, change) returns now {
+    (now.main_document == document) == match change {
+      :set_main(chosen) => chosen == document
+      :delete_document(gone) => was.main_document == document and gone != document
+      else => was.main_document == document
+    }
+  }
+}
+
+// Choosing a main document changes no verdict, but for which combination is named.
+pub proof fn main_keeps_verdicts(was: Patent, main: Number?, chain: [Number]) {
+  claim if after(was, :set_main(main)) returns now
+      and judge(was, chain) returns former
+      and judge(now, chain) returns latter {
+    match (former, latter) {
+      (:single(one), :single(other)) => every it: Number { one.has(it) == other.has(it) }
+      (:unfound(one), :unfound(other)) => every it: Place { one.has(it) == other.has(it) }
+      (:combined(_), :combined(_)) | (:blank, :blank) => true
+      else => false
+    }
+  }
+}
+
+// Nor does it move a claim to another of the overview's headings.
+pub proof fn main_keeps_headings(was: Patent, main: Number?, number: Number) {
+  require was.claims.has(number)
+  claim if after(was, :set_main(main)) returns now
+      and survey(was) returns former
+      and survey(now) returns latter
+      and standing_of(former[number]) returns old_heading
+      and standing_of(latter[number]) returns new_heading {
+    new_heading == old_heading
   }
 }
 

@@ -10,6 +10,7 @@ pub fn choose(needs: [List<Number>]) -> List<Number> {
   require needs.all(sources => not sources.is_empty())
   claim meets(result, needs)
   claim every document in result { is_needed(document, result, needs) }
+  claim result.strictly_sorted((a, b) => a < b)
 
   // A greedy pick can be made needless by later ones, so each is dropped if the rest will do.
   proposed = propose(needs)
@@ -34,17 +35,52 @@ pub fn choose_from(main: Number, needs: [List<Number>]) -> List<Number> {
   require needs.all(sources => not sources.is_empty())
   claim meets(result, needs)
   claim every document in result { is_needed(document, result, needs) }
+  claim is_in_order(result, main)
+  claim every other: List<Number> {
+    if meets(other, needs) and is_needed(main, other, needs) { result.has(main) }
+  }
 
   // The main document is needed just if it has a feature to itself. So one of its features is
   // reserved for it, and the others are chosen from the documents that lack that one.
   gaps = lacked_by(main, needs)
-  reserved = reserve(needs.filter(sources => sources.has(main)), gaps) else return choose(needs)
-  [main] + choose(gaps.map(sources => sources.filter(document => not reserved.has(document))))
+  reserved = reserve(needs.filter(sources => sources.has(main)), gaps) else {
+    prove every other: List<Number> {
+      not (meets(other, needs) and is_needed(main, other, needs))
+    } by {
+      prove every own in needs {
+        if meets(other, needs) and (every it in other { it == main or not own.has(it) }) {
+          can_avoid(own, gaps)
+        }
+      }
+    }
+
+    return choose(needs)
+  }
+
+  [main] + choose_avoiding(reserved, gaps)
+}
+
+fn choose_avoiding(avoided: [Number], needs: [List<Number>]) -> List<Number> {
+  require can_avoid(avoided, needs)
+  claim meets(result, needs)
+  claim every document in result {
+    not avoided.has(document) and is_needed(document, result, needs)
+  }
+
+  claim result.strictly_sorted((a, b) => a < b)
+
+  choose(needs.map(sources => sources.filter(document => not avoided.has(document))))
 }
 
 // Picks the one of the main document's `own` features that lets the fewest others fill its `gaps`.
 // Past those that are searched, it picks the one that rules out the fewest documents.
 fn reserve(own: [List<Number>], gaps: [List<Number>]) -> List<Number>? {
+  claim if result is some(found) {
+    own.has(found) and can_avoid(found, gaps)
+  } else {
+    every sources in own { not can_avoid(sources, gaps) }
+  }
+
   for limit in 1..most_searched {
     if left_over(own, gaps, limit) is some(found) { return found }
   }
@@ -54,6 +90,8 @@ fn reserve(own: [List<Number>], gaps: [List<Number>]) -> List<Number>? {
 
 // Searches as `search` does, for documents that fill the gaps and all lack one of `own`.
 fn left_over(own: [List<Number>], gaps: [List<Number>], limit: Int) -> List<Number>? {
+  claim if result is some(found) { own.has(found) and can_avoid(found, gaps) }
+
   first = try own.first()
   rarest = gaps.min_by(sources => sources.size) else return first
   if limit == 0 { return none }
@@ -79,8 +117,14 @@ pub spec fn meets(documents: [Number], needs: [List<Number>]) -> Bool {
   }
 }
 
+// The main document is first if it's among them, and the others are in number order.
+pub spec fn is_in_order(documents: [Number], main: Number?) -> Bool {
+  others = if main is some(it) and documents.first() == it { documents[1..] } else { documents }
+  others.strictly_sorted((a, b) => a < b) and (every other in others { main != other })
+}
+
 // Some feature has this document, and no other of the `documents`.
-spec fn is_needed(document: Number, documents: [Number], needs: [List<Number>]) -> Bool {
+pub spec fn is_needed(document: Number, documents: [Number], needs: [List<Number>]) -> Bool {
   any sources in needs {
     sources.has(document)
       and (every other in documents { other == document or not sources.has(other) })

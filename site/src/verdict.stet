@@ -54,6 +54,25 @@ pub spec fn is_unfound(patent: Patent, place: Place) -> Bool {
     and patent.claims[place.claim].features[place.index].wires.is_empty()
 }
 
+spec fn is_wired(patent: Patent, document: Number, place: Place) -> Bool {
+  expansion.exists(patent, place)
+    and patent.claims[place.claim].features[place.index].wires.has(document)
+}
+
+// The documents have every feature between them, and wouldn't without the `needed` one.
+spec fn rely_on(patent: Patent, places: [Place], documents: [Number], needed: Number) -> Bool {
+  (every place in places {
+    any it in documents { is_wired(patent, it, place) }
+  })
+    and (any place in places {
+      every it in documents { it == needed or not is_wired(patent, it, place) }
+    })
+}
+
+spec fn could_need(patent: Patent, places: [Place], document: Number) -> Bool {
+  any documents: List<Number> { rely_on(patent, places, documents, document) }
+}
+
 pub spec fn coverage_of(patent: Patent, chain: [Number]) -> Coverage {
   if not has_features(patent, chain) { return :blank }
   if not is_all_found(patent, chain) { return :unfound }
@@ -90,6 +109,15 @@ pub fn judge(patent: Patent, chain: [Number]) -> Verdict {
         }
       }
     }
+  }
+
+  // It starts from the main document, unless no combination could need that one.
+  claim if result is :combined(documents) {
+    combination.is_in_order(documents, patent.main_document)
+      and (if patent.main_document is some(main)
+          and could_need(patent, expand(patent, chain), main) {
+            documents.has(main)
+          })
   }
 
   // The examiner is told of every feature that has no wire, and of no other.
@@ -156,8 +184,19 @@ fn combine(patent: Patent, places: [Place]) -> List<Number> {
     }
   }
 
+  claim combination.is_in_order(result, patent.main_document)
+  claim if patent.main_document is some(main) and could_need(patent, places, main) {
+    result.has(main)
+  }
+
   needs = places.map(place => sources(patent, place))
   main = patent.main_document else return combination.choose(needs)
+  prove every other: List<Number> {
+    if rely_on(patent, places, other, main) {
+      combination.meets(other, needs) and combination.is_needed(main, other, needs)
+    }
+  }
+
   combination.choose_from(main, needs)
 }
 
