@@ -85,7 +85,9 @@ fn reserve(own: [List<Number>], gaps: [List<Number>]) -> List<Number>? {
     if left_over(own, gaps, limit) is some(found) { return found }
   }
 
-  own.sorted_by(sources => sources.size).first_where(sources => can_avoid(sources, gaps))
+  // Most features are wired alike, and trying each one would take quadratic time.
+  distinct = Set.of(own).keys()
+  distinct.sorted_by(sources => sources.size).first_where(sources => can_avoid(sources, gaps))
 }
 
 // Searches as `search` does, for documents that fill the gaps and all lack one of `own`.
