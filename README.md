@@ -39,8 +39,8 @@ It opens on a made-up example.
 
 These are proved, for every set of claims, documents and wires.
 
-- A claim depends only on earlier claims that exist, and a wire runs only from a document that
-  exists (patent.stet).
+- A claim depends only on earlier claims that exist, a wire runs only from a document that exists,
+  and the main document, if there is one, exists (patent.stet).
 - An expanded claim has exactly its own features and those along one chain of parents, up to an
   independent claim. Given one of its chains, that's the one that's expanded (expansion.stet).
 - An expanded claim is covered by one document just when it has features and some document is wired
@@ -48,6 +48,13 @@ These are proved, for every set of claims, documents and wires.
   every feature has a wire but no document has them all, and the combination that's named leaves no
   feature out, and would leave one out without any one of its documents. Otherwise the features
   that have no wire are named (verdict.stet).
+- A combination has the main document first, unless no combination could need it. The others are in
+  number order (verdict.stet).
+- Choosing a main document, or none, leaves each claim under the same heading, and each alternative
+  with the same kind of verdict, the same unfound features and the same documents covering it alone.
+  No other change makes a document main, and only deleting it takes that away (change_harms.stet).
+  That leaves out what replaces the whole application: an amendment, which is below, and Undo or
+  opening a file, which are only tested.
 - The overview's list of unfound features has exactly those with no wire, each once and in order
   (verdict.stet). The feature chart's entries call the same ones unfound (chart_rows.stet).
 - Alternatives are judged separately. Each that's listed is a real chain, with the coverage of that
@@ -79,10 +86,11 @@ These are proved, for every set of claims, documents and wires.
   are unchanged, in the same order, keeps each feature's wires and passages, but for those whose
   source you chose (amendment.stet and amendment_rules.stet).
 - An amendment leaves just the listing's claims, with its parents, and with its words unless "Keep
-  my features" is ticked. The title and documents stay. A feature is marked "New" just when no old
-  feature had its words. Each wired old feature is listed as lost, or else some feature has its
-  wires. Any listing whose numbers and parents are in order can be taken in, though the page may
-  still refuse the result for the limit below. What counts as the same words is only tested.
+  my features" is ticked. The title, the documents and the main one stay. A feature is marked "New"
+  just when no old feature had its words. Each wired old feature is listed as lost, or else some
+  feature has its wires. Any listing whose numbers and parents are in order can be taken in, though
+  the page may still refuse the result for the limit below. What counts as the same words is only
+  tested.
 - Given the numbers that are in use, the one that's picked for a new claim or document is free
   (changes.stet). That the forms give it those numbers is only tested.
 
@@ -95,7 +103,8 @@ These are only tested.
   model that lists every chain.
 - That with twelve or more such documents, the limit falls just past 2,100 rows.
 - That a combination has the fewest documents, when four or fewer will do. A larger one needn't be
-  the smallest.
+  the smallest. If it starts from the main document, it's the fewest of those that need that one,
+  and if it leaves that out, it's the same as with none. All are compared with a slow model.
 - That each control and form asks for the right change, along with Undo, saving, files and two tabs
   at once. The proofs know a document only by its number, so it's only tested that a form left open
   doesn't wire a new document that has taken a deleted one's number.
