@@ -37,85 +37,107 @@ It opens on a made-up example.
 
 ## Its rules
 
-These are proved, for every set of claims, documents and wires.
+A *chain* runs from a claim up through one parent at a time, to an independent claim. Each of a
+claim's chains is one of its *alternatives*.
 
-- A claim depends only on earlier claims that exist, a wire runs only from a document that exists,
-  and the main document, if there is one, exists (patent.stet).
-- An expanded claim has exactly its own features and those along one chain of parents, up to an
-  independent claim. Given one of its chains, that's the one that's expanded (expansion.stet).
-- An expanded claim is covered by one document just when it has features and some document is wired
-  to all of them, and exactly those documents are named. It's covered by a combination just when
-  every feature has a wire but no document has them all, and the combination that's named leaves no
-  feature out, and would leave one out without any one of its documents. Otherwise the features
-  that have no wire are named (verdict.stet).
-- A combination has the main document first, unless no combination could need it. The others are in
-  number order (verdict.stet).
-- Choosing a main document, or none, leaves each claim under the same heading, and each alternative
-  with the same kind of verdict, the same unfound features and the same documents covering it alone.
-  No other change makes a document main, and only deleting it takes that away (change_harms.stet).
-  That leaves out what replaces the whole application: an amendment, which is below, and Undo or
-  opening a file, which are only tested.
-- The overview's list of unfound features has exactly those with no wire, each once and in order
-  (verdict.stet). The feature chart's entries call the same ones unfound (chart_rows.stet).
-- Alternatives are judged separately. Each that's listed is a real chain, with the coverage of that
-  chain alone, and every chain's outcome is among those listed. A claim as a whole gets a verdict
-  only if each of its chains has that verdict (survey.stet).
-- The overview's heading for a claim is "Covered by one document" just when the same document covers
-  every one of its alternatives. It's picked for the line beneath "Alternatives differ" just when
-  one document covers some listed alternative, and some other has no such document (standing.stet).
-- The survey gives an answer, however many claims there are, unless twelve or more documents each
-  lack no feature of some independent claim.
-- In the chart's scores and the panel's shortfalls, a document has everything just when the verdict
-  names it as covering that chain, and it lacks exactly the features that it isn't wired to. Its own
-  panel has it covering a claim just when it covers every chain to that claim, and "some
-  alternatives" just when it covers some but not all (reach.stet).
-- A change to the claims, documents or wires does what it names, and leaves all the rest as it was.
-  It's refused only if something that it needs is missing, a claim's number is taken, or a claim
-  would depend on one that isn't earlier (changes.stet and change_rules.stet). The page then surveys
-  the result, and may still refuse it for the limit below. A wire that's made may also get the
-  passage that it had before the last change. Just when it does is only tested.
-- Deleting a claim that has parents leaves every other claim with exactly its old chains, less that
-  claim, and with its own features and wires. Renumbering a claim leaves the same chains under the
-  new number (change_harms.stet).
-- In the claim that a form saves, a reworded feature has no wires unless its box is ticked, and
-  every other feature has just the wires and passages that it had in the form. Each keeps its "New"
-  mark (claim_draft.stet). Telling a rewording from new capitals or spacing is only tested, and so
-  is keeping each feature's old words, wires and tick together while the form is open.
-- After an amendment, each feature has exactly the wires and passages of one old feature, or none.
-  That feature had the same words, unless you chose it. A claim whose number and own features' words
-  are unchanged, in the same order, keeps each feature's wires and passages, but for those whose
-  source you chose (amendment.stet and amendment_rules.stet).
-- An amendment leaves just the listing's claims, with its parents, and with its words unless "Keep
-  my features" is ticked. The title, the documents and the main one stay. A feature is marked "New"
-  just when no old feature had its words. Each wired old feature is listed as lost, or else some
-  feature has its wires. Any listing whose numbers and parents are in order can be taken in, though
-  the page may still refuse the result for the limit below. What counts as the same words is only
-  tested.
-- Given the numbers that are in use, the one that's picked for a new claim or document is free
-  (changes.stet). That the forms give it those numbers is only tested.
+### What's proved
 
-These are only tested.
+These hold for every set of claims, documents and wires. They're about the answers that the page
+works out from the claims as it has them. Reading pasted text, passing on what you click or type,
+and drawing the answers are only tested.
 
-- What the page draws and says from those answers: the boxes, lines, panels, charts and report. The
-  overview, the coverage chart, the shortfalls and what each document covers are read back against a
-  slow model, on nine small applications.
-- The counts of alternatives, and that up to twelve are each listed. Both are compared with a slow
-  model that lists every chain.
-- That with twelve or more such documents, the limit falls just past 2,100 rows.
-- That a combination has the fewest documents, when four or fewer will do. A larger one needn't be
-  the smallest. If it starts from the main document, it's the fewest of those that need that one,
-  and if it leaves that out, it's the same as with none. All are compared with a slow model.
-- That each control and form asks for the right change, along with Undo, saving, files and two tabs
-  at once. The proofs know a document only by its number, so it's only tested that a form left open
-  doesn't wire a new document that has taken a deleted one's number.
-- In an amendment, which claim is closest to one that has changed, which of several matches is the
-  source, the short name, and what "Keep my features" takes. All are compared with a slow model.
-  That the form passes on your choices, and clears them, is tested on the page.
-- Reading pasted claims. That's a guess from English wording, so check its preview, which flags the
-  references that it isn't sure of.
+**Claims and verdicts** (patent.stet, expansion.stet and verdict.stet)
 
-A file, or the work that's saved in the browser, is checked each time that it's read. It's refused
-if it breaks the first rule above, or is past the limit.
+- A claim depends only on earlier claims that exist. A wire's document exists, and so does the main
+  document. A file, or the work that's saved in the browser, is checked for this each time that
+  it's read, and is refused if it fails.
+- An expanded claim has exactly its own features and those along one chain. If you pick a chain,
+  that's the one that's expanded.
+- It's covered by one document just when it has features and some document is wired to them all.
+  Exactly those documents are named.
+- It's covered by a combination just when every feature has a wire, but no document has them all.
+  The combination that's named has every feature, and needs each of its documents.
+- If any of its features have no wire, exactly those are named as unfound.
+
+**Alternatives** (survey.stet and standing.stet)
+
+- Each alternative that's listed is a real chain, and is judged by itself.
+- A chain that isn't listed has the same kind of verdict as one that is, and the same documents
+  covering it alone. Its combination or its unfound features may differ.
+- A claim as a whole gets a kind of verdict only if each of its chains gets that kind.
+- The overview says "Covered by one document" just when the same document covers all of a claim's
+  alternatives. The line beneath "Alternatives differ" has just the claims where some alternatives
+  are covered by one document, and some aren't.
+- However many claims there are, they're all judged, unless twelve or more documents each have all
+  of some independent claim's features. Then the page may refuse a change, an amendment or a file,
+  for the limit of 2,100 rows that's under "Rules beyond the brief".
+
+**Lists and charts** (verdict.stet, chart_rows.stet and reach.stet)
+
+- The overview lists exactly the features that have no wire, each once and in order. The feature
+  chart calls the same ones unfound.
+- In the coverage chart and a claim's panel, a document lacks exactly the features that it isn't
+  wired to. It's shown as having everything just when the verdict names it as covering that chain.
+- A document's panel says that it covers a claim just when it covers all of that claim's chains, and
+  "some alternatives" just when it covers some but not all.
+
+**The main document** (verdict.stet and change_harms.stet)
+
+- A combination starts with the main document, unless every set of documents that covers the chain
+  would still do so without it. The others are in number order.
+- Choosing a main document, or none, leaves each claim under the same heading. Each alternative
+  keeps its kind of verdict, its unfound features and the documents that cover it alone.
+- No edit makes a document main but choosing it, and none ends that but deleting it or changing the
+  choice. Undo and opening a file are only tested.
+
+**Edits** (changes.stet, change_rules.stet, change_harms.stet and claim_draft.stet)
+
+- An edit to the claims, documents or wires does what it names, and leaves all the rest as it was.
+  A wire that's put back may also get the passage that it had before the last change.
+- Apart from the limit above, and a change in another tab, an edit is refused only if something
+  that it needs is missing, a claim's number is taken, or a claim would depend on one that isn't
+  earlier.
+- Deleting a dependent claim leaves every other claim with its own features and wires, and with its
+  old chains, less that claim. Renumbering a claim leaves the same chains under the new number.
+- When a claim's form is saved, a reworded feature has no wires unless "Keep its wires" is ticked.
+  Every other feature has the wires and passages that it had in the form. Each keeps its "New" mark.
+- The number that's picked for a new claim or document isn't among those that are given as in use.
+
+**Amendments** (amendment.stet and amendment_rules.stet)
+
+- An amendment leaves just the claims that were read from the listing, with their parents, and with
+  their words unless "Keep my features" is ticked. The title, the documents and the main one stay.
+- Each feature has exactly the wires and passages of one old feature, or none. That feature had the
+  same words, unless you chose it.
+- A claim with the same number, and the same features in the same order, keeps each one's wires and
+  passages, unless you chose another source for it. That a changed or renumbered claim keeps any
+  wires is only tested, and so is that a feature gets the source that you chose.
+- Each wired old feature is listed as lost, or else some feature has its wires.
+- A feature is marked "New" just when no old feature had its words.
+- Apart from the limit above, any claims that were read can be taken in, if each has its own number
+  and comes after its parents.
+
+### What's only tested
+
+- **Reading pasted claims.** That's a guess from English wording, so check the preview against your
+  text. It flags the references that it isn't sure of, but it can leave out a whole claim with no
+  warning, as REVIEWS.md shows.
+- **What counts as the same words,** both for a rewording and in an amendment.
+- **What the page draws and says:** the boxes, lines, panels, charts and report. The overview, the
+  coverage chart, what each document lacks and what it covers are read back against a slow model, on
+  nine small applications.
+- **The controls and forms,** with Undo, saving, files and two tabs at once. That includes just when
+  a passage returns, and that an open form keeps each feature's old words, wires and tick together.
+  It also includes that a form left open doesn't wire a new document that has taken a deleted one's
+  number.
+- **That a combination has the fewest documents,** when four or fewer will do. If it starts from the
+  main document, it's the fewest of those that need that one. If it leaves that out, it's the same
+  as with none. All are compared with a slow model.
+- **The counts of alternatives,** and that up to twelve are each listed. Both are compared with a
+  slow model that lists every chain.
+- **That the limit falls just past 2,100 rows.**
+- **An amendment's matching:** the closest claim, each feature's source, the short name, and what
+  "Keep my features" takes. All are compared with a slow model.
 
 ## Rules beyond the brief
 
