@@ -191,3 +191,52 @@ test "each reworded feature has its own box, which moves with it" {
   expect tab.texts(css("#claim-4 .finding")) == ["4.1 unfound"] and tab.count(css(".wire")) == 15
   expect tab.attribute("D4 discloses 4.2", "data-tip") == "D4 discloses 4.2 at page 5"
 }
+
+test "a parent that's typed but not picked stops the claim from being saved" {
+  tab = open_tab("/")
+  tab.click("Add claim")
+  tab.type("Feature 1", "a timer")
+  tab.type("Depends on", "9")
+  tab.press("tab")
+  tab.click("Save claim")
+  expect tab.texts(css(".problem")) == [
+    "“9” is typed in “Depends on”, but not picked. Pick each parent from the list, or erase it.",
+  ]
+  expect tab.value("Depends on") == "9" and tab.value("Feature 1") == "a timer"
+  expect tab.count(css("#claim-10")) == 0
+  tab.click("Depends on")
+  tab.click(role(:option, "9 Frost guard"))
+  tab.click("Save claim")
+  tab.click("D3 discloses 10.1")
+  expect tab.texts(css("#claim-10 .finding")) == ["9.2 unfound"]
+}
+
+test "Enter saves nothing while a parent is only typed, and erasing it lets the claim be saved" {
+  tab = open_tab("/")
+  tab.click("Add claim")
+  tab.type("Feature 1", "a timer")
+  tab.type("Depends on", "2 or 3")
+  tab.press("enter")
+  expect tab.count(css("#claim-10")) == 0 and tab.value("Depends on") == "2 or 3"
+  tab.click("Cancel")
+  tab.click("Claim 2: Level float")
+  tab.click("Add dependent")
+  tab.type("Depends on", "3")
+  tab.type("Feature 1", "a timer")
+  tab.click("Save claim")
+  expect tab.count(css("#claim-10")) == 0 and tab.has_text(css(".problem"), "not picked")
+  tab.type("Depends on", "")
+  tab.press("tab")
+  tab.click("Save claim")
+  expect tab.texts(css(".chain h4")) == ["From claim 1", "From claim 2", "Claim 10's own"]
+  expect tab.texts(css("#claim-10 .finding")) == ["10.1 unfound"]
+}
+
+test "Escape asks before it throws away a parent that's only typed" {
+  tab = editing_claim_4()
+  tab.type("Depends on", "3")
+  tab.press("tab")
+  tab.press("escape")
+  tab.click("Keep editing")
+  expect tab.value("Depends on") == "3"
+}
