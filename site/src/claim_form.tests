@@ -1,4 +1,7 @@
+import json
 import test_tabs { BrowserTab, css, open_tab, role }
+import ./helpers { up_to }
+import ./patent { Patent }
 
 with test_tabs
 
@@ -239,4 +242,57 @@ test "Escape asks before it throws away a parent that's only typed" {
   tab.press("escape")
   tab.click("Keep editing")
   expect tab.value("Depends on") == "3"
+}
+
+type Stroke = type(Text) | paste(Text) | press(Text)
+
+// Ways to fill in "Depends on", which leave it with a parent more or less, or with some text.
+const fillings: List<List<Stroke>> = [
+  [],
+  [:type("3")],
+  [:type("3"), :press("enter")],
+  [:type("3"), :press("escape")],
+  [:type("3"), :press("backspace")],
+  [:type("3"), :press("enter"), :type("Insect")],
+  [:type("no such claim"), :type(" ")],
+  [:press("backspace")],
+  [:press("backspace"), :paste("2, 3")],
+]
+
+// Each parent that's picked has a button to remove it.
+fn shown_parents(tab: BrowserTab) -> List<Number> {
+  up_to(9).filter(number => tab.count(css("[aria-label^='Remove: {number} ']")) == 1)
+}
+
+test "however it's filled in, a claim is saved with just the parents that its form shows" {
+  set_time_limit(180s)
+  (opener, number) = each(("Add claim", 10), ("Add dependent", 10), ("Edit", 7))
+  tab = open_tab("/")
+  for strokes in fillings {
+    tab.click("Claim 7: Solar rim")
+    tab.click(opener)
+    tab.type("Short name", "Timer")
+    tab.focus("Depends on")
+    for stroke in strokes {
+      match stroke {
+        :type(text) => tab.type("Depends on", text)
+        :paste(text) => tab.paste("Depends on", text)
+        :press(key) => tab.press(key)
+      }
+    }
+
+    tab.press("tab")
+    (parents, typed) = (shown_parents(tab), tab.value("Depends on"))
+    tab.click("Save claim")
+    if typed.is_blank() {
+      saved = json.decode<Patent>(tab.stored(:local, "patent") else "").claims[Number(number)]
+      expect saved.title == "Timer" and saved.parents.keys().sorted() == parents
+      tab.click("Undo")
+    } else {
+      expect tab.count(css(".problem")) == 1 and tab.value("Short name") == "Timer"
+      expect (shown_parents(tab), tab.value("Depends on")) == (parents, typed)
+      tab.click("Cancel")
+      expect tab.is_disabled("Undo")
+    }
+  }
 }
