@@ -153,6 +153,9 @@ and drawing the answers are only tested.
 - When claims are wholly out of view in the diagram, a button says how many, and fits them all in.
   The diagram can shrink to a tenth of its size, or further if it takes that to fit.
 - A feature belongs to one claim, so the same words in two claims are wired separately.
+- A claim is never saved with other parents than its form shows. So it can't be saved while "Depends
+  on" holds text, other than spaces, that you haven't picked from the list. The form says so, and
+  keeps what you typed.
 - Saving a reworded feature removes its wires and passages, unless you tick "Keep its wires". A
   change of capitals, or of the space between words, isn't a rewording. Joining or splitting a word
   is one, since "1 5 mm" isn't "15 mm". Typing the old words back clears the tick.

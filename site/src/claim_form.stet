@@ -3,7 +3,7 @@ import icons { Icon }
 import extra/sortable { Sortable }
 import widgets/combobox
 import ./changes { Change }
-import ./claim_draft { ClaimDraft, DraftRow }
+import ./claim_draft { ClaimDraft, DraftRow, tidy }
 import ./editing
 import ./form_dialog { FormDialog }
 import ./marks { DocumentTag, IconButton }
@@ -14,15 +14,23 @@ import ./workspace
 pub view ClaimForm(first_number: Number, first: Claim, is_new: Bool) {
   var number: Number? = first_number
   var draft = ClaimDraft(first)
+  var typed_parent = ""
   var last_seen: Claim? = first
   var first_documents = workspace.patent.documents
   var problem: Text? = none
+  live unpicked = tidy(@typed_parent)
   live unchanged_documents =
     @first_documents.filter((cited, it) => workspace.patent.documents.get(cited) == it).keys()
 
   fn save() {
     chosen = @number else {
       @problem = "Give the claim a number from 1 to 9999."
+      return
+    }
+
+    if not @unpicked.is_empty() {
+      @problem = "“{@unpicked}” is typed in “Depends on”, but not picked. "
+        + "Pick each parent from the list, or erase it."
       return
     }
 
@@ -53,7 +61,7 @@ pub view ClaimForm(first_number: Number, first: Claim, is_new: Bool) {
   <FormDialog
     title={if is_new { "New claim" } else { "Edit claim {first_number}" }}
     accept="Save claim"
-    is_changed={@number != first_number or @draft.content() != first}
+    is_changed={@number != first_number or @draft.content() != first or not @unpicked.is_empty()}
     problem={@problem}
     on.save={save()}
   >
@@ -61,13 +69,19 @@ pub view ClaimForm(first_number: Number, first: Claim, is_new: Bool) {
       <label>"Number" <input inputmode="numeric" value={edit @number}/></label>
       <label>"Short name" <input autofocus value={edit @draft.title}/></label>
     </div>
-    <Parents parents={edit @draft.parents} before={@number else first_number} own={first_number}/>
+    <Parents
+      parents={edit @draft.parents}
+      typed={edit @typed_parent}
+      before={@number else first_number}
+      own={first_number}
+    />
     <Features draft={edit @draft}/>
   </FormDialog>
 }
 
-view Parents(edit parents: List<Number>, before: Number, own: Number) {
-  var query = ""
+// `typed` is the text in the field, which searches the list. Picking a parent clears it.
+view Parents(edit parents: List<Number>, edit typed: Text, before: Number, own: Number) {
+  live query = @typed.lower_ascii()
   live earlier = workspace.patent.claim_numbers().filter(it => it < before and it != own)
   live offered =
     @earlier.map(it => option(it)).filter(it => it.label.lower_ascii().contains(@query))
@@ -78,7 +92,7 @@ view Parents(edit parents: List<Number>, before: Number, own: Number) {
       id="parents"
       chosen={@parents.map(it => option(it))}
       options={@offered}
-      on.search={@query = value.lower_ascii()}
+      on.search={@typed = value}
       on.change={@parents = value.filter_map(it => Number.of(try it.value.to_int()))}
     />
     <small class="muted">

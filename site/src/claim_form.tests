@@ -210,6 +210,7 @@ test "a parent that's typed but not picked stops the claim from being saved" {
   tab.click("Depends on")
   tab.click(role(:option, "9 Frost guard"))
   tab.click("Save claim")
+  tab.click("Show all")
   tab.click("D3 discloses 10.1")
   expect tab.texts(css("#claim-10 .finding")) == ["9.2 unfound"]
 }
