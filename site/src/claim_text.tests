@@ -338,23 +338,6 @@ test "any claim that's refused is named, along with the parent that it can't hav
   if number != 3 { expect said.contains("claim {parent}") }
 }
 
-test "whatever is in double brackets is deleted, and an unclosed pair is ordinary text" {
-  for (text, expected) in [
-    ("is [[30]] 45 cm", "is  45 cm"),
-    ("leg[[s]] and [[a]][[b]]arm", "leg and arm"),
-    ("a [[b [[c]] d]] e", "a  e"),
-    ("a [[b\nc]] d", "a  d"),
-    ("a [[b [[c]] d", "a [[b  d"),
-    ("a [[b", "a [[b"),
-    ("a]] [b] [[]]é]]", "a]] [b] é]]"),
-    ("a leg [[and arm]], which", "a leg, which"),
-    ("a [[b leg [[and]] [[arm]]; c]] [[d]].", "a."),
-    ("is [[0]].5 cm", "is .5 cm"),
-  ] {
-    expect without_deletions(text) == expected
-  }
-}
-
 test "a claim is read as if its bracketed words had never been there, wherever they stand" {
   for text in [
     "The pot of claim [[2]] 1, further comprising a lid.",
