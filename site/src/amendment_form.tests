@@ -1,5 +1,6 @@
 import json
 import test_tabs { BoundingBox, BrowserTab, css, open_tab, role }
+import ./claim_text { read_claims }
 import ./helpers { cascade, stool, stool_listing, up_to }
 import ./patent { Claim }
 
@@ -292,4 +293,32 @@ test "another tab's change clears my choices, and isn't lost when I accept" {
   expect sources(tab, 4) == ["No source"]
   tab.click(accept)
   expect wires(other, "2.1") == ["D2 at para. 7", "D3"] and wires(other, "4.1").is_empty()
+}
+
+// A tab whose application has these claims, with D1 wired to the features that are named.
+fn searched(listing: [Text], labels: [Text]) -> BrowserTab {
+  var patent = cascade(1, [])
+  for it in read_claims(Patent(), listing.join("\n")) { patent.put_claim(it.number, it.content) }
+  tab = open_tab("/")
+  tab.store(:local, "patent", json.encode(patent))
+  for label in labels { tab.click("D1 discloses {label}") }
+  tab
+}
+
+test "a claim that follows canceled ones and a footer is taken in, and the footer is quoted" {
+  set_time_limit(120s)
+  tab = searched(["1. A pot comprising: a base."], ["1.1", "1.2"])
+  footer: List<Text> = if each(true, false) { ["Page 2 of 3"] } else { [] }
+  above: List<Text> = [
+    "1. (Original) A pot comprising: a base.",
+    "2. (Canceled)",
+    "3-4. (Canceled)",
+  ]
+  paste(tab, above + footer + ["5. (New) The pot of claim 1, further comprising a lid."])
+  expect tab.texts(css(".amended-claim strong"))
+    == ["Claim 1 is independent", "Claim 5 depends on claim 1"]
+  expect tab.texts(css(".left-out li")) == footer and tab.count(css(".left-out")) == footer.size
+  tab.click(accept)
+  expect findings(tab) == ["D1 alone", "5.1 unfound"] and marked(tab) == ["5.1"]
+  expect tab.texts(css("#claim-5 .text")) == ["a lid"]
 }

@@ -72,3 +72,20 @@ test "a paste that's refused for a claim's parent says which claim that is" {
     expect tab.texts(css(".problem")) == [problem] and tab.count(css(".claim")) == 9
   }
 }
+
+fn left_out(tab: BrowserTab) -> List<Text> { tab.texts(css(".left-out li")) }
+
+const pot = "1. A pot comprising: a base."
+
+test "a line after a cancellation is quoted as left out, and the next claim is kept" {
+  tab = open_tab("/")
+  paste(tab, "{pot}\n2-4. (Canceled)\nPage 2 of 3\n5. (New) A tub comprising: a lid.")
+  expect tab.texts(css(".reading strong")) == ["Claim 1 is independent", "Claim 5 is independent"]
+  expect tab.texts(css(".reading li")) == ["A pot", "a base", "A tub", "a lid"]
+  expect left_out(tab) == ["Page 2 of 3"]
+  stopless = "3 (New) The pot of claim 1, further comprising a lid."
+  tab.type("Numbered claims, in English", "{pot}\n2. (Canceled)\n{stopless}")
+  expect tab.texts(css(".reading li")) == ["A pot", "a base"] and left_out(tab) == [stopless]
+  tab.click("Start a new application")
+  expect tab.count(css(".claim")) == 1
+}
