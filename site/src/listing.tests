@@ -14,3 +14,52 @@ test "whatever is in double brackets is deleted, and an unclosed pair is ordinar
     expect without_deletions(text) == expected
   }
 }
+
+// Each has a way to cancel claims, and how many it cancels.
+const cancellations: List<(Text, Int)> = [
+  ("FROM. (Canceled)", 1),
+  ("FROM) Deleted", 1),
+  ("FROM.\n(Cancelled)", 1),
+  ("FROM-TO. (Canceled)", 2),
+  ("FROM.-TO. (canceled)", 3),
+  ("Claims FROM to TO (Cancelled)", 12),
+]
+
+const strays = [
+  "Page 2 of 3",
+  "Reply to the action of May 4.",
+  "Listing of claims:",
+  "7 (New) The pot of claim 1, further comprising a lid.",
+  "- 12 -",
+]
+
+type Few = List<u8> where it.size <= 3
+type Entry = standing(has_stop: Bool) | canceled(form: u8, after: Few)
+type Entries = List<Entry> where it.size <= 8
+
+fn stray_lines(picks: [u8]) -> List<Text> { picks.map(pick => "{strays[Int(pick) % strays.size]}") }
+
+test "whatever comes before the first claim or after a cancellation, each claim is found whole" (
+  before: Few,
+  entries: Entries,
+) {
+  var lines = stray_lines(before), claims = List<(Int, Text)>(), number = 1
+  for entry in entries {
+    match entry {
+      :standing(has_stop) => {
+        words = if has_stop { "A pot with feet." } else { "A pot with feet" }
+        lines.push("{number}. {words}")
+        claims.push((number, words))
+        number += 1
+      }
+      :canceled(pick, after) => {
+        (form, count) = cancellations[Int(pick) % cancellations.size]
+        lines.push(form.replace("FROM", "{number}").replace("TO", "{number + count - 1}"))
+        lines.append(stray_lines(after))
+        number += count
+      }
+    }
+  }
+
+  expect claims_in(lines.join("\n")).map(it => (Int(it.number), it.text)) == claims
+}

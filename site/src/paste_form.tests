@@ -89,3 +89,26 @@ test "a line after a cancellation is quoted as left out, and the next claim is k
   tab.click("Start a new application")
   expect tab.count(css(".claim")) == 1
 }
+
+// Each line that has words to keep has a fruit of its own.
+const fruits = ["apple", "cherry", "damson", "lemon", "mango"]
+
+const fruit_listings = [
+  "apple\ncherry:\n1. A damson.\nlemon\n2. A mango.",
+  "1. An apple.\n2. (Canceled)\ncherry\n3 A damson.\n4-6. (Canceled)\nlemon\n9. A mango.",
+  "1-3. (Canceled)\napple\n4. A cherry\n5. Deleted.\ndamson\n6. (Canceled)\nlemon\nmango",
+  "1. An apple.\n2. (Canceled) [[A\n]] 3. A cherry.\n4. (Canceled)\n[[5]]. A damson,\nlemon\nmango",
+  "apple\ncherry\n1. (Canceled)\ndamson\nlemon\nmango",
+]
+
+test "in either form, each pasted line is in one claim or is quoted once" {
+  set_time_limit(120s)
+  tab = open_tab("/")
+  tab.click("File")
+  tab.click(each("Paste claims…", "Paste amended claims…"))
+  for text in fruit_listings {
+    tab.type("Numbered claims, in English", text)
+    shown = tab.texts(css(".reading li, .amended-feature > p")) + left_out(tab)
+    expect fruits.filter(fruit => shown.count(it => it.contains(fruit)) != 1) == []
+  }
+}
