@@ -120,8 +120,7 @@ and drawing the answers are only tested.
 ### What's only tested
 
 - **Reading pasted claims.** That's a guess from English wording, so check the preview against your
-  text. It flags the references that it isn't sure of, but it can leave out a whole claim with no
-  warning, as REVIEWS.md shows.
+  text. It flags the references that it isn't sure of, and quotes the lines that it leaves out.
 - **What counts as the same words,** both for a rewording and in an amendment.
 - **What the page draws and says:** the boxes, lines, panels, charts and report. The overview, the
   coverage chart, what each document lacks and what it covers are read back against a slow model, on
@@ -204,9 +203,23 @@ leaves none, even if a new one takes its number.
 
 ## How pasted claims are read
 
-A claim is cut into features at each colon and semicolon, before "wherein", and at its first
-"comprising". These rules go by the words alone, so check the preview.
+These rules are for both forms. They go by the words alone, so check the preview. One must always
+hold: apart from blank lines, cancellations and double brackets, each pasted line goes into a claim
+or is quoted as left out.
 
+- **A claim starts** at a line that begins as "4.", "4)" or "Claim 4:" does, if it's the first such
+  line, or the line above is a cancellation or ends in "." or ")", or its number is the next and has
+  words after it. Canceled claims count toward which number is next, and a range counts up to its
+  highest. A claim's own numbered steps stay in it.
+- **Lines are left out** if they come before the first claim, or between a cancellation and the next
+  claim. The preview quotes them, and you may still accept. It also quotes a cancellation's own line
+  if that has any other words.
+  - So after a cancellation, "3 (New) The pot…", with no full stop, is only quoted. So is a claim
+    that follows a footer there, if its number isn't the next.
+  - A footer that follows a claim which isn't canceled is read as part of that claim, with no flag.
+    So is a line such as "3 (New) The pot…".
+- **A claim is cut into features** at each colon and semicolon, before "wherein", and at its first
+  "comprising".
 - **Whatever is in [[double brackets]]** is deleted first, in every paste, even across lines. Each
   "]]" closes the nearest "[[" that's still open, and an unclosed "[[" is ordinary text. No space is
   left between a word and the comma or stop that followed the deletion.

@@ -6,7 +6,7 @@ import ./expansion { Place }
 import ./form_dialog { FormDialog }
 import ./marks { NewMark }
 import ./matching { OldClaims }
-import ./paste_form { Dependence, Doubts, ListingField, preview_of }
+import ./paste_form { Dependence, Doubts, LeftOut, ListingField, preview_of }
 import ./patent { Number, Patent }
 import ./source_picker { OldFeature, SourcePicker }
 import ./standing { standing_of }
@@ -80,6 +80,7 @@ pub view AmendmentForm() {
         "The claims were changed in another tab, so your choices were cleared."
       </p>
     }
+    <LeftOut text={@text}/>
     <Doubts readings={@preview.readings}/>
   </FormDialog>
 }

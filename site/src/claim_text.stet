@@ -3,7 +3,7 @@
 import ./changes
 import ./clauses { bare, features_in, short_name }
 import ./expansion { chain_to, heirs_of }
-import ./listing
+import ./listing { Listing }
 import ./patent { Claim, Feature, Number, Patent }
 import ./references
 
@@ -16,8 +16,8 @@ const statuses = ["original", "new", "amended", "presented", "withdrawn"]
 // they couldn't be added to that.
 pub fn read_claims(take patent: Patent, text: Str) -> List<Reading> {
   var readings = List<Reading>()
-  for block in listing.claims_in(text) {
-    reading = read_claim(patent, block.number, without_status(block.text))
+  for block in Listing(text).blocks {
+    reading = read_claim(patent, block.number, without_status(block.text()))
     patent = changes.after(patent, :add_claims([(reading.number, reading.content)]))
     readings.push(reading)
   }

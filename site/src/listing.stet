@@ -3,10 +3,71 @@ import ./claim_draft { tidy }
 import ./clauses { bare }
 import ./patent { Number }
 
-pub data Block { number: Number, text: Text }
+// `left_out` has the lines before the first claim, and those from a cancellation to the next claim.
+pub data Listing { blocks: List<Block> = [], left_out: List<Text> = [] }
 
-pub fn claims_in(text: Str) -> List<Block> {
-  blocks_in(without_deletions(text)).filter(block => not is_canceled(block.text))
+// One claim's lines, of which the first starts with its number.
+pub data Block { number: Number, lines: List<Text> }
+
+data Heading { number: Number, text: Text }
+
+pub fn Listing.new(text: Str) -> Listing { divide(lines_of(text)) }
+
+// The claim's words, without its number.
+pub fn Block.text(self) -> Text {
+  (heading_of(@lines.join(" ")) else panic("a block starts with a heading")).text
+}
+
+// A wrapped line may happen to start with a number. So one starts a claim only if it's the next in
+// order, or if the line before it ends one. Canceled claims count toward that order.
+fn divide(lines: [Text]) -> Listing {
+  var listing = Listing {}, is_in_claim = false
+  var has_begun = false, has_ended = true, last_number = 0, so_far = ""
+  for line in lines {
+    if line.is_empty() {
+      has_ended = true
+      continue
+    }
+
+    if end_of_canceled_range(line) is some(end) {
+      (is_in_claim, last_number, so_far) = (false, max(last_number, end), "")
+    } else if heading_of(line) is some(it)
+        and (not has_begun
+          or ((has_ended or it.follows(last_number)) and not is_step(so_far, it.number))) {
+      (has_begun, last_number, so_far) = (true, it.number, copy it.text)
+      is_in_claim = not is_canceled(it.text)
+      if is_in_claim { listing.blocks.push(Block { number: it.number, lines: [] }) }
+    } else {
+      so_far.add(" {line}")
+    }
+
+    has_ended = line.ends_with(".") or line.ends_with(")")
+    if is_in_claim {
+      listing.blocks[listing.blocks.size - 1].lines.push(line)
+    } else if only_cancels(line) {
+      has_ended = true
+    } else {
+      listing.left_out.push(line)
+    }
+  }
+
+  listing
+}
+
+// A cancellation that's wrapped after its number is put on one line.
+fn lines_of(text: Str) -> List<Text> {
+  var lines = List<Text>()
+  for line in without_deletions(text).lines().map(it => tidy(it)) {
+    if is_canceled(line)
+        and edit lines.last_where(it => not it.is_empty()) is some(last)
+        and heading_of(last)?.text == "" {
+      last.add(" {line}")
+    } else {
+      lines.push(line)
+    }
+  }
+
+  lines
 }
 
 // Deletes whatever is in [[double brackets]]. Each "]]" closes the nearest "[[", so one that's left
@@ -42,32 +103,8 @@ fn starts_with_stop(text: Str) -> Bool {
     and not (text.bytes.get(1) is some(next) and next.is_digit())
 }
 
-// A wrapped line may happen to start with a number. So one starts a claim only if it's the next in
-// order, or if the claim before it has ended.
-fn blocks_in(text: Str) -> List<Block> {
-  var blocks = List<Block>(), has_ended = true
-  for line in text.lines().map(it => tidy(it)) {
-    if is_canceled_range(line) {
-      has_ended = true
-      continue
-    }
-
-    if heading_of(line) is some(block)
-        and (blocks.is_empty() or has_ended or continues(blocks, block))
-        and not is_step(blocks.last()?.text else "", block.number) {
-      blocks.push(block)
-    } else if edit blocks.last() is some(last) {
-      last.text = tidy("{last.text} {line}")
-    }
-
-    has_ended = line.is_empty() or line.ends_with(".") or line.ends_with(")")
-  }
-
-  blocks
-}
-
-fn continues(blocks: [Block], next: Block) -> Bool {
-  blocks.last()?.number == Number.of(next.number - 1) and not next.text.is_empty()
+fn Heading.follows(self, last_number: Int) -> Bool {
+  @number - 1 == last_number and not @text.is_empty()
 }
 
 // Whether a number is that of the next step in a claim that so far reads "A method: 1) heating;".
@@ -78,24 +115,32 @@ fn is_step(so_far: Str, number: Number) -> Bool {
 }
 
 // Reads a line that starts "4.", "4)" or "Claim 4:".
-fn heading_of(line: Str) -> Block? {
+fn heading_of(line: Str) -> Heading? {
   rest = line.strip_prefix("Claim ") else line
   end = try rest.bytes.find_where(byte => not byte.is_digit())
   if rest[end] is not '.' | ')' | ':' { return none }
   if rest.bytes.get(end + 1) is some(next) and next.is_digit() { return none }
-  Block { number: try Number.of(try rest[..end].to_int()), text: rest[end + 1..].trim() }
+  Heading { number: try Number.of(try rest[..end].to_int()), text: rest[end + 1..].trim() }
+}
+
+// Other words on a cancellation's line could be the next claim's, so that line has to be quoted.
+fn only_cancels(line: Str) -> Bool {
+  end_of_canceled_range(line) is not none or is_cancel_note(heading_of(line)?.text else "")
 }
 
 // A note in parentheses may be followed by the words that the claim once had.
 fn is_canceled(text: Str) -> Bool {
-  note = if text.starts_with("(") { text.cut(')').0 } else { text }
-  bare(note) is "canceled" | "cancelled" | "deleted"
+  is_cancel_note(if text.starts_with("(") { text.cut(')').0 } else { text })
 }
 
-// This is a line such as "3-5. (Canceled)", "3.-5. (canceled)" or "Claims 3 to 5 (Deleted)".
-fn is_canceled_range(line: Str) -> Bool {
-  (range, some(status)) = line.cut_last(' ') else return false
+fn is_cancel_note(text: Str) -> Bool { bare(text) is "canceled" | "cancelled" | "deleted" }
+
+// The 5 of a line such as "3-5. (Canceled)", "3.-5. (canceled)" or "Claims 3 to 5 (Deleted)".
+fn end_of_canceled_range(line: Str) -> Int? {
+  (range, some(status)) = line.cut_last(' ') else return none
+  if not is_canceled(status) { return none }
   words = bare(range).replace("-", " ").replace(".", " ").replace(",", " ").words().list()
-  numbers = words.filter(word => word is not "claims" | "claim" | "to" | "through" | "and")
-  is_canceled(status) and numbers.size > 1 and numbers.all(it => it.to_int() is not none)
+  named = words.filter(word => word is not "claims" | "claim" | "to" | "through" | "and")
+  numbers = named.filter_map(word => word.to_int())
+  if numbers.size > 1 and numbers.size == named.size { numbers.max() } else { none }
 }

@@ -61,5 +61,29 @@ test "whatever comes before the first claim or after a cancellation, each claim 
     }
   }
 
-  expect claims_in(lines.join("\n")).map(it => (Int(it.number), it.text)) == claims
+  listing = Listing(lines.join("\n"))
+  expect listing.blocks.map(it => (Int(it.number), it.text())) == claims
+  expect listing.left_out == lines.filter(line => strays.has(line))
+}
+
+test "a canceled claim's old words are quoted, and its wrapped lines don't start claims" {
+  old_words: List<Text> = [
+    "2. (Canceled) A method:",
+    "1) heating;",
+    "2) cooling the feet (12,",
+    "14) slowly.",
+  ]
+  listing = Listing("1. A pot.\n{old_words.join("\n")}\n3. A tub.")
+  expect listing.blocks.map(it => it.text()) == ["A pot.", "A tub."]
+  expect listing.left_out == old_words
+}
+
+test "a range that's canceled out of order hides no claim" {
+  for text in [
+    "Claims 2-3 canceled.\nListing of claims:\n1. A pot.",
+    "2-3. (Canceled)\nPage 2\n9. A pot.",
+    "8. A tub.\n2-3. (Canceled)\nPage 2\n9. A pot.",
+  ] {
+    expect Listing(text).blocks.last()?.text() == "A pot."
+  }
 }

@@ -3,6 +3,7 @@ import ./changes
 import ./claim_text { Reading, read_claims }
 import ./editing
 import ./form_dialog { FormDialog }
+import ./listing { Listing }
 import ./patent { Patent }
 import ./wording
 import ./workspace
@@ -60,6 +61,7 @@ pub view PasteForm() {
         for reading in @preview.readings { <ReadClaim reading={reading}/> }
       </div>
     }
+    <LeftOut text={@text}/>
     <Doubts readings={@preview.readings}/>
   </FormDialog>
 }
@@ -69,6 +71,20 @@ pub view ListingField(edit text: Text, ...textarea) {
     "Numbered claims, in English"
     <textarea autofocus placeholder={sample} value={edit @text} ...></textarea>
   </label>
+}
+
+// This shows even if the paste is refused, since a line that's left out may be the missing parent.
+pub view LeftOut(text: Str) {
+  lines = Listing(text).left_out
+
+  if not lines.is_empty() {
+    <div class="left-out" role="group" aria-label="Lines that are left out" tabindex="0">
+      <strong class="warning">"Left out of every claim:"</strong>
+      <ul>
+        for index, line in lines key index { <li><q>{line}</q></li> }
+      </ul>
+    </div>
+  }
 }
 
 pub view Doubts(readings: [Reading]) {
