@@ -322,3 +322,22 @@ test "a claim that follows canceled ones and a footer is taken in, and the foote
   expect findings(tab) == ["D1 alone", "5.1 unfound"] and marked(tab) == ["5.1"]
   expect tab.texts(css("#claim-5 .text")) == ["a lid"]
 }
+
+fn antibody(heavy: Int, linker: Int) -> List<Text> {
+  [
+    "1. An antibody comprising: a heavy chain of SEQ ID NO: {heavy}; "
+      + "and a light chain of SEQ ID NO: 2.",
+    "2. The antibody of claim 1, wherein the linker is SEQ ID NO: {linker}.",
+  ]
+}
+
+test "two sequences that are swapped lose their wires, and are New" {
+  set_time_limit(120s)
+  tab = searched(antibody(1, 3), ["1.1", "1.2", "1.3", "2.1"])
+  paste(tab, antibody(3, 1))
+  expect lost(tab)
+    == ["Old 1.2 a heavy chain of SEQ ID NO: 1 D1", "Old 2.1 the linker is SEQ ID NO: 3 D1"]
+  tab.click(accept)
+  expect marked(tab) == ["1.2", "2.1"] and findings(tab) == ["1.2 unfound", "1.2, 2.1 unfound"]
+  expect tab.texts(css(".feature:has([aria-pressed=true]) .label")) == ["1.1", "1.3"]
+}

@@ -354,3 +354,16 @@ test "an unclosed bracket in one claim doesn't delete up to a later claim's brac
   expect readings.map(it => (it.number, texts(it)))
     == [(1, ["A [[pot"]), (2, ["A tub"]), (3, ["A urn"])]
 }
+
+test "a sequence keeps its number, and a ratio both of its own" {
+  readings = read_claims(Patent(), """
+    1. An antibody comprising: a heavy chain of SEQ ID NO: 1; and a light chain of SEQ ID NO: 2.
+    2. The antibody of claim 1, wherein the linker is SEQ ID NO: 3.
+    3. A soil comprising: 10% bark; and peat and sand in a ratio of 3 : 1.
+    """)
+  expect readings.map(it => texts(it)) == [
+    ["An antibody", "a heavy chain of SEQ ID NO: 1", "a light chain of SEQ ID NO: 2"],
+    ["the linker is SEQ ID NO: 3"],
+    ["A soil", "10% bark", "peat and sand in a ratio of 3 : 1"],
+  ]
+}
