@@ -367,3 +367,34 @@ test "a sequence keeps its number, and a ratio both of its own" {
     ["A soil", "10% bark", "peat and sand in a ratio of 3 : 1"],
   ]
 }
+
+// What may stand on each side of a colon.
+type Side = label | number | other
+
+const before_colons: List<(Text, Side)> = [
+  ("SEQ ID NO", :label), ("Seq Id No.", :label), ("SEQ ID NOs", :label), ("seq id NOS.", :label),
+  ("SEQ.ID.NO", :label), ("(no", :label),
+  ("3", :number), ("(0.5", :number), ("1:2", :number), ("30%", :number),
+  ("amino", :other), ("casinos", :other), ("NO2", :other), ("R1", :other), ("piéno", :other),
+  ("feet (12)", :other),
+]
+
+const after_colons: List<(Text, Side)> = [
+  ("1", :number), ("2.5 by weight", :number), (".5", :number), ("70%", :number), ("4-6)", :number),
+  ("X", :other), ("a lid", :other), ("R2", :other),
+]
+
+test "a colon cuts, unless it follows NO or stands between two numbers, however it's spaced" {
+  (before, left) = before_colons[each(0..before_colons.size)]
+  for (after, right) in after_colons {
+    for colon in [": ", " : ", ":\n", "\n: "] {
+      is_whole = left == :label or (left == :number and right == :number)
+      whole = "it has {before}{colon.replace("\n", " ")}{after}"
+      expected: List<Text> = if is_whole { [whole] } else { ["it has {before}", after] }
+      for opening in ["A tub comprising:", "The pot of claim 1, wherein"] {
+        features = texts(fifth("{opening} it has {before}{colon}{after}; and a rim."))
+        expect features.filter(it => it != "A tub") == expected + ["a rim"]
+      }
+    }
+  }
+}
