@@ -219,7 +219,13 @@ or is quoted as left out.
   - A footer that follows a claim which isn't canceled is read as part of that claim, with no flag.
     So is a line such as "3 (New) The pot…".
 - **A claim is cut into features** at each colon and semicolon, before "wherein", and at its first
-  "comprising".
+  "comprising". But it isn't cut at a colon that follows the word "NO" or "NOs", in any capitals and
+  with or without a full stop, nor at one between two numbers, as in "3 : 1" or "30% : 70%".
+  - The number before the colon is in digits, with no letters, and what follows has only to start
+    with a number. So "R1: 2", "3 parts : 1 part" and "SEQ ID: 1" are still cut, and "step 1: 3D
+    printing" isn't.
+  - Saved work isn't cut afresh. If it has "SEQ ID NO" and "1" as two features, an amendment makes
+    them one "New" feature, whose source you can choose.
 - **Whatever is in [[double brackets]]** is deleted first, in every paste, even across lines. Each
   "]]" closes the nearest "[[" that's still open, and an unclosed "[[" is ordinary text. No space is
   left between a word and the comma or stop that followed the deletion.

@@ -1,4 +1,5 @@
 // Splits the words of a claim into features.
+import unicode
 
 const openers = ["wherein", "whereby", "characterized", "characterised"]
 
@@ -59,15 +60,38 @@ pub fn features_in(words: [Str]) -> List<Clause> {
 // starts the next part, unless it ends a lead-in.
 fn parts_of(words: [Str]) -> List<Text> {
   var parts: List<Text> = [""]
-  for word in words {
+  for at, word in words {
     is_first_cut = parts.size == 1 and bare(word) == "comprising" and parts[0].trim() != "further"
     ends_lead_in = is_first_cut and is_lead_in(parts[0] + word)
     if openers.has(bare(word)) or (is_first_cut and not ends_lead_in) { parts.push("") }
     parts[parts.size - 1] += "{word} "
-    if ends_lead_in or word.ends_with(";") or word.ends_with(":") { parts.push("") }
+    if ends_lead_in or word.ends_with(";") or has_cutting_colon(words, at) { parts.push("") }
   }
 
   parts
+}
+
+// The colons in "SEQ ID NO: 1" and "3 : 1" are inside a feature.
+fn has_cutting_colon(words: [Str], at: Int) -> Bool {
+  attached = words[at].strip_suffix(":") else return false
+  before = if attached.is_empty() and at > 0 { words[at - 1] } else { attached }
+  after = words.get(at + 1) else ""
+  is_label = last_word(before.strip_suffix(".") else before).lower_ascii() is "no" | "nos"
+  not is_label and not (ends_with_number(before) and starts_with_number(after))
+}
+
+// The letters and digits at the end of some text, as the "NO" of "SEQ.ID.NO".
+fn last_word(text: Str) -> Str {
+  unicode.split_suffix_where(text, it => unicode.is_letter(it) or it.is_digit()).1
+}
+
+fn ends_with_number(text: Str) -> Bool {
+  last = last_word(text.strip_suffix("%") else text)
+  not last.is_empty() and last.bytes.all(it => it.is_digit())
+}
+
+fn starts_with_number(text: Str) -> Bool {
+  (text.strip_prefix(".") else text).bytes.first() is some('0'..='9')
 }
 
 fn is_lead_in(part: Str) -> Bool {
