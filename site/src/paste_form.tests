@@ -112,3 +112,28 @@ test "in either form, each pasted line is in one claim or is quoted once" {
     expect fruits.filter(fruit => shown.count(it => it.contains(fruit)) != 1) == []
   }
 }
+
+test "in either form, a wrapped line with a number is joined to its claim, which is flagged" {
+  set_time_limit(120s)
+  tab = open_tab("/")
+  tab.click("File")
+  tab.click(each("Paste claims…", "Paste amended claims…"))
+  lines: List<Text> = [
+    pot,
+    "2. The pot of claim 1, wherein the base has feet (12,",
+    "14) that fold flat.",
+  ]
+  for gap in ["\n\n", "\n"] {
+    tab.type("Numbered claims, in English", lines.join(gap))
+    shown = tab.texts(css(".reading li, .amended-feature > p")).map(it => it.replace("New ", ""))
+    expect shown == ["A pot", "a base", "the base has feet (12, 14) that fold flat"]
+    expect tab.texts(css("dialog strong:has(+ .badge)")) == ["Claim 2 depends on claim 1"]
+    expect tab.texts(css("dialog strong + .badge")) == ["Check where it ends"]
+    expect tab.texts(css("dialog .alert"))
+      == ["A line that starts with a number was joined to claim 2. It may be a claim of its own."]
+  }
+
+  tab.type("Numbered claims, in English", "{pot}\n\n5. A tub comprising: a lid.")
+  expect tab.is_visible("Claim 1 is independent") and tab.is_visible("Claim 5 is independent")
+  expect tab.count(css("dialog strong + .badge, dialog .alert")) == 0
+}
