@@ -87,3 +87,37 @@ test "a range that's canceled out of order hides no claim" {
     expect Listing(text).blocks.last()?.text() == "A pot."
   }
 }
+
+// In any order, these make listings both good and bad.
+const fragments = [
+  "1. A pot, comprising:",
+  "2. The pot of claim 1, further comprising a lid.",
+  "3. A tub with feet (12,",
+  "14) that fold, and lock",
+  "7.",
+  "2.",
+  "(Canceled)",
+  "3-4. (Canceled)",
+  "5) Deleted",
+  "1) heating,",
+  "2) cooling, and",
+  "Page 2 of 3",
+  ", wherein it is red",
+  "5. The tub of claims 1, 2 or 3",
+  "a [[red,",
+  "b]], c",
+  "[[6]]. d",
+  "[[e]]",
+]
+
+const blanks = ["", "\n", " \n\n", "\u{a0}\t\r\n", "\u{c}\n"]
+
+data Spaced { fragment: u8, blank: u8 }
+
+fn Spaced.line(self) -> Text { fragments[Int(@fragment) % fragments.size] }
+
+test "blank lines never change how a listing is divided" (lines: List<Spaced>) {
+  plain = lines.map(it => "{it.line()}\n").join("")
+  spaced = lines.map(it => "{blanks[Int(it.blank) % blanks.size]}{it.line()}\n").join("")
+  expect Listing(spaced) == Listing(plain)
+}
