@@ -203,14 +203,23 @@ leaves none, even if a new one takes its number.
 
 ## How pasted claims are read
 
-These rules are for both forms. They go by the words alone, so check the preview. One must always
-hold: apart from blank lines, cancellations and double brackets, each pasted line goes into a claim
-or is quoted as left out.
+These rules are for both forms. They go by the words alone, so check the preview. Two must always
+hold.
+
+- Apart from blank lines, cancellations and double brackets, each pasted line goes into a claim or
+  is quoted as left out.
+- Blank lines never change how a listing is read.
+
+The rest are these.
 
 - **A claim starts** at a line that begins as "4.", "4)" or "Claim 4:" does, if it's the first such
   line, or the line above is a cancellation or ends in "." or ")", or its number is the next and has
   words after it. Canceled claims count toward which number is next, and a range counts up to its
   highest. A claim's own numbered steps stay in it.
+  - Any other such line is joined to the claim above, which the preview flags with "Check where it
+    ends". A claim with numbered steps on their own lines gets that flag too.
+  - A wrapped line is still taken for a claim, with no flag, if it happens to have the next number,
+    or to follow a "." or a ")".
 - **Lines are left out** if they come before the first claim, or between a cancellation and the next
   claim. The preview quotes them, and you may still accept. It also quotes a cancellation's own line
   if that has any other words.

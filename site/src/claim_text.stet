@@ -3,12 +3,13 @@
 import ./changes
 import ./clauses { bare, features_in, short_name }
 import ./expansion { chain_to, heirs_of }
-import ./listing { Listing }
+import ./listing { Block, Listing }
 import ./patent { Claim, Feature, Number, Patent }
 import ./references
 
-// A claim `is_doubtful` if its text speaks of other claims in a way that may have been misread.
-pub data Reading { key number: Number, content: Claim, is_doubtful: Bool }
+// A claim `is_doubtful` if its text speaks of other claims in a way that may have been misread. If
+// it `has_numbered_line`, another claim may have been run into it.
+pub data Reading { key number: Number, content: Claim, is_doubtful: Bool, has_numbered_line: Bool }
 
 const statuses = ["original", "new", "amended", "presented", "withdrawn"]
 
@@ -17,7 +18,7 @@ const statuses = ["original", "new", "amended", "presented", "withdrawn"]
 pub fn read_claims(take patent: Patent, text: Str) -> List<Reading> {
   var readings = List<Reading>()
   for block in Listing(text).blocks {
-    reading = read_claim(patent, block.number, without_status(block.text()))
+    reading = read_claim(patent, block)
     patent = changes.after(patent, :add_claims([(reading.number, reading.content)]))
     readings.push(reading)
   }
@@ -25,7 +26,8 @@ pub fn read_claims(take patent: Patent, text: Str) -> List<Reading> {
   readings
 }
 
-fn read_claim(patent: Patent, number: Number, text: Str) -> Reading {
+fn read_claim(patent: Patent, block: Block) -> Reading {
+  (number, text) = (block.number, without_status(block.text()))
   words = text.split(' ').list()
   reference = references.find(words, patent.claim_numbers().filter(it => it < number))
   parents = reference?.parents else []
@@ -50,7 +52,7 @@ fn read_claim(patent: Patent, number: Number, text: Str) -> Reading {
 
   has_unread_mention = words[(reference?.end else 0)..].any(word => bare(word).starts_with("claim"))
   is_doubtful = has_unread_mention or (reference is some(it) and (it.may_mean_all or it.is_unclear))
-  Reading { number, content, is_doubtful }
+  Reading { number, content, is_doubtful, has_numbered_line: block.has_numbered_line() }
 }
 
 // Whether an opening makes a choice that's left open by any independent claim above these parents.

@@ -132,6 +132,17 @@ test "however they're wrapped, pasted claims keep their numbers and every word" 
   expect readings.map(it => (Int(it.number), words_of(texts(it).join(" ")))) == expected
 }
 
+test "a claim is flagged just when one of its later lines starts as a claim does" {
+  for (line, is_flagged) in [
+    ("14) that fold", true), ("7.", true), ("Claim 9: A tub", true), ("1) heating", true),
+    ("3.5 g of lime", false), ("5 days", false), ("3:1 by weight", false), ("a lid", false),
+  ] {
+    readings =
+      read_claims(Patent(), "1. A pot.\n2. The pot of claim 1 with\n{line}\nand more.\n3. An urn.")
+    expect readings.map(it => it.has_numbered_line) == [false, is_flagged, false]
+  }
+}
+
 test "the first claim is found after a heading, whatever its number and wherever its text begins" {
   for (text, number) in [("1.\nA pot.", 1), ("21. A pot.", 21)] {
     expect read_claims(Patent(), "What is claimed is:\n{text}").map(it => Int(it.number))

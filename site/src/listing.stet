@@ -18,17 +18,15 @@ pub fn Block.text(self) -> Text {
   (heading_of(@lines.join(" ")) else panic("a block starts with a heading")).text
 }
 
+// Whether a line that starts as a claim does was taken for a wrapped line or a step.
+pub fn Block.has_numbered_line(self) -> Bool { @lines[1..].any(it => heading_of(it) is not none) }
+
 // A wrapped line may happen to start with a number. So one starts a claim only if it's the next in
 // order, or if the line before it ends one. Canceled claims count toward that order.
 fn divide(lines: [Text]) -> Listing {
   var listing = Listing {}, is_in_claim = false
   var has_begun = false, has_ended = true, last_number = 0, so_far = ""
   for line in lines {
-    if line.is_empty() {
-      has_ended = true
-      continue
-    }
-
     if end_of_canceled_range(line) is some(end) {
       (is_in_claim, last_number, so_far) = (false, max(last_number, end), "")
     } else if heading_of(line) is some(it)
@@ -54,13 +52,12 @@ fn divide(lines: [Text]) -> Listing {
   listing
 }
 
-// A cancellation that's wrapped after its number is put on one line.
+// Blank lines go before the deletions are made, so that they can't sway those, and again after. A
+// cancellation that's wrapped after its number is put on one line.
 fn lines_of(text: Str) -> List<Text> {
   var lines = List<Text>()
-  for line in without_deletions(text).lines().map(it => tidy(it)) {
-    if is_canceled(line)
-        and edit lines.last_where(it => not it.is_empty()) is some(last)
-        and heading_of(last)?.text == "" {
+  for line in filled_lines(without_deletions(filled_lines(text).join("\n"))) {
+    if is_canceled(line) and edit lines.last() is some(last) and heading_of(last)?.text == "" {
       last.add(" {line}")
     } else {
       lines.push(line)
@@ -68,6 +65,10 @@ fn lines_of(text: Str) -> List<Text> {
   }
 
   lines
+}
+
+fn filled_lines(text: Str) -> List<Text> {
+  text.lines().map(line => tidy(line)).filter(line => not line.is_empty())
 }
 
 // Deletes whatever is in [[double brackets]]. Each "]]" closes the nearest "[[", so one that's left

@@ -89,9 +89,16 @@ pub view LeftOut(text: Str) {
 
 pub view Doubts(readings: [Reading]) {
   doubtful = readings.filter(it => it.is_doubtful).map(it => it.number)
+  joined = readings.filter(it => it.has_numbered_line).map(it => it.number)
 
   if not doubtful.is_empty() {
     <p class="alert warning">"The parents of {wording.claims(doubtful)} may have been misread."</p>
+  }
+  if not joined.is_empty() {
+    <p class="alert warning">
+      "A line that starts with a number was joined to {wording.claims(joined)}. "
+      "It may be a claim of its own."
+    </p>
   }
 }
 
@@ -100,6 +107,7 @@ pub view Dependence(reading: Reading) {
     "Claim {reading.number} {wording.dependence(reading.content.parents.keys().sorted())}"
   </strong>
   if reading.is_doubtful { <span class="badge warning">"Check its parents"</span> }
+  if reading.has_numbered_line { <span class="badge warning">"Check where it ends"</span> }
 }
 
 view ReadClaim(reading: Reading) {
