@@ -341,3 +341,19 @@ test "two sequences that are swapped lose their wires, and are New" {
   expect marked(tab) == ["1.2", "2.1"] and findings(tab) == ["1.2 unfound", "1.2, 2.1 unfound"]
   expect tab.texts(css(".feature:has([aria-pressed=true]) .label")) == ["1.1", "1.3"]
 }
+
+test "a claim that further comprises a lid is covered once the lid is wired" {
+  set_time_limit(120s)
+  tab = searched(["1. A pot comprising: a base."], ["1.1", "1.2"])
+  paste(tab, [
+    "1. A pot comprising: a base.",
+    "2. The pot of claim 1 , further comprising a lid.",
+    "3. The pot of claim 1 and further comprising a lid.",
+  ])
+
+  tab.click(accept)
+  tab.click("D1 discloses 2.1")
+  tab.click("D1 discloses 3.1")
+  expect findings(tab) == ["D1 alone", "D1 alone", "D1 alone"]
+  expect tab.is_visible("Claim 2: Lid") and tab.is_visible("Claim 3: Lid")
+}

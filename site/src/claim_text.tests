@@ -409,3 +409,14 @@ test "a colon cuts, unless it follows NO or stands between two numbers, however 
     }
   }
 }
+
+test "'further' isn't a feature after a spaced comma, or after 'and'" {
+  readings = read_claims(Patent(), """
+    1. A pot comprising: a base.
+    2. The pot of claim 1 , further comprising a lid.
+    3. The pot of claim 1 and further comprising a lid.
+    """)
+  for it in readings[1..] {
+    expect texts(it) == ["a lid"] and it.content.title == "Lid" and it.content.parents.keys() == [1]
+  }
+}
