@@ -420,3 +420,31 @@ test "'further' isn't a feature after a spaced comma, or after 'and'" {
     expect texts(it) == ["a lid"] and it.content.title == "Lid" and it.content.parents.keys() == [1]
   }
 }
+
+test "however 'further comprising' is joined to a reference, only what follows it is a feature" {
+  (words, parents) = plain_references[each(0..plain_references.size)]
+  for joint in [" ", ", ", " , ", "\n, ", " and ", ", and ", " , and\n", "; and "] {
+    for phrase in ["further comprising", "Further Comprising:", "further including"] {
+      reading = fifth("The pot of {words}{joint}{phrase} a lid.")
+      expect texts(reading) == ["a lid"] and reading.content.title == "Lid"
+      expect reading.content.parents.keys() == parents and not reading.is_doubtful
+    }
+  }
+}
+
+// These have a comma wherever one sways the reading.
+const with_commas = [
+  "The pot of claim 1, further comprising a lid, a foot, and a drain.",
+  "The pot of claims 1, 2, or 4, wherein it has feet (12,\n14), which fold.",
+  "The pot of claim 1,2 or 3, 3 of whose legs fold.",
+  "The pot of the preceding claim, 3 of whose legs fold.",
+  "The pot of claim 1 [[or 2]], with 1,000 holes [[and a lid]], each round.",
+  "A metal, or plastic, tub, comprising, in order: 1) a base,\n2) a rim.",
+]
+
+test "spaces before commas never change how a claim is read" {
+  text = with_commas[each(0..with_commas.size)]
+  for space in [" ", "  ", "\t", "\u{a0}", "\n"] {
+    expect fifth(text.replace(",", "{space},")) == fifth(text)
+  }
+}

@@ -121,3 +121,10 @@ test "blank lines never change how a listing is divided" (lines: List<Spaced>) {
   spaced = lines.map(it => "{blanks[Int(it.blank) % blanks.size]}{it.line()}\n").join("")
   expect Listing(spaced) == Listing(plain)
 }
+
+test "spaces before commas never change how a listing is divided" (lines: List<Spaced>) {
+  plain = lines.map(it => "{it.line()}\n").join("")
+  for space in [" ", "\u{a0}\t"] {
+    expect Listing(plain.replace(",", "{space},")) == Listing(plain)
+  }
+}
