@@ -208,7 +208,7 @@ hold.
 
 - Apart from blank lines, cancellations and double brackets, each pasted line goes into a claim or
   is quoted as left out.
-- Blank lines never change how a listing is read.
+- Blank lines, and spaces before commas, never change how a listing is read.
 
 The rest are these.
 
@@ -235,6 +235,9 @@ The rest are these.
     printing" isn't.
   - Saved work isn't cut afresh. If it has "SEQ ID NO" and "1" as two features, an amendment makes
     them one "New" feature, whose source you can choose.
+- **"Further comprising"** after a reference is dropped, with any comma or "and" before it. Other
+  words there become a feature, as in "additionally comprising" or "not comprising".
+- **A space or a line break before a comma** is removed from the claim's words.
 - **Whatever is in [[double brackets]]** is deleted first, in every paste, even across lines. Each
   "]]" closes the nearest "[[" that's still open, and an unclosed "[[" is ordinary text. No space is
   left between a word and the comma or stop that followed the deletion.

@@ -61,7 +61,7 @@ pub fn features_in(words: [Str]) -> List<Clause> {
 fn parts_of(words: [Str]) -> List<Text> {
   var parts: List<Text> = [""]
   for at, word in words {
-    is_first_cut = parts.size == 1 and bare(word) == "comprising" and parts[0].trim() != "further"
+    is_first_cut = parts.size == 1 and bare(word) == "comprising" and not is_just_further(parts[0])
     ends_lead_in = is_first_cut and is_lead_in(parts[0] + word)
     if openers.has(bare(word)) or (is_first_cut and not ends_lead_in) { parts.push("") }
     parts[parts.size - 1] += "{word} "
@@ -70,6 +70,9 @@ fn parts_of(words: [Str]) -> List<Text> {
 
   parts
 }
+
+// In "and further comprising", the words before "comprising" are no feature.
+fn is_just_further(part: Str) -> Bool { without_connectives(part).lower_ascii() == "further" }
 
 // The colons in "SEQ ID NO: 1" and "3 : 1" are inside a feature.
 fn has_cutting_colon(words: [Str], at: Int) -> Bool {

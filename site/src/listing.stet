@@ -52,11 +52,11 @@ fn divide(lines: [Text]) -> Listing {
   listing
 }
 
-// Blank lines go before the deletions are made, so that they can't sway those, and again after. A
-// cancellation that's wrapped after its number is put on one line.
+// The spacing is evened before the deletions are made, so that it can't sway them, and again after.
+// A cancellation that's wrapped after its number is put on one line.
 fn lines_of(text: Str) -> List<Text> {
   var lines = List<Text>()
-  for line in filled_lines(without_deletions(filled_lines(text).join("\n"))) {
+  for line in evenly_spaced(without_deletions(evenly_spaced(text))).lines() {
     if is_canceled(line) and edit lines.last() is some(last) and heading_of(last)?.text == "" {
       last.add(" {line}")
     } else {
@@ -67,8 +67,10 @@ fn lines_of(text: Str) -> List<Text> {
   lines
 }
 
-fn filled_lines(text: Str) -> List<Text> {
-  text.lines().map(line => tidy(line)).filter(line => not line.is_empty())
+// Drops blank lines, and any space or line break before a comma.
+fn evenly_spaced(text: Str) -> Text {
+  filled = text.lines().map(line => tidy(line)).filter(line => not line.is_empty())
+  filled.join("\n").replace(" ,", ",").replace("\n,", ",")
 }
 
 // Deletes whatever is in [[double brackets]]. Each "]]" closes the nearest "[[", so one that's left

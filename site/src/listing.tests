@@ -124,7 +124,7 @@ test "blank lines never change how a listing is divided" (lines: List<Spaced>) {
 
 test "spaces before commas never change how a listing is divided" (lines: List<Spaced>) {
   plain = lines.map(it => "{it.line()}\n").join("")
-  for space in [" ", "\u{a0}\t"] {
+  for space in [" ", "\u{a0}\t", " \n"] {
     expect Listing(plain.replace(",", "{space},")) == Listing(plain)
   }
 }

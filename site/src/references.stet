@@ -63,6 +63,7 @@ fn goes_on(rest: [Text]) -> Bool {
 // Whether the number that starts these words runs on into the next, as in "3 of whose legs fold".
 fn may_be_quantity(words: [Str]) -> Bool {
   [number, next, ..] = words else return false
+  if bare(next) == "and" and bare(words.get(2) else "") == "further" { return false }
   number.bytes.last() is some('0'..='9')
     and not following.has(bare(next))
     and not bare(next).is_empty()
