@@ -21,35 +21,67 @@ pub fn Block.text(self) -> Text {
 // Whether a line that starts as a claim does was taken for a wrapped line or a step.
 pub fn Block.has_numbered_line(self) -> Bool { @lines[1..].any(it => heading_of(it) is not none) }
 
-// A wrapped line may happen to start with a number. So one starts a claim only if it's the next in
-// order, or if the line before it ends one. Canceled claims count toward that order.
 fn divide(lines: [Text]) -> Listing {
-  var listing = Listing {}, is_in_claim = false
-  var has_begun = false, has_ended = true, last_number = 0, so_far = ""
+  var listing = Listing {}, above = Above {}
   for line in lines {
-    if end_of_canceled_range(line) is some(end) {
-      (is_in_claim, last_number, so_far) = (false, max(last_number, end), "")
-    } else if heading_of(line) is some(it)
-        and (not has_begun
-          or ((has_ended or it.follows(last_number)) and not is_step(so_far, it.number))) {
-      (has_begun, last_number, so_far) = (true, it.number, copy it.text)
-      is_in_claim = not is_canceled(it.text)
-      if is_in_claim { listing.blocks.push(Block { number: it.number, lines: [] }) }
-    } else {
-      so_far.add(" {line}")
-    }
-
-    has_ended = line.ends_with(".") or line.ends_with(")")
-    if is_in_claim {
+    if above.read(line) is some(number) {
+      listing.blocks.push(Block { number, lines: [line] })
+    } else if above.is_claim {
       listing.blocks[listing.blocks.size - 1].lines.push(line)
-    } else if only_cancels(line) {
-      has_ended = true
-    } else {
+    } else if not only_cancels(line) {
       listing.left_out.push(line)
     }
   }
 
   listing
+}
+
+// What the lines so far have led up to: the last number, whether or not its claim was canceled, and
+// the words since then.
+data Above {
+  number: Int = 0,
+  words: Text = "",
+  is_claim: Bool = false,
+  has_heading: Bool = false,
+  has_ended: Bool = false,
+}
+
+// Takes in a line, and returns the number of the claim that it starts, unless that's canceled.
+fn Above.read(edit self, line: Str) -> Number? {
+  var started: Number? = none
+  if end_of_canceled_range(line) is some(end) {
+    (@number, @words, @is_claim) = (max(@number, end), "", false)
+  } else if heading_of(line) is some(it) and @gives_way_to(it) {
+    self = Above {
+      number: it.number,
+      words: it.text,
+      is_claim: not is_canceled(it.text),
+      has_heading: true,
+    }
+
+    if @is_claim { started = it.number }
+  } else {
+    @words.add(" {line}")
+  }
+
+  @has_ended = line.ends_with(".") or line.ends_with(")") or (not @is_claim and only_cancels(line))
+  started
+}
+
+// A wrapped line may happen to start with a number. So one starts a claim only if it's the first,
+// if what's above has ended, or if it's the next in order.
+fn Above.gives_way_to(self, next: Heading) -> Bool {
+  is_next = next.number - 1 == @number and not next.text.is_empty()
+  not @has_heading or @has_ended or (is_next and not @awaits_step(next.number))
+}
+
+// Whether a number is that of the next step in a claim that so far reads "A method: 1) heating;".
+// Lines that are left out can say anything, such as "May 4.", so they need the list's start too.
+fn Above.awaits_step(self, number: Number) -> Bool {
+  words = @words.split(' ').list()
+  [";", ":", ",", " and"].any(ending => @words.ends_with(ending))
+    and (words.has("{number - 1})") or words.has("{number - 1}."))
+    and (@is_claim or @words.contains(": 1)") or @words.contains(": 1."))
 }
 
 // The spacing is evened before the deletions are made, so that it can't sway them, and again after.
@@ -104,17 +136,6 @@ fn without_deletions(text: Str) -> Text {
 fn starts_with_stop(text: Str) -> Bool {
   text.bytes.first() is some(',' | ';' | ':' | '.')
     and not (text.bytes.get(1) is some(next) and next.is_digit())
-}
-
-fn Heading.follows(self, last_number: Int) -> Bool {
-  @number - 1 == last_number and not @text.is_empty()
-}
-
-// Whether a number is that of the next step in a claim that so far reads "A method: 1) heating;".
-fn is_step(so_far: Str, number: Number) -> Bool {
-  words = so_far.split(' ').list()
-  [";", ":", ",", " and"].any(ending => so_far.ends_with(ending))
-    and (number == 1 or words.has("{number - 1})") or words.has("{number - 1}."))
 }
 
 // Reads a line that starts "4.", "4)" or "Claim 4:".

@@ -70,12 +70,20 @@ test "a canceled claim's old words are quoted, and its wrapped lines don't start
   old_words: List<Text> = [
     "2. (Canceled) A method:",
     "1) heating;",
-    "2) cooling the feet (12,",
+    "2) stirring;",
+    "3) cooling the feet (12,",
     "14) slowly.",
   ]
   listing = Listing("1. A pot.\n{old_words.join("\n")}\n3. A tub.")
   expect listing.blocks.map(it => it.text()) == ["A pot.", "A tub."]
   expect listing.left_out == old_words
+}
+
+test "a date in the lines that are left out isn't a step that the next claim goes on from" {
+  for gap in ["\n", " "] {
+    listing = Listing("1. A pot.\n2-4. (Canceled)\nReply of May 4.{gap}Claims:\n5. A tub.")
+    expect listing.blocks.map(it => it.number) == [1, 5]
+  }
 }
 
 test "a range that's canceled out of order hides no claim" {
