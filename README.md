@@ -156,8 +156,8 @@ and drawing the answers are only tested.
   on" holds text, other than spaces, that you haven't picked from the list. The form says so, and
   keeps what you typed.
 - Saving a reworded feature removes its wires and passages, unless you tick "Keep its wires". A
-  change of capitals, or of the space between words, isn't a rewording. Joining or splitting a word
-  is one, since "1 5 mm" isn't "15 mm". Typing the old words back clears the tick.
+  change of capitals, or of the space between words or before a comma, isn't a rewording. Joining or
+  splitting a word is one, since "1 5 mm" isn't "15 mm". Typing the old words back clears the tick.
 - If a change only removes a wire, and the very next one puts that wire back, its passage returns.
   Any control will do for either, and Undo and Redo count as changes. After any other change, one in
   another tab or a reload, the wire returns empty. So does one that was lost to a rewording.

@@ -16,7 +16,7 @@ fn claims_of(drafts: [Draft], is_searched: Bool) -> List<(Number, Claim)> {
       bits = Int(draft.features[index])
       cited = if is_searched { wirings[bits / 10 % 4] } else { [] }
       Feature {
-        text: if bits / 5 % 2 == 0 { "part {bits % 5}" } else { "Part  {bits % 5}" },
+        text: if bits / 5 % 2 == 0 { "part {bits % 5}, red" } else { "Part  {bits % 5} , red" },
         wires: Map.of(cited, it => (it, "{it} at {number}.{index}")),
         is_new: is_searched and bits % 3 == 0,
       }
@@ -43,8 +43,10 @@ fn searched(drafts: [Draft]) -> Patent {
 }
 
 // The slow model follows the ticket's words, and shares nothing with matching.stet.
-fn is_same(one: Feature, other: Feature) -> Bool {
-  one.text.lower_ascii().replace("  ", " ") == other.text.lower_ascii().replace("  ", " ")
+fn is_same(one: Feature, other: Feature) -> Bool { plain(one) == plain(other) }
+
+fn plain(feature: Feature) -> Text {
+  feature.text.lower_ascii().replace("  ", " ").replace(" ,", ",")
 }
 
 fn model_closest(was: Patent, number: Number, features: [Feature]) -> Number? {

@@ -357,3 +357,18 @@ test "a claim that further comprises a lid is covered once the lid is wired" {
   expect findings(tab) == ["D1 alone", "D1 alone", "D1 alone"]
   expect tab.is_visible("Claim 2: Lid") and tab.is_visible("Claim 3: Lid")
 }
+
+test "a feature that was saved with a space before its comma keeps its wires when it's pasted again" {
+  set_time_limit(120s)
+  var patent = stool()
+  var content = copy patent.claims[2]
+  content.features[0].text = "the leg folds , twice"
+  patent.put_claim(2, content)
+  tab = open_tab("/")
+  tab.store(:local, "patent", json.encode(patent))
+  expect tab.texts(css("#claim-2 .text")) == ["the leg folds , twice"]
+  paste(tab, stool_listing.map(it => it.replace("folds", "folds , twice")))
+  expect tab.is_visible("No wires will be lost.")
+  tab.click(accept)
+  expect wires(tab, "2.1") == ["D2 at para. 7"] and marked(tab).is_empty()
+}

@@ -84,8 +84,9 @@ pub fn ClaimDraft.content(self) -> Claim {
   Claim { title: tidy(@title), parents: Set.of(@parents), features }
 }
 
-// Two texts have the same key if they differ only in capitals and in the space between their words.
-pub fn words_key(text: Str) -> Text { unicode.name_key(tidy(text)) }
+// Two texts have the same key if they differ only in capitals and in the space between their words
+// or before a comma.
+pub fn words_key(text: Str) -> Text { unicode.name_key(tidy(text).replace(" ,", ",")) }
 
 // Puts text on one line, with single spaces between its words.
 pub fn tidy(text: Str) -> Text {
