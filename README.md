@@ -11,14 +11,6 @@ It's written in Stet, whose pages are experimental. It has been tried only in Ch
     stet prove
     stet release    # writes the site to site/dist
 
-## A question for the owner
-
-**Should a combination name the main document even where it adds nothing?** Combinations are to
-start from it, but an older rule that must hold says that a combination needs each of its documents.
-Where the two clash, the older rule is kept. So in the example with D4 as the main document, claim 4
-is still "D1 + D3", since any documents that fill D4's gaps have its features too. "The main
-document", below, has the details.
-
 ## Using it
 
 It opens on a made-up example.
