@@ -35,8 +35,8 @@ claim's chains is one of its *alternatives*.
 ### What's proved
 
 These hold for every set of claims, documents and wires. They're about the answers that the page
-works out from the claims as it has them. Reading pasted text, passing on what you click or type,
-and drawing the answers are only tested.
+works out from the claims as it has them. Passing on what you click or type, and drawing the answers,
+are only tested, and so is nearly all the reading of pasted text.
 
 **Claims and verdicts** (patent.stet, expansion.stet and verdict.stet)
 
@@ -109,10 +109,18 @@ and drawing the answers are only tested.
 - Apart from the limit above, any claims that were read can be taken in, if each has its own number
   and comes after its parents.
 
+**Pasted lines** (listing.stet)
+
+- Once a paste's spacing and double brackets are dealt with, each line is in one claim's lines or in
+  the list of those left out, unless it's taken for a bare cancellation. Which of those it is, and
+  that the preview shows them, are only tested.
+
 ### What's only tested
 
 - **Reading pasted claims.** That's a guess from English wording, so check the preview against your
-  text. It flags the references that it isn't sure of, and quotes the lines that it leaves out.
+  text. It flags the references that it isn't sure of, and quotes the lines that it leaves out. Drawn
+  listings check where claims start and end, and that blank lines and spaces before commas change
+  nothing.
 - **What counts as the same words,** both for a rewording and in an amendment.
 - **What the page draws and says:** the boxes, lines, panels, charts and report. The overview, the
   coverage chart, what each document lacks and what it covers are read back against a slow model, on
@@ -120,7 +128,7 @@ and drawing the answers are only tested.
 - **The controls and forms,** with Undo, saving, files and two tabs at once. That includes just when
   a passage returns, and that an open form keeps each feature's old words, wires and tick together.
   It also includes that a form left open doesn't wire a new document that has taken a deleted one's
-  number.
+  number, and that a claim is saved with just the parents that its form shows.
 - **That a combination has the fewest documents,** when four or fewer will do. If it starts from the
   main document, it's the fewest of those that need that one. If it leaves that out, it's the same
   as with none. All are compared with a slow model.

@@ -22,6 +22,15 @@ pub fn Block.text(self) -> Text {
 pub fn Block.has_numbered_line(self) -> Bool { @lines[1..].any(it => heading_of(it) is not none) }
 
 fn divide(lines: [Text]) -> Listing {
+  // No line is lost or doubled, unless it says nothing but that some claims are canceled.
+  claim every line: Text {
+    if not only_cancels(line) {
+      result.blocks.sum(block => block.lines.count(it => it == line))
+          + result.left_out.count(it => it == line)
+        == lines.count(it => it == line)
+    }
+  }
+
   var listing = Listing {}, above = Above {}
   for line in lines {
     if above.read(line) is some(number) {
