@@ -227,6 +227,7 @@ The rest are these.
     that follows a footer there, if its number isn't the next.
   - A footer that follows a claim which isn't canceled is read as part of that claim, with no flag.
     So is a line such as "3 (New) The pot…".
+  - A wrapped line that reads as a canceled range, such as "3 and 4 deleted.", is taken for one.
 - **A claim is cut into features** at each colon and semicolon, before "wherein", and at its first
   "comprising". But it isn't cut at a colon that follows the word "NO" or "NOs", in any capitals and
   with or without a full stop, nor at one between two numbers, as in "3 : 1" or "30% : 70%".
@@ -282,7 +283,7 @@ Undo. "Same words" ignores capitals and spacing, as for a rewording.
   source". You may accept without choosing. Features that share a source are wired separately.
 - **The preview** has each claim's closest claim, that one's heading in the overview, and its own
   once accepted. You can change any feature's source to any old feature, or to none. The list
-  shows a hundred at a time, and typing a number or some words finds the rest. The preview ends with
+  shows a hundred at a time, and typing a number or some words finds the rest. Below the claims are
   the wired old features that nothing takes from.
 - **"Keep my features"** gives a claim its closest claim's features, wires, passages and short name,
   in place of what was pasted. Its number and parents still come from the listing. Sources that you

@@ -79,7 +79,7 @@ pub view LeftOut(text: Str) {
 
   if not lines.is_empty() {
     <div class="left-out" role="group" aria-label="Lines that are left out" tabindex="0">
-      <strong class="warning">"Left out of every claim:"</strong>
+      <strong class="warning">"{lines.size.with_noun("line is", "lines are")} left out:"</strong>
       <ul>
         for index, line in lines key index { <li><q>{line}</q></li> }
       </ul>

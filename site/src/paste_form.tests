@@ -82,7 +82,7 @@ test "a line after a cancellation is quoted as left out, and the next claim is k
   paste(tab, "{pot}\n2-4. (Canceled)\nPage 2 of 3\n5. (New) A tub comprising: a lid.")
   expect tab.texts(css(".reading strong")) == ["Claim 1 is independent", "Claim 5 is independent"]
   expect tab.texts(css(".reading li")) == ["A pot", "a base", "A tub", "a lid"]
-  expect left_out(tab) == ["Page 2 of 3"]
+  expect left_out(tab) == ["Page 2 of 3"] and tab.is_visible("1 line is left out:")
   stopless = "3 (New) The pot of claim 1, further comprising a lid."
   tab.type("Numbered claims, in English", "{pot}\n2. (Canceled)\n{stopless}")
   expect tab.texts(css(".reading li")) == ["A pot", "a base"] and left_out(tab) == [stopless]
