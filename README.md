@@ -35,8 +35,8 @@ claim's chains is one of its *alternatives*.
 ### What's proved
 
 These hold for every set of claims, documents and wires. They're about the answers that the page
-works out from the claims as it has them. Passing on what you click or type, and drawing the answers,
-are only tested, and so is nearly all the reading of pasted text.
+works out from the claims as it has them. Passing on what you click or type, and drawing the
+answers, are only tested, and so is nearly all the reading of pasted text.
 
 **Claims and verdicts** (patent.stet, expansion.stet and verdict.stet)
 
@@ -118,9 +118,9 @@ are only tested, and so is nearly all the reading of pasted text.
 ### What's only tested
 
 - **Reading pasted claims.** That's a guess from English wording, so check the preview against your
-  text. It flags the references that it isn't sure of, and quotes the lines that it leaves out. Drawn
-  listings check where claims start and end, and that blank lines and spaces before commas change
-  nothing.
+  text. It flags the references that it isn't sure of, and quotes the lines that it leaves out.
+  Generated listings check where claims start and end, and that blank lines and spaces before commas
+  change nothing.
 - **What counts as the same words,** both for a rewording and in an amendment.
 - **What the page draws and says:** the boxes, lines, panels, charts and report. The overview, the
   coverage chart, what each document lacks and what it covers are read back against a slow model, on
@@ -217,7 +217,8 @@ The rest are these.
   words after it. Canceled claims count toward which number is next, and a range counts up to its
   highest. A claim's own numbered steps stay in it.
   - Any other such line is joined to the claim above, which the preview flags with "Check where it
-    ends". A claim with numbered steps on their own lines gets that flag too.
+    ends". That includes numbered steps. It's also flagged for a line that starts with any number
+    just after a full stop, such as "3 (New) The pot…".
   - A wrapped line is still taken for a claim, with no flag, if it happens to have the next number,
     or to follow a "." or a ")".
 - **Lines are left out** if they come before the first claim, or between a cancellation and the next
@@ -225,8 +226,8 @@ The rest are these.
   if that has any other words.
   - So after a cancellation, "3 (New) The pot…", with no full stop, is only quoted. So is a claim
     that follows a footer there, if its number isn't the next.
-  - A footer that follows a claim which isn't canceled is read as part of that claim, with no flag.
-    So is a line such as "3 (New) The pot…".
+  - A footer that follows a claim which isn't canceled is read as part of that claim, with no flag,
+    unless it starts with a number as above.
   - A wrapped line that reads as a canceled range, such as "3 and 4 deleted.", is taken for one.
 - **A claim is cut into features** at each colon and semicolon, before "wherein", and at its first
   "comprising". But it isn't cut at a colon that follows the word "NO" or "NOs", in any capitals and

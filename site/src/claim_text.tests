@@ -132,7 +132,7 @@ test "however they're wrapped, pasted claims keep their numbers and every word" 
   expect readings.map(it => (Int(it.number), words_of(texts(it).join(" ")))) == expected
 }
 
-test "a claim is flagged just when one of its later lines starts as a claim does" {
+test "a wrapped claim is flagged just when one of its later lines starts as a claim does" {
   for (line, is_flagged) in [
     ("14) that fold", true), ("7.", true), ("Claim 9: A tub", true), ("1) heating", true),
     ("3.5 g of lime", false), ("5 days", false), ("3:1 by weight", false), ("a lid", false),
@@ -141,6 +141,11 @@ test "a claim is flagged just when one of its later lines starts as a claim does
       read_claims(Patent(), "1. A pot.\n2. The pot of claim 1 with\n{line}\nand more.\n3. An urn.")
     expect readings.map(it => it.has_numbered_line) == [false, is_flagged, false]
   }
+}
+
+test "a claim that lacks the stop after its number is run into the one above, which is flagged" {
+  readings = read_claims(Patent(), "1. A pot.\n2 (New) A tub.\n3. An urn.")
+  expect readings.map(it => (it.number, it.has_numbered_line)) == [(1, true), (3, false)]
 }
 
 test "the first claim is found after a heading, whatever its number and wherever its text begins" {

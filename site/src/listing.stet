@@ -18,8 +18,17 @@ pub fn Block.text(self) -> Text {
   (heading_of(@lines.join(" ")) else panic("a block starts with a heading")).text
 }
 
-// Whether a line that starts as a claim does was taken for a wrapped line or a step.
-pub fn Block.has_numbered_line(self) -> Bool { @lines[1..].any(it => heading_of(it) is not none) }
+// Whether a line that starts as a claim does was taken for a wrapped line or a step. Once a
+// sentence has ended, a number needs no stop to look like a claim's, as in "3 (New) The pot".
+pub fn Block.has_numbered_line(self) -> Bool {
+  for at in 1..@lines.size {
+    line = @lines[at]
+    if heading_of(line) is not none { return true }
+    if @lines[at - 1].ends_with(".") and line.bytes.first() is some('0'..='9') { return true }
+  }
+
+  false
+}
 
 fn divide(lines: [Text]) -> Listing {
   // No line is lost or doubled, unless it says nothing but that some claims are canceled.
