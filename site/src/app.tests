@@ -1,12 +1,12 @@
-import json
 import test_tabs { css, open_tab }
 import ./helpers { cascade, up_to }
+import ./page_helpers { findings, listing_field, store_text, tab_with }
 
 with test_tabs
 
 test "each box says what covers its claim, with a line for each alternative" {
   tab = open_tab("/")
-  expect tab.texts(css(".claim .finding")) == [
+  expect findings(tab) == [
     "D1 or D2 alone", "D1 alone", "D2 alone", "D1 + D3 combined", "Via 2: D1 alone",
     "Via 3: D1 + D2 combined", "6.1 unfound", "D1 + D3 + D4 combined", "D2 alone", "9.2 unfound",
   ]
@@ -50,7 +50,7 @@ test "two tabs keep each other's changes, and Undo can't erase the other's" {
 
 test "saved work that can't be read is reported" {
   tab = open_tab("/")
-  tab.store(:local, "patent", "nonsense")
+  store_text(tab, "nonsense")
   tab.reload()
   expect tab.has_text(css("p.alert"), "couldn't be read") and tab.count(css(".claim")) == 9
 }
@@ -64,9 +64,8 @@ test "on a phone the details go under the diagram, and nothing sticks out" {
 
 test "thirty claims on any preceding claim can be wired against eight documents" {
   set_time_limit(120s)
-  tab = open_tab("/")
   wires = List.filled_by(30, index => up_to(8).filter(document => index % (document + 1) == 0))
-  tab.store(:local, "patent", json.encode(cascade(8, wires)))
+  tab = tab_with(cascade(8, wires))
   tab.click("D1 discloses 2.1")
   expect tab.texts(css("#claim-2 .finding")) == ["D1 alone"]
   tab.click("Expand claim 30")
@@ -75,9 +74,8 @@ test "thirty claims on any preceding claim can be wired against eight documents"
 
 test "thirty claims can be wired when every set of eleven documents covers a different chain" {
   set_time_limit(120s)
-  tab = open_tab("/")
   wires = List.filled_by(30, index => up_to(11).filter(document => document != index))
-  tab.store(:local, "patent", json.encode(cascade(11, wires)))
+  tab = tab_with(cascade(11, wires))
 
   // Only the 2^17 chains that go through all of claims 2 to 12 need a combination. Once D1 lacks
   // claim 30's feature, so do as many again that skip claim 2.
@@ -124,7 +122,7 @@ test "the browser asks before a reload just when a form has something to lose" {
   (button, field) = each(
     ("Add claim", "Feature 1"),
     ("Add document", "Name"),
-    ("Paste your own claims", "Numbered claims, in English"),
+    ("Paste your own claims", listing_field),
   )
 
   tab = open_tab("/")

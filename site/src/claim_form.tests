@@ -1,7 +1,6 @@
-import json
 import test_tabs { BrowserTab, css, open_tab, role }
 import ./helpers { up_to }
-import ./patent { Patent }
+import ./page_helpers { stored }
 
 with test_tabs
 
@@ -286,7 +285,7 @@ test "however it's filled in, a claim is saved with just the parents that its fo
     (parents, typed) = (shown_parents(tab), tab.value("Depends on"))
     tab.click("Save claim")
     if typed.is_blank() {
-      saved = json.decode<Patent>(tab.stored(:local, "patent") else "").claims[Number(number)]
+      saved = stored(tab).claims[Number(number)]
       expect saved.title == "Timer" and saved.parents.keys().sorted() == parents
       tab.click("Undo")
     } else {

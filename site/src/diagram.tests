@@ -1,6 +1,6 @@
-import json
 import test_tabs { BoundingBox, BrowserTab, css, open_tab, wait }
 import ./helpers { cascade }
+import ./page_helpers { store }
 
 with test_tabs
 
@@ -98,7 +98,7 @@ test "a button counts the claims that are out of view, and fits them in however 
   (claims, width, unseen) = each((15, 1440, 10), (20, 390, 18))
   tab = open_tab("/")
   tab.resize(width, 900)
-  tab.store(:local, "patent", json.encode(cascade(2, List.filled(claims, [1]))))
+  store(tab, cascade(2, List.filled(claims, [1])))
   wait(1s)
   expect outside(tab) == unseen
   tab.click("{unseen} claims out of view")

@@ -1,9 +1,9 @@
 // A form that's open in one tab, while another tab changes what it's about.
-import json
 import test_tabs { BrowserTab, css, open_tab }
 import ./changes { Change }
 import ./example { plant_pot }
 import ./expansion { Place }
+import ./page_helpers { store, stored }
 import ./patent { Document, Patent }
 
 with test_tabs
@@ -57,10 +57,8 @@ const meddling: List<(List<Change>, List<Text>)> = [
 fn save_elsewhere(tab: BrowserTab, steps: [Change]) {
   var patent = copy plant_pot
   for step in steps { patent = changes.after(patent, step) }
-  tab.store(:local, "patent", json.encode(patent))
+  store(tab, patent)
 }
-
-fn stored(tab: BrowserTab) -> Patent { json.decode<Patent>(tab.stored(:local, "patent") else "") }
 
 // Saves claim 7's form after another tab has taken these steps, and lists the wires of 7.1.
 fn wires_once_saved(tab: BrowserTab, steps: [Change]) -> List<Text> {

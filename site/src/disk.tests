@@ -1,36 +1,27 @@
 import json
 import test_tabs { BrowserTab, css, open_tab }
 import ./helpers { one_claim, tangle }
+import ./page_helpers { choose_from_menu, download_report, drop_file, stored_text, tab_with }
 
 with test_tabs
-
-fn choose(tab: BrowserTab, command: Str) {
-  tab.click("File")
-  tab.click(command)
-}
-
-fn drop_file(tab: BrowserTab, name: Str, contents: [u8]) {
-  tab.add_file(name, "application/json", contents)
-  tab.drop_files(css(".drop-zone"), [name])
-}
 
 test "a saved file opens in another browser" {
   tab = open_tab("/")
   tab.click("D2 discloses 6.1")
-  choose(tab, "Save to a file")
+  choose_from_menu(tab, "Save to a file")
   file = tab.downloads()[0]
   expect file.name == "Self-watering plant pot.json"
 
   other = open_tab("/", browser: "colleague")
-  choose(other, "Open a file…")
+  choose_from_menu(other, "Open a file…")
   drop_file(other, file.name, file.body)
   expect other.texts(css("#claim-6 .finding")) == ["D2 alone"]
-  expect other.stored(:local, "patent") == tab.stored(:local, "patent")
+  expect stored_text(other) == stored_text(tab)
 }
 
 test "any other file is refused, and changes nothing" {
   tab = open_tab("/")
-  choose(tab, "Open a file…")
+  choose_from_menu(tab, "Open a file…")
   files: List<(Text, Text)> = [
     ("other.json", `{"title":"A novel"}`),
     ("tangle.json", json.encode(tangle())),
@@ -45,8 +36,7 @@ test "any other file is refused, and changes nothing" {
 
 test "the report has each alternative's verdict and each feature's passages" {
   tab = open_tab("/")
-  choose(tab, "Download a report")
-  lines = tab.downloads()[0].text().lines().map(line => "{line}")
+  lines = download_report(tab).lines().map(line => "{line}")
   for line in [
     "D3 Tanaka (Irrigation timer, 2011)",
     "Claim 1: Covered by one document. D1 and D2 each disclose every feature.",
@@ -60,14 +50,11 @@ test "the report has each alternative's verdict and each feature's passages" {
 }
 
 test "the panel, the chart and the report name no document that a combination doesn't need" {
-  tab = open_tab("/")
-  patent = one_claim(6, [[1, 2], [1, 3], [1, 4], [2], [3], [4], [5], [6]])
-  tab.store(:local, "patent", json.encode(patent))
+  tab = tab_with(one_claim(6, [[1, 2], [1, 3], [1, 4], [2], [3], [4], [5], [6]]))
   sentence = "Covered only by a combination, such as D2 + D3 + D4 + D5 + D6."
   tab.click("Expand claim 1")
   expect tab.texts(css(".verdict")) == [sentence]
   tab.click("Coverage chart")
   expect tab.texts(css("tbody .finding")) == ["D2 + D3 + D4 + D5 + D6 combined"]
-  choose(tab, "Download a report")
-  expect tab.downloads()[0].text().contains("Claim 1: {sentence}\n")
+  expect download_report(tab).contains("Claim 1: {sentence}\n")
 }

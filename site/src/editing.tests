@@ -1,19 +1,19 @@
 import json
 import test_tabs { css, open_tab }
 import ./helpers { brimful }
+import ./page_helpers { stored_text, tab_with }
 import ./patent { Claim, Document, Feature, Patent }
 
 with test_tabs
 
 // Deletes a claim or a document, where that would take claim 20 past its limit of outcomes.
 fn expect_refusal(patent: Patent, box: Str) {
-  tab = open_tab("/")
-  tab.store(:local, "patent", json.encode(patent))
+  tab = tab_with(patent)
   tab.press_in(css(box), "enter")
   tab.click("Delete")
   expect tab.is_visible("That would leave too many different alternatives to judge.")
   expect not tab.screen().contains("Deleted")
-  expect tab.stored(:local, "patent") == json.encode(patent) and tab.is_disabled("Undo")
+  expect stored_text(tab) == json.encode(patent) and tab.is_disabled("Undo")
 }
 
 test "a claim whose deletion is refused isn't said to be deleted" {

@@ -1,3 +1,4 @@
+// The applications that the tests share. page_helpers.tests has their steps on the page.
 import ./changes
 import ./claim_text { read_claims }
 import ./expansion { Chain, Place }
@@ -104,12 +105,8 @@ pub const stool_listing: List<Text> = [
 
 // The stool's claims, once they've been searched.
 pub fn stool() -> Patent {
-  var patent = with_documents(3)
+  var patent = pasted(3, stool_listing)
   patent.title = "Seating"
-  for it in read_claims(Patent(), stool_listing.join("\n")) {
-    patent.put_claim(it.number, it.content)
-  }
-
   patent.put_claim(2, Claim { ..patent.claims[2], title: "Folding" })
   wires: List<(Number, Place, Text)> = [
     (1, at(1, 1), ""), (1, at(1, 2), "fig. 1"), (1, at(1, 3), ""), (1, at(4, 1), "col. 3"),
@@ -121,6 +118,13 @@ pub fn stool() -> Patent {
     patent = changes.after(patent, :cite(document, place, passage))
   }
 
+  patent
+}
+
+// The claims of a listing, and some documents that aren't wired yet.
+pub fn pasted(document_count: Int, listing: [Text]) -> Patent {
+  var patent = with_documents(document_count)
+  for it in read_claims(Patent(), listing.join("\n")) { patent.put_claim(it.number, it.content) }
   patent
 }
 

@@ -1,8 +1,8 @@
 // Reads the page back on generated applications, and compares it with a slow model of the brief.
-import json
 import random
 import test_tabs { BrowserTab, css, open_tab }
 import ./helpers { Sketch, every_chain, scattered }
+import ./page_helpers { tab_with }
 import ./patent { Feature, Number, Patent }
 
 with test_tabs
@@ -117,8 +117,7 @@ fn check_document(tab: BrowserTab, patent: Patent, document: Number) {
 }
 
 fn check_page(patent: Patent) {
-  tab = open_tab("/")
-  tab.store(:local, "patent", json.encode(patent))
+  tab = tab_with(patent)
   check_overview(tab, patent)
   for document in patent.document_numbers() { check_document(tab, patent, document) }
 

@@ -1,16 +1,18 @@
 // Chooses a main document on the page, and reads back all that shows it.
-import json
 import test_tabs { BrowserTab, css, open_tab }
 import ./changes
-import ./claim_text { read_claims }
 import ./example { plant_pot }
-import ./helpers { at, up_to }
-import ./patent { Document, Number, Patent }
+import ./helpers { at, pasted }
+import ./page_helpers {
+  choose_from_menu, download_report, drop_file, findings, paste_amendment, store_unheard,
+  stored_text, tab_with,
+}
+import ./patent { Document, Number }
 
 with test_tabs
 
 const box = "Main document"
-const stool_claim = "1. A stool comprising: a seat; a leg; and a strap."
+const only_claim = "1. A stool comprising: a seat; a leg; and a strap."
 
 fn click_box(tab: BrowserTab, document: Number) {
   tab.click(css("#document-{document}"))
@@ -18,53 +20,34 @@ fn click_box(tab: BrowserTab, document: Number) {
 }
 
 // The example, with D2 as the main document.
-fn pot_tab() -> BrowserTab {
+fn example_tab() -> BrowserTab {
   tab = open_tab("/")
   click_box(tab, 2)
   tab
 }
 
-// The stool, with D4 as the main document.
-fn stool_tab() -> BrowserTab {
-  var patent = Patent()
-  patent.put_claim(1, read_claims(Patent(), stool_claim)[0].content)
-  for number in up_to(4) {
-    patent.put_document(number, Document { title: "Paper {number}" })
-  }
-
+// An application whose one claim has four features, with D4 as the main document.
+fn one_claim_tab() -> BrowserTab {
+  var patent = pasted(4, [only_claim])
   wires: List<(Number, Int)> = [(1, 3), (2, 4), (3, 3), (3, 4), (4, 1), (4, 2)]
   for (document, position) in wires {
     patent = changes.after(patent, :wire(document, at(1, position)))
   }
 
-  tab = open_tab("/")
-  tab.store(:local, "patent", json.encode(patent))
+  tab = tab_with(patent)
   click_box(tab, 4)
   tab
 }
 
-fn choose(tab: BrowserTab, command: Str) {
-  tab.click("File")
-  tab.click(command)
-}
-
 fn open_file(tab: BrowserTab, contents: [u8]) {
-  choose(tab, "Open a file…")
-  tab.add_file("saved.json", "application/json", contents)
-  tab.drop_files(css(".drop-zone"), ["saved.json"])
-}
-
-fn report(tab: BrowserTab) -> Text {
-  choose(tab, "Download a report")
-  tab.downloads().last()?.text() else panic("nothing was downloaded")
+  choose_from_menu(tab, "Open a file…")
+  drop_file(tab, "saved.json", contents)
 }
 
 // The documents whose cards say "Main".
 fn mains(tab: BrowserTab) -> List<Text> {
   tab.texts(css(".document")).filter(it => it.contains("Main")).map(it => "{it[..2]}")
 }
-
-fn findings(tab: BrowserTab) -> List<Text> { tab.texts(css(".claim .finding")) }
 
 fn combinations(tab: BrowserTab) -> List<Text> { tab.texts(css(".claim .finding.is-combined")) }
 
@@ -90,7 +73,7 @@ test "combinations start from the main document, and no other verdict changes" {
 
 test "the report marks the main document, and starts its combinations from it" {
   set_time_limit(120s)
-  text = report(pot_tab())
+  text = download_report(example_tab())
   expect text.lines().filter(line => line.contains("Main"))
     == ["D2 Lindqvist (Balcony trough, 2004) [Main]"]
   expect text.lines().has("Claim 5 (1 › 3 › 5): Covered only by a combination, such as D2 + D1.")
@@ -98,8 +81,8 @@ test "the report marks the main document, and starts its combinations from it" {
 
 test "ticking another box moves the choice, unticking leaves none, and each is one step for Undo" {
   set_time_limit(120s)
-  untouched = report(open_tab("/", browser: "colleague"))
-  tab = pot_tab()
+  untouched = download_report(open_tab("/", browser: "colleague"))
+  tab = example_tab()
   click_box(tab, 1)
   expect mains(tab) == ["D1"]
   expect combinations(tab)
@@ -109,17 +92,17 @@ test "ticking another box moves the choice, unticking leaves none, and each is o
   tab.click("Undo")
   expect tab.is_checked(box) and mains(tab) == ["D2"]
   tab.click(box)
-  expect mains(tab).is_empty() and report(tab) == untouched
+  expect mains(tab).is_empty() and download_report(tab) == untouched
   tab.click("Undo")
   expect mains(tab) == ["D2"]
 }
 
 test "the choice lasts through a reload and in a file, and an older file has none" {
   set_time_limit(120s)
-  tab = pot_tab()
+  tab = example_tab()
   tab.reload()
   expect mains(tab) == ["D2"]
-  choose(tab, "Save to a file")
+  choose_from_menu(tab, "Save to a file")
   other = open_tab("/", browser: "colleague")
   open_file(other, tab.downloads()[0].body)
   expect mains(other) == ["D2"]
@@ -133,7 +116,7 @@ test "the choice lasts through a reload and in a file, and an older file has non
 
 test "the fewest others are added, as the wires change" {
   set_time_limit(120s)
-  tab = stool_tab()
+  tab = one_claim_tab()
   expect findings(tab) == ["D4 + D3 combined"]
   tab.click("D3 discloses 1.3")
   tab.click("D3 discloses 1.4")
@@ -142,9 +125,9 @@ test "the fewest others are added, as the wires change" {
 
 test "a document that takes the deleted main one's number isn't main" {
   set_time_limit(120s)
-  tab = stool_tab()
+  tab = one_claim_tab()
   tab.click("Delete")
-  expect mains(tab).is_empty() and not report(tab).contains("Main")
+  expect mains(tab).is_empty() and not download_report(tab).contains("Main")
   tab.click("Undo")
   expect mains(tab) == ["D4"]
   tab.click("D4: Paper 4")
@@ -160,27 +143,23 @@ test "a document that takes the deleted main one's number isn't main" {
 
 test "the main document survives an amendment" {
   set_time_limit(120s)
-  tab = stool_tab()
-  choose(tab, "Paste amended claims…")
-  listing = "{stool_claim}\n2. The stool of claim 1, wherein the leg folds."
-  tab.type("Numbered claims, in English", listing)
+  tab = one_claim_tab()
+  paste_amendment(tab, [only_claim, "2. The stool of claim 1, wherein the leg folds."])
   tab.click("Take in these claims")
   expect mains(tab) == ["D4"] and findings(tab) == ["D4 + D3 combined", "2.1 unfound"]
 }
 
 test "two tabs share one choice, and one that missed a deletion can't choose that document" {
   set_time_limit(120s)
-  tab = pot_tab()
+  tab = example_tab()
   other = open_tab("/")
   click_box(other, 4)
   expect mains(tab) == ["D4"] and not tab.is_checked(box)
 
   replaced = changes.after(plant_pot, :delete_document(2))
-  newer = json.encode(changes.after(replaced, :put_document(2, Document { title: "Novak" })))
-  tab.hide()
-  tab.store(:local, "patent", newer, is_heard: false)
-  tab.show()
+  novak = Document { title: "Novak" }
+  newer = store_unheard(tab, changes.after(replaced, :put_document(2, novak)))
   tab.click(box)
-  expect tab.stored(:local, "patent") == newer
+  expect stored_text(tab) == newer
   expect tab.is_visible("D2: Novak") and not tab.is_checked(box) and mains(tab).is_empty()
 }

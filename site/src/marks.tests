@@ -1,42 +1,32 @@
-import json
-import test_tabs { BrowserTab, css, open_tab }
+import test_tabs { css, open_tab }
 import ./example { plant_pot }
+import ./page_helpers { download_report, findings, marked_labels, store, store_text, tab_with }
 import ./patent { Patent }
 
 with test_tabs
 
 // The example, with a mark on 4.2.
-fn marked() -> Patent {
+fn marked_pot() -> Patent {
   var patent = plant_pot, content = plant_pot.claims[4]
   content.features[1].is_new = true
   patent.put_claim(4, content)
   patent
 }
 
-fn marked_tab() -> BrowserTab {
-  tab = open_tab("/")
-  tab.store(:local, "patent", json.encode(marked()))
-  tab
-}
-
-fn marked_labels(tab: BrowserTab) -> List<Text> { tab.texts(css(".feature:has(.new) .label")) }
-
 test "a new feature is marked in the diagram, the panel, the chart and the report" {
-  tab = marked_tab()
+  tab = tab_with(marked_pot())
   expect marked_labels(tab) == ["4.2"] and tab.texts(css(".feature .new")) == ["New"]
   expect tab.texts(css("#claim-4 .finding")) == ["D1 + D3 combined"]
   tab.click("Expand claim 7")
   expect tab.texts(css(".included p:has(.new)")) == ["New a pump that runs when the soil is dry"]
   tab.click("Feature chart")
   expect tab.texts(css("tr:has(.new) > :first-child")) == ["4.2"]
-  tab.click("File")
-  tab.click("Download a report")
-  expect tab.downloads()[0].text().lines().filter(line => line.contains("New"))
+  expect download_report(tab).lines().filter(line => line.contains("New"))
     == ["4.2 [New] a pump that runs when the soil is dry: D3 (para. 25)"]
 }
 
 test "a mark stays with its feature when that's rewired, moved and reworded" {
-  tab = marked_tab()
+  tab = tab_with(marked_pot())
   tab.click("D3 discloses 4.2")
   tab.click("D1 discloses 4.2")
   tab.click("Expand claim 4")
@@ -52,10 +42,10 @@ test "a mark stays with its feature when that's rewired, moved and reworded" {
 }
 
 test "a form that was left open doesn't bring back a mark that another tab removed" {
-  tab = marked_tab()
+  tab = tab_with(marked_pot())
   tab.click("Expand claim 4")
   tab.click("Edit")
-  tab.store(:local, "patent", json.encode(plant_pot))
+  store(tab, plant_pot)
   tab.click("Save claim")
   tab.click("Save claim")
   expect tab.count(css("dialog")) == 0 and marked_labels(tab).is_empty()
@@ -65,7 +55,7 @@ test "work that was saved before there were marks opens without any" {
   tab = open_tab("/")
   text = `{"title":"Old","claims":[[1,{"title":"Pot","parents":[],"features":[{"text":"a pot",`
     + `"wires":[[1,"fig. 1"]]}]}]],"documents":[[1,{"title":"Okafor","reference":""}]]}`
-  tab.store(:local, "patent", text)
+  store_text(tab, text)
   tab.reload()
-  expect tab.texts(css(".claim .finding")) == ["D1 alone"] and marked_labels(tab).is_empty()
+  expect findings(tab) == ["D1 alone"] and marked_labels(tab).is_empty()
 }

@@ -1,6 +1,6 @@
-import json
 import test_tabs { css, open_tab }
 import ./helpers { cascade }
+import ./page_helpers { store }
 
 with test_tabs
 
@@ -52,7 +52,7 @@ test "beneath 'Alternatives differ' are its claims that have an alternative with
   expect tab.count(css(".partly")) == 0
 
   // Claim 5's alternatives differ too, but no document has both its feature and claim 1's.
-  tab.store(:local, "patent", json.encode(cascade(2, [[1], [], [1], [1], [2], [1]])))
+  store(tab, cascade(2, [[1], [], [1], [1], [2], [1]]))
   expect tab.texts(css(".standing.is-mixed")) == ["Alternatives differ 3 4 5 6"]
   expect tab.texts(css(".partly"))
     == ["Claims 3–4, 6 each have an alternative covered by one document."]

@@ -1,19 +1,14 @@
 import test_tabs { BrowserTab, css, open_tab }
+import ./page_helpers { choose_from_menu, listing_field, paste_claims }
 
 with test_tabs
 
 const stool = "1. A stool, comprising: a seat.\n2. The stool of claim 1, wherein it folds.\n"
   + "3. The stool of claims 1 and 2, further comprising a strap."
 
-fn paste(tab: BrowserTab, text: Str) {
-  tab.click("File")
-  tab.click("Paste claims…")
-  tab.type("Numbered claims, in English", text)
-}
-
 test "pasted claims are previewed, and then drawn as a new application" {
   tab = open_tab("/")
-  paste(tab, stool)
+  paste_claims(tab, stool)
   expect tab.texts(css(".reading strong"))
     == ["Claim 1 is independent", "Claim 2 depends on claim 1", "Claim 3 depends on claim 1 or 2"]
   expect tab.texts(css(".reading:last-child .badge")) == ["Check its parents"]
@@ -27,18 +22,18 @@ test "pasted claims are previewed, and then drawn as a new application" {
 
 test "pasted claims can be added to those that are open, if their numbers are free" {
   tab = open_tab("/")
-  paste(tab, stool)
+  paste_claims(tab, stool)
   tab.click("Add them to the open application")
   tab.click("Add these claims")
   expect tab.texts(css(".problem")) == ["There is already a claim 1."]
-  tab.type("Numbered claims, in English", "10. The pot of claim 9, further comprising a heater.")
+  tab.type(listing_field, "10. The pot of claim 9, further comprising a heater.")
   tab.click("Add these claims")
   expect tab.texts(css("#claim-10 .finding")) == ["9.2, 10.1 unfound"]
 }
 
 test "text with no claims in it replaces nothing" {
   tab = open_tab("/")
-  paste(tab, "Dear Sir")
+  paste_claims(tab, "Dear Sir")
   tab.click("Start a new application")
   expect tab.has_text(css(".problem"), "Start each claim") and tab.count(css(".claim")) == 9
 }
@@ -47,8 +42,7 @@ test "real work is replaced only after a question, and Undo brings it back" {
   tab = open_tab("/")
   tab.click("D2 discloses 6.1")
   for (answer, claims_left) in [("Keep it", 9), ("Replace", 0)] {
-    tab.click("File")
-    tab.click("New application")
+    choose_from_menu(tab, "New application")
     tab.click(answer)
     expect tab.count(css(".claim")) == claims_left
   }
@@ -60,14 +54,14 @@ test "real work is replaced only after a question, and Undo brings it back" {
 
 test "a paste that's refused for a claim's parent says which claim that is" {
   tab = open_tab("/")
-  paste(tab, "")
+  paste_claims(tab, "")
   first = "1. A stool comprising: a seat; and a leg.\n"
   rest = "The stool of claim 2, wherein the leg is red."
   for (text, problem) in [
     ("{first}2. (Canceled)\n3. {rest}", "Claim 3 depends on claim 2, but there is no claim 2."),
     ("{first}2. {rest}", "Claim 2 can't depend on itself."),
   ] {
-    tab.type("Numbered claims, in English", text)
+    tab.type(listing_field, text)
     tab.click("Start a new application")
     expect tab.texts(css(".problem")) == [problem] and tab.count(css(".claim")) == 9
   }
@@ -79,12 +73,12 @@ const pot = "1. A pot comprising: a base."
 
 test "a line after a cancellation is quoted as left out, and the next claim is kept" {
   tab = open_tab("/")
-  paste(tab, "{pot}\n2-4. (Canceled)\nPage 2 of 3\n5. (New) A tub comprising: a lid.")
+  paste_claims(tab, "{pot}\n2-4. (Canceled)\nPage 2 of 3\n5. (New) A tub comprising: a lid.")
   expect tab.texts(css(".reading strong")) == ["Claim 1 is independent", "Claim 5 is independent"]
   expect tab.texts(css(".reading li")) == ["A pot", "a base", "A tub", "a lid"]
   expect left_out(tab) == ["Page 2 of 3"] and tab.is_visible("1 line is left out:")
   stopless = "3 (New) The pot of claim 1, further comprising a lid."
-  tab.type("Numbered claims, in English", "{pot}\n2. (Canceled)\n{stopless}")
+  tab.type(listing_field, "{pot}\n2. (Canceled)\n{stopless}")
   expect tab.texts(css(".reading li")) == ["A pot", "a base"] and left_out(tab) == [stopless]
   tab.click("Start a new application")
   expect tab.count(css(".claim")) == 1
@@ -104,10 +98,9 @@ const fruit_listings = [
 test "in either form, each pasted line is in one claim or is quoted once" {
   set_time_limit(120s)
   tab = open_tab("/")
-  tab.click("File")
-  tab.click(each("Paste claims…", "Paste amended claims…"))
+  choose_from_menu(tab, each("Paste claims…", "Paste amended claims…"))
   for text in fruit_listings {
-    tab.type("Numbered claims, in English", text)
+    tab.type(listing_field, text)
     shown = tab.texts(css(".reading li, .amended-feature > p")) + left_out(tab)
     expect fruits.filter(fruit => shown.count(it => it.contains(fruit)) != 1) == []
   }
@@ -116,15 +109,14 @@ test "in either form, each pasted line is in one claim or is quoted once" {
 test "in either form, a wrapped line with a number is joined to its claim, which is flagged" {
   set_time_limit(120s)
   tab = open_tab("/")
-  tab.click("File")
-  tab.click(each("Paste claims…", "Paste amended claims…"))
+  choose_from_menu(tab, each("Paste claims…", "Paste amended claims…"))
   lines: List<Text> = [
     pot,
     "2. The pot of claim 1, wherein the base has feet (12,",
     "14) that fold flat.",
   ]
   for gap in ["\n\n", "\n"] {
-    tab.type("Numbered claims, in English", lines.join(gap))
+    tab.type(listing_field, lines.join(gap))
     shown = tab.texts(css(".reading li, .amended-feature > p")).map(it => it.replace("New ", ""))
     expect shown == ["A pot", "a base", "the base has feet (12, 14) that fold flat"]
     expect tab.texts(css("dialog strong:has(+ .badge)")) == ["Claim 2 depends on claim 1"]
@@ -133,7 +125,7 @@ test "in either form, a wrapped line with a number is joined to its claim, which
       == ["A line that starts with a number was joined to claim 2. It may be a claim of its own."]
   }
 
-  tab.type("Numbered claims, in English", "{pot}\n\n5. A tub comprising: a lid.")
+  tab.type(listing_field, "{pot}\n\n5. A tub comprising: a lid.")
   expect tab.is_visible("Claim 1 is independent") and tab.is_visible("Claim 5 is independent")
   expect tab.count(css("dialog strong + .badge, dialog .alert")) == 0
 }

@@ -1,7 +1,7 @@
-import json
 import test_tabs { css, open_tab }
 import ./example { plant_pot }
 import ./helpers { cascade }
+import ./page_helpers { tab_with }
 import ./patent { Claim, Feature }
 
 with test_tabs
@@ -27,8 +27,7 @@ test "the coverage chart scores each document against each alternative" {
 }
 
 test "alike alternatives share a row when there are many, and any one can still be expanded" {
-  tab = open_tab("/")
-  tab.store(:local, "patent", json.encode(cascade(2, [[1], [1], [2], [], [1], [1]])))
+  tab = tab_with(cascade(2, [[1], [1], [2], [], [1], [1]]))
   expect tab.texts(css("#claim-6 .finding")) == [
     "One document: 4 alternatives",
     "Combination only: 4 alternatives",
@@ -82,8 +81,7 @@ test "the feature chart gives its room to a long feature, and not to the heirs" 
     + "surface of the soil and is wired to a controller in the base of the container, by the pump"
   var patent = plant_pot
   patent.put_claim(1, Claim { features: [Feature { text }] })
-  tab = open_tab("/")
-  tab.store(:local, "patent", json.encode(patent))
+  tab = tab_with(patent)
   tab.resize(1366, 800)
   tab.click("Feature chart")
   (long, short) = (tab.bounding_boxes(css(".wording"))[0], tab.bounding_boxes(css(".wording"))[1])

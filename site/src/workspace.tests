@@ -1,17 +1,11 @@
-import json
 import test_tabs { BrowserTab, css, open_tab }
 import ./example { plant_pot }
-import ./patent { Patent }
+import ./page_helpers { store_unheard, stored, stored_text }
 
 with test_tabs
 
-// Another tab saves this while the tab is frozen, or in the back/forward cache.
 fn miss_a_save(tab: BrowserTab) -> Text {
-  newer = json.encode(changes.after(plant_pot, :retitle("A day's work")))
-  tab.hide()
-  tab.store(:local, "patent", newer, is_heard: false)
-  tab.show()
-  newer
+  store_unheard(tab, changes.after(plant_pot, :retitle("A day's work")))
 }
 
 test "a tab that missed another's save doesn't erase it" {
@@ -43,7 +37,7 @@ test "whatever would save over work that the tab hasn't shown is refused, and sh
   for step in steps[..steps.size - 1] { tab.click(step) }
   newer = miss_a_save(tab)
   tab.click(steps[steps.size - 1])
-  expect tab.stored(:local, "patent") == newer
+  expect stored_text(tab) == newer
   expect tab.screen().contains("changed in another tab")
   expect tab.count(css(".wire")) == 16 and tab.is_disabled("Undo") and tab.is_disabled("Redo")
 }
@@ -135,7 +129,7 @@ test "a wire gets its passage back just when nothing has changed since it was re
   }
 
   tab.click(socket)
-  features = json.decode<Patent>(tab.stored(:local, "patent") else "").claims[2].features
+  features = stored(tab).claims[2].features
   expect features[0].wires.get(1) == interlude.passage
   expect features[0].wires.all((document, passage) => document == 1 or passage == "")
 }
