@@ -4,7 +4,7 @@ import ./changes { Change }
 import ./example { plant_pot }
 import ./expansion { Place }
 import ./page_helpers { store, stored }
-import ./patent { Document, Patent }
+import ./patent { Document }
 
 with test_tabs
 

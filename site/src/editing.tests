@@ -1,7 +1,7 @@
 import json
 import test_tabs { css, open_tab }
 import ./helpers { brimful }
-import ./page_helpers { stored_text, tab_with }
+import ./page_helpers { choose_from_menu, stored_text, tab_with }
 import ./patent { Claim, Document, Feature, Patent }
 
 with test_tabs
@@ -48,4 +48,18 @@ test "each deletion says what else it changed" {
     tab.click("Delete")
     expect tab.is_visible(notice)
   }
+}
+
+test "real work is replaced only after a question, and Undo brings it back" {
+  tab = open_tab("/")
+  tab.click("D2 discloses 6.1")
+  for (answer, claims_left) in [("Keep it", 9), ("Replace", 0)] {
+    choose_from_menu(tab, "New application")
+    tab.click(answer)
+    expect tab.count(css(".claim")) == claims_left
+  }
+
+  expect tab.is_visible("No claims yet")
+  tab.click("Undo")
+  expect tab.texts(css("#claim-6 .finding")) == ["D2 alone"]
 }

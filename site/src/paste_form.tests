@@ -38,20 +38,6 @@ test "text with no claims in it replaces nothing" {
   expect tab.has_text(css(".problem"), "Start each claim") and tab.count(css(".claim")) == 9
 }
 
-test "real work is replaced only after a question, and Undo brings it back" {
-  tab = open_tab("/")
-  tab.click("D2 discloses 6.1")
-  for (answer, claims_left) in [("Keep it", 9), ("Replace", 0)] {
-    choose_from_menu(tab, "New application")
-    tab.click(answer)
-    expect tab.count(css(".claim")) == claims_left
-  }
-
-  expect tab.is_visible("No claims yet")
-  tab.click("Undo")
-  expect tab.texts(css("#claim-6 .finding")) == ["D2 alone"]
-}
-
 test "a paste that's refused for a claim's parent says which claim that is" {
   tab = open_tab("/")
   paste_claims(tab, "")

@@ -1,6 +1,6 @@
 // Reads the page back on generated applications, and compares it with a slow model of the brief.
 import random
-import test_tabs { BrowserTab, css, open_tab }
+import test_tabs { BrowserTab, css }
 import ./helpers { Sketch, every_chain, scattered }
 import ./page_helpers { tab_with }
 import ./patent { Feature, Number, Patent }

@@ -1,3 +1,4 @@
+// Reads back the coverage chart and the feature chart.
 import test_tabs { css, open_tab }
 import ./example { plant_pot }
 import ./helpers { cascade }
