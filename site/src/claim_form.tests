@@ -161,6 +161,19 @@ test "new capitals and spacing, or the old words typed back, offer no box and lo
   expect tab.attribute("D1 discloses 2.1", "data-tip") == "D1 discloses 2.1 at fig. 4"
 }
 
+test "a space before a comma isn't a rewording, and is saved as it's typed" {
+  tab = rewording_the_float("a float, red")
+  tab.click("Keep its wires")
+  tab.click("Save claim")
+  tab.click("Edit")
+  tab.type("Feature 1", "a float , red")
+  expect tab.count(css(".rewording")) == 0
+  tab.click("Save claim")
+  expect tab.texts(css("#claim-2 .text")) == ["a float , red"]
+  expect tab.attribute("D1 discloses 2.1", "data-tip") == "D1 discloses 2.1 at fig. 4"
+  expect tab.texts(css("#claim-2 .finding")) == ["D1 alone"]
+}
+
 test "a tick lasts while the new words are typed, but not for another rewording" {
   tab = rewording_the_float("a laser")
   tab.click("Keep its wires")

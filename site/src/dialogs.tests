@@ -3,7 +3,7 @@ import test_tabs { BrowserTab, css, open_tab }
 import ./changes { Change }
 import ./example { plant_pot }
 import ./expansion { Place }
-import ./page_helpers { store, stored }
+import ./page_helpers { add_document, store, stored }
 import ./patent { Document }
 
 with test_tabs
@@ -12,9 +12,7 @@ with test_tabs
 fn replace_moreau_with_novak(tab: BrowserTab) {
   tab.click("D4: Moreau")
   tab.click("Delete")
-  tab.click("Add document")
-  tab.type("Name", "Novak")
-  tab.click("Save document")
+  add_document(tab, "Novak")
 }
 
 test "a claim's form doesn't hand a deleted document's wires to the next with its number" {
@@ -37,6 +35,20 @@ test "a document's form warns before it overwrites another that has taken its nu
     == ["D4 was changed in another tab, and is now Novak. Save again to rename it."]
   tab.click("Save document")
   expect other.is_visible("D4: Moreau")
+}
+
+test "a document's form warns before it adds back one that was deleted, without its wires" {
+  tab = open_tab("/")
+  tab.double_click("D4: Moreau")
+  other = open_tab("/")
+  other.click("D4: Moreau")
+  other.click("Delete")
+  tab.click("Save document")
+  expect tab.texts(css(".problem"))
+    == ["D4 was deleted in another tab. Save again to add it back, without its wires."]
+  expect not other.is_visible("D4: Moreau")
+  tab.click("Save document")
+  expect tab.is_visible("D4: Moreau") and tab.texts(css("#claim-7 .finding")) == ["7.1 unfound"]
 }
 
 const solar_cell = Place { claim: 7, index: 0 }

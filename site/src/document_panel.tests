@@ -1,4 +1,5 @@
 import test_tabs { css, open_tab, wait }
+import ./page_helpers { add_document }
 
 with test_tabs
 
@@ -36,9 +37,7 @@ test "a document that reuses a deleted one's number has none of its wires" {
   tab = open_tab("/")
   tab.click("D4: Moreau")
   tab.click("Delete")
-  tab.click("Add document")
-  tab.type("Name", "Novak")
-  tab.click("Save document")
+  add_document(tab, "Novak")
   expect tab.is_visible("D4: Novak") and tab.texts(css("#claim-7 .finding")) == ["7.1 unfound"]
 }
 

@@ -4,8 +4,8 @@ import ./changes
 import ./example { plant_pot }
 import ./helpers { at, pasted }
 import ./page_helpers {
-  choose_from_menu, download_report, drop_file, findings, paste_amendment, store_unheard,
-  stored_text, tab_with,
+  add_document, choose_from_menu, download_report, drop_file, findings, paste_amendment,
+  store_unheard, stored_text, tab_with,
 }
 import ./patent { Document, Number }
 
@@ -132,9 +132,7 @@ test "a document that takes the deleted main one's number isn't main" {
   expect mains(tab) == ["D4"]
   tab.click("D4: Paper 4")
   tab.click("Delete")
-  tab.click("Add document")
-  tab.type("Name", "Novak")
-  tab.click("Save document")
+  add_document(tab, "Novak")
   tab.click("1.1 A stool")
   tab.click("1.2 a seat")
   expect tab.is_visible("D4: Novak") and not tab.is_checked(box) and mains(tab).is_empty()

@@ -38,6 +38,12 @@ pub fn choose_from_menu(tab: BrowserTab, command: Str) {
   tab.click(command)
 }
 
+pub fn add_document(tab: BrowserTab, name: Str) {
+  tab.click("Add document")
+  tab.type("Name", name)
+  tab.click("Save document")
+}
+
 pub const listing_field = "Numbered claims, in English"
 
 // These two leave the form open, with its preview.

@@ -1,5 +1,5 @@
 import test_tabs { BrowserTab, css, open_tab }
-import ./page_helpers { choose_from_menu, listing_field, paste_claims }
+import ./page_helpers { add_document, choose_from_menu, findings, listing_field, paste_claims }
 
 with test_tabs
 
@@ -29,6 +29,31 @@ test "pasted claims can be added to those that are open, if their numbers are fr
   tab.type(listing_field, "10. The pot of claim 9, further comprising a heater.")
   tab.click("Add these claims")
   expect tab.texts(css("#claim-10 .finding")) == ["9.2, 10.1 unfound"]
+}
+
+test "an added claim can depend on any of those that are open, and each chain is counted" {
+  tab = open_tab("/")
+  paste_claims(tab, "10. The pot of any preceding claim, further comprising a heater.")
+  tab.click("Add them to the open application")
+  expect tab.texts(css(".reading strong")) == ["Claim 10 depends on any of claims 1–9"]
+  tab.click("Add these claims")
+  expect tab.texts(css("#claim-10 .finding")) == ["Feature unfound: 10 alternatives"]
+  tab.press_in("D1 discloses 10.1", "enter")
+  expect tab.texts(css("#claim-10 .finding")) == [
+    "One document: 3 alternatives",
+    "Combination only: 5 alternatives",
+    "Feature unfound: 2 alternatives",
+  ]
+}
+
+test "a box names up to three unfound features, and counts any more" {
+  tab = open_tab("/")
+  paste_claims(tab, "1. A stool comprising: a seat; a leg; and a strap.")
+  tab.click("Start a new application")
+  expect findings(tab) == ["4 features unfound"]
+  add_document(tab, "Novak")
+  tab.click("D1 discloses 1.1")
+  expect findings(tab) == ["1.2, 1.3, 1.4 unfound"]
 }
 
 test "text with no claims in it replaces nothing" {
@@ -68,6 +93,16 @@ test "a line after a cancellation is quoted as left out, and the next claim is k
   expect tab.texts(css(".reading li")) == ["A pot", "a base"] and left_out(tab) == [stopless]
   tab.click("Start a new application")
   expect tab.count(css(".claim")) == 1
+}
+
+test "a paste that's refused still quotes the line that would have been the missing parent" {
+  tab = open_tab("/")
+  stopless = "3 (New) The pot of claim 1, further comprising a lid."
+  fourth = "4. (New) The pot of claim 3, wherein the lid is red."
+  paste_claims(tab, "{pot}\n2. (Canceled)\n{stopless}\n{fourth}")
+  tab.click("Start a new application")
+  expect tab.texts(css(".problem")) == ["Claim 4 depends on claim 3, but there is no claim 3."]
+  expect left_out(tab) == [stopless] and tab.count(css(".claim")) == 9
 }
 
 // Each line that has words to keep has a fruit of its own.

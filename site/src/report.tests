@@ -1,6 +1,6 @@
 import test_tabs { css, open_tab }
 import ./helpers { one_claim }
-import ./page_helpers { download_report, tab_with }
+import ./page_helpers { choose_from_menu, download_report, tab_with }
 
 with test_tabs
 
@@ -27,4 +27,12 @@ test "the panel, the chart and the report name no document that a combination do
   tab.click("Coverage chart")
   expect tab.texts(css("tbody .finding")) == ["D2 + D3 + D4 + D5 + D6 combined"]
   expect download_report(tab).contains("Claim 1: {sentence}\n")
+}
+
+test "a new application's report is untitled, and says that each section has nothing" {
+  tab = open_tab("/")
+  choose_from_menu(tab, "New application")
+  expect download_report(tab)
+    == "Untitled application\n\nDOCUMENTS\nNone.\n\nCLAIMS\nNone.\n\nFEATURES\nNone.\n"
+  expect tab.downloads()[0].name == "Untitled application.txt"
 }
