@@ -4,10 +4,10 @@ import ./amendment_rules {
   names_only_old_features, stands_alone, takes_from,
 }
 import ./changes
-import ./claim_draft { words_key }
 import ./expansion { Place, expand, feature_at }
 import ./matching { Match, OldClaims, words_of }
 import ./patent { Claim, Feature, Number, Patent, Refusal }
+import ./same_words { words_key }
 import ./verdict
 
 // Where a feature's wires come from. If that's `undecided`, the person is asked to choose.

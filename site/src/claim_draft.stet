@@ -1,6 +1,6 @@
 // A claim as it stands in its form, before it's saved.
-import unicode
 import ./patent { Claim, Feature, Number }
+import ./same_words { tidy, words_key }
 
 // The id lets a row keep its field and its wires when the rows are put in another order. The
 // wires were made for `saved_text`, and `keeps_wires` says that they suit the new words too.
@@ -82,23 +82,4 @@ pub fn ClaimDraft.content(self) -> Claim {
 
   features = @rows.filter(row => not row.is_blank()).map(row => row.finished())
   Claim { title: tidy(@title), parents: Set.of(@parents), features }
-}
-
-// Two texts have the same key if they differ only in capitals and in the space between their words
-// or before a comma.
-pub fn words_key(text: Str) -> Text { unicode.name_key(tidy(text).replace(" ,", ",")) }
-
-// Puts text on one line, with single spaces between its words.
-pub fn tidy(text: Str) -> Text {
-  var line = "", follows_space = false
-  for letter in unicode.trim(text).chars {
-    if not letter.is_space() {
-      if follows_space { line.add(" ") }
-      line.push_char(letter)
-    }
-
-    follows_space = letter.is_space()
-  }
-
-  line
 }

@@ -3,11 +3,12 @@ import icons { Icon }
 import extra/sortable { Sortable }
 import widgets/combobox
 import ./changes { Change }
-import ./claim_draft { ClaimDraft, DraftRow, tidy }
+import ./claim_draft { ClaimDraft, DraftRow }
 import ./editing
 import ./form_dialog { FormDialog }
 import ./marks { DocumentTag, IconButton }
 import ./patent { Claim, Number }
+import ./same_words { tidy }
 import ./selection
 import ./workspace
 

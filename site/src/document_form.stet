@@ -1,9 +1,9 @@
 // The form for adding or renaming an earlier document.
 import ./changes { next_number }
-import ./claim_draft { tidy }
 import ./editing
 import ./form_dialog { FormDialog }
 import ./patent { Document, Number }
+import ./same_words { tidy }
 import ./selection
 import ./workspace
 

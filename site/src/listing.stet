@@ -1,7 +1,7 @@
 // Divides a pasted listing's lines among its claims.
-import ./claim_draft { tidy }
 import ./clauses { bare }
 import ./patent { Number }
+import ./same_words { tidy }
 
 // `left_out` has the lines before the first claim, and those from a cancellation to the next claim.
 pub data Listing { blocks: List<Block> = [], left_out: List<Text> = [] }

@@ -1,7 +1,7 @@
 // Finds the old claim and the old features that an amended claim most likely comes from.
-import ./claim_draft { words_key }
 import ./expansion { Place, heirs_of }
 import ./patent { Feature, Number, Patent }
+import ./same_words { words_key }
 import ./verdict
 
 // What the search for a feature's words finds. They're `disputed` if several old features have

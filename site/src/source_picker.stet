@@ -2,9 +2,9 @@
 import icons { Icon }
 import widgets/combobox
 import ./amendment { Source }
-import ./claim_draft { words_key }
 import ./expansion { Place, expand, feature_at }
 import ./marks { DocumentTag }
+import ./same_words { words_key }
 import ./verdict
 import ./workspace
 
