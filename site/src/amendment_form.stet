@@ -6,7 +6,8 @@ import ./expansion { Place }
 import ./form_dialog { FormDialog }
 import ./marks { NewMark }
 import ./matching { OldClaims }
-import ./paste_form { Dependence, Doubts, LeftOut, ListingField, preview_of }
+import ./paste_form { Dependence, Doubts, LeftOut, ListingField }
+import ./paste_preview { Preview }
 import ./patent { Number, Patent }
 import ./source_picker { OldFeature, SourcePicker }
 import ./standing { standing_of }
@@ -22,8 +23,8 @@ pub view AmendmentForm() {
   // A choice knows an old feature only by its number, which another tab may give to another one.
   live choices = if @chosen_for == workspace.patent.claims { @chosen } else { Choices {} }
   live earlier = OldClaims(workspace.patent)
-  live preview = preview_of(Patent(), @text)
-  live listing = @preview.readings.map(it => (it.number, it.content))
+  live preview = Preview(Patent(), @text)
+  live listing = @preview.claims()
   live amended = amend(@earlier, @listing, @choices) catch _ {
     panic("a listing that was read can stand by itself, and only old features are offered")
   }
@@ -80,7 +81,7 @@ pub view AmendmentForm() {
         "The claims were changed in another tab, so your choices were cleared."
       </p>
     }
-    <LeftOut text={@text}/>
+    <LeftOut lines={@preview.left_out}/>
     <Doubts readings={@preview.readings}/>
   </FormDialog>
 }

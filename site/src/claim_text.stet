@@ -3,7 +3,7 @@
 import ./changes
 import ./clauses { bare, features_in, short_name }
 import ./expansion { chain_to, heirs_of }
-import ./listing { Block, Listing }
+import ./listing { Block }
 import ./patent { Claim, Feature, Number, Patent }
 import ./references
 
@@ -13,11 +13,11 @@ pub data Reading { key number: Number, content: Claim, is_doubtful: Bool, has_nu
 
 const statuses = ["original", "new", "amended", "presented", "withdrawn"]
 
-// Reads the claims in `text`, which may depend on those of `patent`. It fails with a Refusal if
-// they couldn't be added to that.
-pub fn read_claims(take patent: Patent, text: Str) -> List<Reading> {
+// Reads a listing's claims, which may depend on those of `patent`. It fails with a Refusal if they
+// couldn't be added to that.
+pub fn read_claims(take patent: Patent, blocks: [Block]) -> List<Reading> {
   var readings = List<Reading>()
-  for block in Listing(text).blocks {
+  for block in blocks {
     reading = read_claim(patent, block)
     patent = changes.after(patent, :add_claims([(reading.number, reading.content)]))
     readings.push(reading)

@@ -1,3 +1,4 @@
+import ./helpers { readings_of }
 import ./patent { Refusal }
 
 const first_four = """
@@ -12,10 +13,10 @@ const first_four = """
 
 fn texts(reading: Reading) -> List<Text> { reading.content.features.map(it => it.text) }
 
-fn fifth(text: Str) -> Reading { read_claims(Patent(), "{first_four}\n5. {text}")[4] }
+fn fifth(text: Str) -> Reading { readings_of("{first_four}\n5. {text}")[4] }
 
 test "claims are split into features, without the words that join them" {
-  readings = read_claims(Patent(), first_four)
+  readings = readings_of(first_four)
   expect readings.map(it => texts(it)) == [
     ["A plant pot", "a container (10) for soil", "a wick", "the wick is cotton"],
     ["a float that shows the level"],
@@ -58,23 +59,21 @@ test "a reference that may have been misread is marked" {
 }
 
 test "a wrapped line that starts with a number doesn't start a claim" {
-  readings = read_claims(
-    Patent(),
-    "1. A soil with a pH of\n7.\n2. The soil of claim\n1, with\n3.5 g of lime.",
-  )
+  readings =
+    readings_of("1. A soil with a pH of\n7.\n2. The soil of claim\n1, with\n3.5 g of lime.")
   expect readings.map(it => texts(it)) == [["A soil with a pH of 7"], ["with 3.5 g of lime"]]
 }
 
 test "canceled claims are left out, and can't be a parent" {
   start = "1. A pot.\n2. (Canceled)\n3-4. (Cancelled)\n"
-  readings = read_claims(Patent(), start + "5. The pot of claims 1-4, wherein it is blue.")
+  readings = readings_of(start + "5. The pot of claims 1-4, wherein it is blue.")
   expect readings.map(it => (it.number, texts(it))) == [(1, ["A pot"]), (5, ["it is blue"])]
   expect readings[1].content.parents.keys() == [1]
-  expect read_claims(Patent(), start + "5. The pot of claim 2.") fails Refusal.no_such_parent(2, 5)
+  expect readings_of(start + "5. The pot of claim 2.") fails Refusal.no_such_parent(2, 5)
 }
 
 test "no text makes it panic" (first: Text, second: Text) {
-  _ = read_claims(Patent(), "1. {first}\n{second}\n2. {second} claim 1 {first}") catch _ { return }
+  _ = readings_of("1. {first}\n{second}\n2. {second} claim 1 {first}") catch _ { return }
 }
 
 test "a wrapped line that starts with a number and ends in 'deleted' is part of its claim" {
@@ -83,12 +82,12 @@ test "a wrapped line that starts with a number and ends in 'deleted' is part of 
 }
 
 test "a claim's numbered steps aren't claims" {
-  readings = read_claims(Patent(), "1. A method comprising:\n1) heating; and\n2) cooling.")
+  readings = readings_of("1. A method comprising:\n1) heating; and\n2) cooling.")
   expect readings.map(it => texts(it)) == [["A method", "1) heating", "2) cooling"]]
 }
 
 test "a run of canceled claims, as the US office prints it, isn't a claim" {
-  expect read_claims(Patent(), "1.-20. (canceled)\n21. A pot.").map(it => it.number) == [21]
+  expect readings_of("1.-20. (canceled)\n21. A pot.").map(it => it.number) == [21]
 }
 
 // Each is a claim's text, which has none of the words that join features.
@@ -128,7 +127,7 @@ test "however they're wrapped, pasted claims keep their numbers and every word" 
     number += 2
   }
 
-  readings = read_claims(Patent(), text)
+  readings = readings_of(text)
   expect readings.map(it => (Int(it.number), words_of(texts(it).join(" ")))) == expected
 }
 
@@ -137,21 +136,19 @@ test "a wrapped claim is flagged just when one of its later lines starts as a cl
     ("14) that fold", true), ("7.", true), ("Claim 9: A tub", true), ("1) heating", true),
     ("3.5 g of lime", false), ("5 days", false), ("3:1 by weight", false), ("a lid", false),
   ] {
-    readings =
-      read_claims(Patent(), "1. A pot.\n2. The pot of claim 1 with\n{line}\nand more.\n3. An urn.")
+    readings = readings_of("1. A pot.\n2. The pot of claim 1 with\n{line}\nand more.\n3. An urn.")
     expect readings.map(it => it.has_numbered_line) == [false, is_flagged, false]
   }
 }
 
 test "a claim that lacks the stop after its number is run into the one above, which is flagged" {
-  readings = read_claims(Patent(), "1. A pot.\n2 (New) A tub.\n3. An urn.")
+  readings = readings_of("1. A pot.\n2 (New) A tub.\n3. An urn.")
   expect readings.map(it => (it.number, it.has_numbered_line)) == [(1, true), (3, false)]
 }
 
 test "the first claim is found after a heading, whatever its number and wherever its text begins" {
   for (text, number) in [("1.\nA pot.", 1), ("21. A pot.", 21)] {
-    expect read_claims(Patent(), "What is claimed is:\n{text}").map(it => Int(it.number))
-      == [number]
+    expect readings_of("What is claimed is:\n{text}").map(it => Int(it.number)) == [number]
   }
 }
 
@@ -202,7 +199,7 @@ test "a reference is read rightly or else flagged, and the words after it are ke
 }
 
 test "a lead-in stays at the front of the next feature, and the short name skips it" {
-  readings = read_claims(Patent(), """
+  readings = readings_of("""
     1. A system comprising: a processor; and a memory.
     2. The system of claim 1, wherein the operations further comprise: estimating a state; and lowering a threshold.
     3. The system of claim 1, the operations further comprising activating a pump.
@@ -261,7 +258,7 @@ test "words that aren't a lead-in, or that nothing is cut from, are a feature li
 }
 
 test "a claim's own opening can be a lead-in, and what follows it doesn't name the subject" {
-  readings = read_claims(Patent(), """
+  readings = readings_of("""
     1. The pot comprising: a metal base; and a rim.
     2. The metal pot of claim 1, wherein the rim is rolled.
     3. The pot of claim 1, wherein the rim is flat.
@@ -276,7 +273,7 @@ test "a claim's own opening can be a lead-in, and what follows it doesn't name t
 }
 
 test "an opening that picks one of the independent claim's two choices is a feature" {
-  readings = read_claims(Patent(), """
+  readings = readings_of("""
     1. A metal or plastic pot comprising: a base; and a rim.
     2. The plastic pot of claim 1, wherein the rim is rolled.
     3. The pot of claim 1, wherein the base is flat.
@@ -325,7 +322,7 @@ test "an opening is a feature of its own just when it narrows a choice, whatever
   above = "1. {name}, comprising: a base.\n2. The device of claim 1.\n3. The device of claim 2.\n"
   for opening in narrower + same {
     for (ending, features) in choice_endings {
-      reading = read_claims(Patent(), "{above}4. {opening} {reference}{ending}.")[3]
+      reading = readings_of("{above}4. {opening} {reference}{ending}.")[3]
       kept: List<Text> = if narrower.has(opening) { ["{opening} {reference}"] } else { [] }
       expect texts(reading) == kept + features
     }
@@ -334,13 +331,13 @@ test "an opening is a feature of its own just when it narrows a choice, whatever
 
 test "a choice counts in whichever independent claim it's inherited from, and in no other" {
   above = "1. A plastic pot.\n2. A metal or plastic pot.\n3. The pot of claim 1 or 2.\n"
-  expect texts(read_claims(Patent(), above + "4. The plastic pot of claim 3.")[3])
+  expect texts(readings_of(above + "4. The plastic pot of claim 3.")[3])
     == ["The plastic pot of claim 3"]
-  expect texts(read_claims(Patent(), above + "4. The plastic pot of claim 1.")[3]).is_empty()
+  expect texts(readings_of(above + "4. The plastic pot of claim 1.")[3]).is_empty()
 }
 
 fn refusal_of(text: Str) -> Text? {
-  _ = read_claims(Patent(), text) catch refusal { return refusal.reason() }
+  _ = readings_of(text) catch refusal { return refusal.reason() }
   none
 }
 
@@ -366,13 +363,13 @@ test "a claim is read as if its bracketed words had never been there, wherever t
 }
 
 test "an unclosed bracket in one claim doesn't delete up to a later claim's brackets" {
-  readings = read_claims(Patent(), "1. A [[pot.\n2. A tub.\n[[9.]] 3. A [[red]] urn.")
+  readings = readings_of("1. A [[pot.\n2. A tub.\n[[9.]] 3. A [[red]] urn.")
   expect readings.map(it => (it.number, texts(it)))
     == [(1, ["A [[pot"]), (2, ["A tub"]), (3, ["A urn"])]
 }
 
 test "a sequence keeps its number, and a ratio both of its own" {
-  readings = read_claims(Patent(), """
+  readings = readings_of("""
     1. An antibody comprising: a heavy chain of SEQ ID NO: 1; and a light chain of SEQ ID NO: 2.
     2. The antibody of claim 1, wherein the linker is SEQ ID NO: 3.
     3. A soil comprising: 10% bark; and peat and sand in a ratio of 3 : 1.
@@ -416,7 +413,7 @@ test "a colon cuts, unless it follows NO or stands between two numbers, however 
 }
 
 test "'further' isn't a feature after a spaced comma, or after 'and'" {
-  readings = read_claims(Patent(), """
+  readings = readings_of("""
     1. A pot comprising: a base.
     2. The pot of claim 1 , further comprising a lid.
     3. The pot of claim 1 and further comprising a lid.

@@ -1,7 +1,8 @@
 // The applications that the tests share. page_helpers.tests has their steps on the page.
 import ./changes
-import ./claim_text { read_claims }
+import ./claim_text { Reading, read_claims }
 import ./expansion { Chain, Place }
+import ./listing { Listing }
 import ./patent { Claim, Document, Feature, Number, Patent }
 
 // A claim to generate. The bits of `parents` choose among the first eight claims, and those of each
@@ -121,10 +122,13 @@ pub fn stool() -> Patent {
   patent
 }
 
+// How this text is read, as a new application.
+pub fn readings_of(text: Str) -> List<Reading> { read_claims(Patent(), Listing(text).blocks) }
+
 // The claims of a listing, and some documents that aren't wired yet.
 pub fn pasted(document_count: Int, listing: [Text]) -> Patent {
   var patent = with_documents(document_count)
-  for it in read_claims(Patent(), listing.join("\n")) { patent.put_claim(it.number, it.content) }
+  for it in readings_of(listing.join("\n")) { patent.put_claim(it.number, it.content) }
   patent
 }
 

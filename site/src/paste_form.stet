@@ -1,9 +1,9 @@
 // The form that turns an application's text into claims, and shows how it was read.
 import ./changes
-import ./claim_text { Reading, read_claims }
+import ./claim_text { Reading }
 import ./editing
 import ./form_dialog { FormDialog }
-import ./listing { Listing }
+import ./paste_preview { Preview }
 import ./patent { Patent }
 import ./wording
 import ./workspace
@@ -14,28 +14,17 @@ const sample = """
   3. The stool of claim 1 or 2, further comprising a strap.
   """
 
-pub data Preview { readings: List<Reading> = [], problem: Text? = none }
-
-pub fn preview_of(base: Patent, text: Str) -> Preview {
-  readings = read_claims(base, text) catch refusal { return Preview { problem: refusal.reason() } }
-  if readings.is_empty() {
-    return Preview { problem: "Start each claim on a new line, with its number and a full stop." }
-  }
-
-  Preview { readings }
-}
-
 pub view PasteForm() {
   var text = ""
   var keeps_current = workspace.patent.claims.is_empty()
   var has_tried = false
   live base = if @keeps_current { workspace.patent } else { Patent() }
-  live preview = preview_of(@base, @text)
+  live preview = Preview(@base, @text)
 
   fn save() {
     @has_tried = true
     if @preview.problem is not none { return }
-    claims = @preview.readings.map(it => (it.number, it.content))
+    claims = @preview.claims()
     if @keeps_current {
       if workspace.change(:add_claims(claims)) { editing.close() }
     } else {
@@ -61,7 +50,7 @@ pub view PasteForm() {
         for reading in @preview.readings { <ReadClaim reading={reading}/> }
       </div>
     }
-    <LeftOut text={@text}/>
+    <LeftOut lines={@preview.left_out}/>
     <Doubts readings={@preview.readings}/>
   </FormDialog>
 }
@@ -73,10 +62,7 @@ pub view ListingField(edit text: Text, ...textarea) {
   </label>
 }
 
-// This shows even if the paste is refused, since a line that's left out may be the missing parent.
-pub view LeftOut(text: Str) {
-  lines = Listing(text).left_out
-
+pub view LeftOut(lines: [Text]) {
   if not lines.is_empty() {
     <div class="left-out" role="group" aria-label="Lines that are left out" tabindex="0">
       <strong class="warning">"{lines.size.with_noun("line is", "lines are")} left out:"</strong>
