@@ -3,10 +3,9 @@ import ./amendment { AmendedClaim, Choices, Slot, Source, amend }
 import ./claim_text { Reading }
 import ./editing
 import ./expansion { Place }
-import ./form_dialog { FormDialog }
 import ./marks { NewMark }
 import ./matching { OldClaims }
-import ./paste_form { Dependence, Doubts, LeftOut, ListingField }
+import ./paste_dialog { Dependence, PasteDialog }
 import ./paste_preview { Preview }
 import ./patent { Number, Patent }
 import ./source_picker { OldFeature, SourcePicker }
@@ -16,7 +15,6 @@ import ./workspace
 
 pub view AmendmentForm() {
   var text = ""
-  var has_tried = false
   var chosen = Choices {}
   var chosen_for = workspace.patent.claims
 
@@ -45,19 +43,19 @@ pub view AmendmentForm() {
   }
 
   fn save() {
-    @has_tried = true
     if @problem is none and workspace.change(:replace(@amended.patent)) { editing.show_afresh() }
   }
 
-  <FormDialog
+  <PasteDialog
     title="Paste amended claims"
     accept="Take in these claims"
     is_wide={true}
-    is_changed={not @text.is_blank()}
-    problem={if @has_tried or not @text.is_blank() { @problem } else { none }}
+    text={edit @text}
+    preview={@preview}
+    problem={@problem}
+    on.input={@chosen = Choices {}}
     on.save={save()}
   >
-    <ListingField text={edit @text} on.input={@chosen = Choices {}}/>
     <small class="muted">
       "Paste the whole new listing. Words in [[double brackets]] are deleted, "
       "but struck-out words must be removed by hand."
@@ -81,9 +79,7 @@ pub view AmendmentForm() {
         "The claims were changed in another tab, so your choices were cleared."
       </p>
     }
-    <LeftOut lines={@preview.left_out}/>
-    <Doubts readings={@preview.readings}/>
-  </FormDialog>
+  </PasteDialog>
 }
 
 fn try_survey(patent: Patent) -> Survey? {

@@ -1,7 +1,7 @@
 import test_tabs { BoundingBox, BrowserTab, css, open_tab, role }
 import ./helpers { pasted, stool, stool_listing, tangle, up_to }
 import ./page_helpers {
-  findings, listing_field, marked_labels, paste_amendment, store, stored, tab_with,
+  findings, left_out, listing_field, marked_labels, paste_amendment, store, stored, tab_with,
 }
 import ./patent { Claim }
 
@@ -295,7 +295,7 @@ test "a claim that follows canceled ones and a footer is taken in, and the foote
   paste_amendment(tab, above + footer + ["5. (New) The pot of claim 1, further comprising a lid."])
   expect tab.texts(css(".amended-claim strong"))
     == ["Claim 1 is independent", "Claim 5 depends on claim 1"]
-  expect tab.texts(css(".left-out li")) == footer and tab.count(css(".left-out")) == footer.size
+  expect left_out(tab) == footer and tab.count(css(".left-out")) == footer.size
   tab.click(accept)
   expect findings(tab) == ["D1 alone", "5.1 unfound"] and marked_labels(tab) == ["5.1"]
   expect tab.texts(css("#claim-5 .text")) == ["a lid"]

@@ -57,6 +57,8 @@ pub fn paste_amendment(tab: BrowserTab, lines: [Text]) {
   tab.type(listing_field, lines.join("\n"))
 }
 
+pub fn left_out(tab: BrowserTab) -> List<Text> { tab.texts(css(".left-out li")) }
+
 // Drops a file on the dialog that "Open a file…" shows.
 pub fn drop_file(tab: BrowserTab, name: Str, contents: [u8]) {
   tab.add_file(name, "application/json", contents)

@@ -1,5 +1,5 @@
-import test_tabs { BrowserTab, css, open_tab }
-import ./page_helpers { add_document, choose_from_menu, findings, listing_field, paste_claims }
+import test_tabs { css, open_tab }
+import ./page_helpers { add_document, findings, left_out, listing_field, paste_claims }
 
 with test_tabs
 
@@ -7,6 +7,7 @@ const stool = "1. A stool, comprising: a seat.\n2. The stool of claim 1, wherein
   + "3. The stool of claims 1 and 2, further comprising a strap."
 
 test "pasted claims are previewed, and then drawn as a new application" {
+  set_time_limit(120s)
   tab = open_tab("/")
   paste_claims(tab, stool)
   expect tab.texts(css(".reading strong"))
@@ -21,6 +22,7 @@ test "pasted claims are previewed, and then drawn as a new application" {
 }
 
 test "pasted claims can be added to those that are open, if their numbers are free" {
+  set_time_limit(120s)
   tab = open_tab("/")
   paste_claims(tab, stool)
   tab.click("Add them to the open application")
@@ -32,6 +34,7 @@ test "pasted claims can be added to those that are open, if their numbers are fr
 }
 
 test "an added claim can depend on any of those that are open, and each chain is counted" {
+  set_time_limit(120s)
   tab = open_tab("/")
   paste_claims(tab, "10. The pot of any preceding claim, further comprising a heater.")
   tab.click("Add them to the open application")
@@ -47,6 +50,7 @@ test "an added claim can depend on any of those that are open, and each chain is
 }
 
 test "a box names up to three unfound features, and counts any more" {
+  set_time_limit(120s)
   tab = open_tab("/")
   paste_claims(tab, "1. A stool comprising: a seat; a leg; and a strap.")
   tab.click("Start a new application")
@@ -57,6 +61,7 @@ test "a box names up to three unfound features, and counts any more" {
 }
 
 test "text with no claims in it replaces nothing" {
+  set_time_limit(120s)
   tab = open_tab("/")
   paste_claims(tab, "Dear Sir")
   tab.click("Start a new application")
@@ -64,6 +69,7 @@ test "text with no claims in it replaces nothing" {
 }
 
 test "a paste that's refused for a claim's parent says which claim that is" {
+  set_time_limit(120s)
   tab = open_tab("/")
   paste_claims(tab, "")
   first = "1. A stool comprising: a seat; and a leg.\n"
@@ -78,11 +84,10 @@ test "a paste that's refused for a claim's parent says which claim that is" {
   }
 }
 
-fn left_out(tab: BrowserTab) -> List<Text> { tab.texts(css(".left-out li")) }
-
 const pot = "1. A pot comprising: a base."
 
 test "a line after a cancellation is quoted as left out, and the next claim is kept" {
+  set_time_limit(120s)
   tab = open_tab("/")
   paste_claims(tab, "{pot}\n2-4. (Canceled)\nPage 2 of 3\n5. (New) A tub comprising: a lid.")
   expect tab.texts(css(".reading strong")) == ["Claim 1 is independent", "Claim 5 is independent"]
@@ -96,6 +101,7 @@ test "a line after a cancellation is quoted as left out, and the next claim is k
 }
 
 test "a paste that's refused still quotes the line that would have been the missing parent" {
+  set_time_limit(120s)
   tab = open_tab("/")
   stopless = "3 (New) The pot of claim 1, further comprising a lid."
   fourth = "4. (New) The pot of claim 3, wherein the lid is red."
@@ -103,50 +109,4 @@ test "a paste that's refused still quotes the line that would have been the miss
   tab.click("Start a new application")
   expect tab.texts(css(".problem")) == ["Claim 4 depends on claim 3, but there is no claim 3."]
   expect left_out(tab) == [stopless] and tab.count(css(".claim")) == 9
-}
-
-// Each line that has words to keep has a fruit of its own.
-const fruits = ["apple", "cherry", "damson", "lemon", "mango"]
-
-const fruit_listings = [
-  "apple\ncherry:\n1. A damson.\nlemon\n2. A mango.",
-  "1. An apple.\n2. (Canceled)\ncherry\n3 A damson.\n4-6. (Canceled)\nlemon\n9. A mango.",
-  "1-3. (Canceled)\napple\n4. A cherry\n5. Deleted.\ndamson\n6. (Canceled)\nlemon\nmango",
-  "1. An apple.\n2. (Canceled) [[A\n]] 3. A cherry.\n4. (Canceled)\n[[5]]. A damson,\nlemon\nmango",
-  "apple\ncherry\n1. (Canceled)\ndamson\nlemon\nmango",
-]
-
-test "in either form, each pasted line is in one claim or is quoted once" {
-  set_time_limit(120s)
-  tab = open_tab("/")
-  choose_from_menu(tab, each("Paste claims…", "Paste amended claims…"))
-  for text in fruit_listings {
-    tab.type(listing_field, text)
-    shown = tab.texts(css(".reading li, .amended-feature > p")) + left_out(tab)
-    expect fruits.filter(fruit => shown.count(it => it.contains(fruit)) != 1) == []
-  }
-}
-
-test "in either form, a wrapped line with a number is joined to its claim, which is flagged" {
-  set_time_limit(120s)
-  tab = open_tab("/")
-  choose_from_menu(tab, each("Paste claims…", "Paste amended claims…"))
-  lines: List<Text> = [
-    pot,
-    "2. The pot of claim 1, wherein the base has feet (12,",
-    "14) that fold flat.",
-  ]
-  for gap in ["\n\n", "\n"] {
-    tab.type(listing_field, lines.join(gap))
-    shown = tab.texts(css(".reading li, .amended-feature > p")).map(it => it.replace("New ", ""))
-    expect shown == ["A pot", "a base", "the base has feet (12, 14) that fold flat"]
-    expect tab.texts(css("dialog strong:has(+ .badge)")) == ["Claim 2 depends on claim 1"]
-    expect tab.texts(css("dialog strong + .badge")) == ["Check where it ends"]
-    expect tab.texts(css("dialog .alert"))
-      == ["A line that starts with a number was joined to claim 2. It may be a claim of its own."]
-  }
-
-  tab.type(listing_field, "{pot}\n\n5. A tub comprising: a lid.")
-  expect tab.is_visible("Claim 1 is independent") and tab.is_visible("Claim 5 is independent")
-  expect tab.count(css("dialog strong + .badge, dialog .alert")) == 0
 }

@@ -20,4 +20,6 @@ pub fn Preview.new(base: Patent, text: Str) -> Preview {
   Preview { readings, left_out }
 }
 
-pub fn Preview.claims(self) -> List<(Number, Claim)> { @readings.map(it => (it.number, it.content)) }
+pub fn Preview.claims(self) -> List<(Number, Claim)> {
+  @readings.map(it => (it.number, it.content))
+}
