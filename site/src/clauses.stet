@@ -1,14 +1,6 @@
 // Splits the words of a claim into features.
 import unicode
-
-const openers = ["wherein", "whereby", "characterized", "characterised"]
-
-// These join a feature to the one before it, and aren't part of either.
-const connectives = [
-  "and", "further comprising", "further including", "comprising", "wherein", "whereby",
-  "characterized in that", "characterised in that", "characterized by", "characterised by",
-  "in which",
-]
+import ./connectives { awaits_verb, opens_feature, without_connectives }
 
 const lead_in_enders = [
   "comprise", "comprises", "comprising", "comprised", "include", "includes", "including",
@@ -61,18 +53,15 @@ pub fn features_in(words: [Str]) -> List<Clause> {
 fn parts_of(words: [Str]) -> List<Text> {
   var parts: List<Text> = [""]
   for at, word in words {
-    is_first_cut = parts.size == 1 and bare(word) == "comprising" and not is_just_further(parts[0])
+    is_first_cut = parts.size == 1 and bare(word) == "comprising" and not awaits_verb(parts[0])
     ends_lead_in = is_first_cut and is_lead_in(parts[0] + word)
-    if openers.has(bare(word)) or (is_first_cut and not ends_lead_in) { parts.push("") }
+    if opens_feature(bare(word)) or (is_first_cut and not ends_lead_in) { parts.push("") }
     parts[parts.size - 1] += "{word} "
     if ends_lead_in or word.ends_with(";") or has_cutting_colon(words, at) { parts.push("") }
   }
 
   parts
 }
-
-// In "and further comprising", the words before "comprising" are no feature.
-fn is_just_further(part: Str) -> Bool { without_connectives(part).lower_ascii() == "further" }
 
 // The colons in "SEQ ID NO: 1" and "3 : 1" are inside a feature.
 fn has_cutting_colon(words: [Str], at: Int) -> Bool {
@@ -104,15 +93,6 @@ fn is_lead_in(part: Str) -> Bool {
 
 fn body_of(part: Str) -> Text {
   without_connectives(without_stop(without_stop(part).strip_suffix(" and") else part))
-}
-
-fn without_connectives(part: Str) -> Text {
-  var rest = part.trim()
-  for phrase in connectives {
-    if "{rest.lower_ascii()} ".starts_with("{phrase} ") { rest = rest[phrase.size..].trim() }
-  }
-
-  rest
 }
 
 fn without_stop(text: Str) -> Str {

@@ -1,5 +1,6 @@
 // Finds the words by which a claim refers to its parents, such as "any one of claims 2 to 4".
 import ./clauses { articles, bare }
+import ./connectives { ends_reference }
 import ./patent { Number }
 
 // The reference runs from the word "claim" at `start` up to `end`. It `may_mean_all` of its parents
@@ -17,12 +18,6 @@ const backward = ["preceding", "previous", "foregoing", "above", "earlier"]
 const choosing = ["any", "anyone", "one", "either"]
 const joining = ["or", "and", "and/or", "to", "through", "-", "claim", "claims", ""]
 
-// A number that's followed by one of these isn't a quantity.
-const following = [
-  "wherein", "whereby", "where", "characterized", "characterised", "further", "comprising",
-  "including", "having", "which", "in", "with",
-]
-
 const linking = [
   "a", "an", "the", "of", "according", "to", "as", "in", "claimed", "recited", "defined", "set",
   "forth",
@@ -32,8 +27,8 @@ const linking = [
 pub fn find(words: [Str], earlier: [Number]) -> Reference? {
   plain = words.map(word => bare(word))
   start = try plain.find_where(word => word is "claim" | "claims")
-  lead_in = plain[max(start - 5, 0)..start]
-  has_choice = lead_in.any(word => choosing.has(word))
+  words_before = plain[max(start - 5, 0)..start]
+  has_choice = words_before.any(word => choosing.has(word))
 
   // In "the preceding claim, 3 of whose legs fold", the number is no claim's.
   listed = if words[start].ends_with(",") { [] } else { number_list(plain[start + 1..]) }
@@ -42,15 +37,16 @@ pub fn find(words: [Str], earlier: [Number]) -> Reference? {
     if parents.is_empty() { return none }
     may_mean_all = listed.has("and") and not has_choice
     end = start + 1 + listed.size
-    is_unclear = goes_on(plain[end..]) or (listed.size > 1 and may_be_quantity(words[end - 1..]))
+    rest = plain[end..]
+    is_unclear = goes_on(rest) or (listed.size > 1 and may_be_quantity(words[end - 1], rest))
     return Reference { parents, start, end, may_mean_all, is_unclear }
   }
 
-  if earlier.is_empty() or not lead_in.any(word => backward.has(word)) { return none }
+  if earlier.is_empty() or not words_before.any(word => backward.has(word)) { return none }
   is_just_last =
     plain[start] == "claim" and start >= 2 and plain[start - 2] == "the" and not has_choice
   parents = if is_just_last { earlier[earlier.size - 1..] } else { earlier }
-  is_unclear = goes_on(plain[start + 1..]) or is_qualified(lead_in)
+  is_unclear = goes_on(plain[start + 1..]) or is_qualified(words_before)
   Reference { parents, start, end: start + 1, may_mean_all: false, is_unclear }
 }
 
@@ -60,18 +56,15 @@ fn goes_on(rest: [Text]) -> Bool {
   next is "except" | "excluding" or next.bytes.first() is some('0'..='9')
 }
 
-// Whether the number that starts these words runs on into the next, as in "3 of whose legs fold".
-fn may_be_quantity(words: [Str]) -> Bool {
-  [number, next, ..] = words else return false
-  if bare(next) == "and" and bare(words.get(2) else "") == "further" { return false }
-  number.bytes.last() is some('0'..='9')
-    and not following.has(bare(next))
-    and not bare(next).is_empty()
+// Whether a number runs on into the words after it, as in "3 of whose legs fold".
+fn may_be_quantity(number: Str, rest: [Text]) -> Bool {
+  next = rest.first() else return false
+  number.bytes.last() is some('0'..='9') and not next.is_empty() and not ends_reference(rest)
 }
 
 // Whether there's more to it than "the preceding" or "any previous", as in "the two preceding".
-fn is_qualified(lead_in: [Text]) -> Bool {
-  [.., first, second] = lead_in else return true
+fn is_qualified(words_before: [Text]) -> Bool {
+  [.., first, second] = words_before else return true
   not (backward.has(second) and (first is "the" | "of" or choosing.has(first)))
 }
 
