@@ -7,9 +7,14 @@ import ./listing { Block }
 import ./patent { Claim, Feature, Number, Patent }
 import ./references
 
-// A claim `is_doubtful` if its text speaks of other claims in a way that may have been misread. If
-// it `has_numbered_line`, another claim may have been run into it.
-pub data Reading { key number: Number, content: Claim, is_doubtful: Bool, has_numbered_line: Bool }
+// A claim `has_doubtful_parents` if its text speaks of other claims in a way that may have been
+// misread. If it `has_doubtful_end`, another claim may have been run into it.
+pub data Reading {
+  key number: Number,
+  content: Claim,
+  has_doubtful_parents: Bool,
+  has_doubtful_end: Bool,
+}
 
 const statuses = ["original", "new", "amended", "presented", "withdrawn"]
 
@@ -51,8 +56,9 @@ fn read_claim(patent: Patent, block: Block) -> Reading {
   }
 
   has_unread_mention = words[(reference?.end else 0)..].any(word => bare(word).starts_with("claim"))
-  is_doubtful = has_unread_mention or (reference is some(it) and (it.may_mean_all or it.is_unclear))
-  Reading { number, content, is_doubtful, has_numbered_line: block.has_numbered_line() }
+  has_doubtful_parents =
+    has_unread_mention or (reference is some(it) and (it.may_mean_all or it.is_unclear))
+  Reading { number, content, has_doubtful_parents, has_doubtful_end: block.has_numbered_line() }
 }
 
 // Whether an opening makes a choice that's left open by any independent claim above these parents.

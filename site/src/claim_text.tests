@@ -42,7 +42,7 @@ test "the usual ways of naming parents are understood" {
   for (words, parents) in cases {
     reading = fifth("The pot {words}, wherein it has 2 feet.")
     expect reading.content.parents.keys() == parents
-    expect texts(reading) == ["it has 2 feet"] and not reading.is_doubtful
+    expect texts(reading) == ["it has 2 feet"] and not reading.has_doubtful_parents
   }
 }
 
@@ -53,9 +53,9 @@ test "what comes before the reference is kept if it adds anything" {
 }
 
 test "a reference that may have been misread is marked" {
-  expect fifth("The pot of claims 2 and 3, wherein it is blue.").is_doubtful
-  expect fifth("The pot of claim 3, with the float of claim 4.").is_doubtful
-  expect fifth("The pot of the first claim, wherein it is blue.").is_doubtful
+  expect fifth("The pot of claims 2 and 3, wherein it is blue.").has_doubtful_parents
+  expect fifth("The pot of claim 3, with the float of claim 4.").has_doubtful_parents
+  expect fifth("The pot of the first claim, wherein it is blue.").has_doubtful_parents
 }
 
 test "a wrapped line that starts with a number doesn't start a claim" {
@@ -137,13 +137,13 @@ test "a wrapped claim is flagged just when one of its later lines starts as a cl
     ("3.5 g of lime", false), ("5 days", false), ("3:1 by weight", false), ("a lid", false),
   ] {
     readings = readings_of("1. A pot.\n2. The pot of claim 1 with\n{line}\nand more.\n3. An urn.")
-    expect readings.map(it => it.has_numbered_line) == [false, is_flagged, false]
+    expect readings.map(it => it.has_doubtful_end) == [false, is_flagged, false]
   }
 }
 
 test "a claim that lacks the stop after its number is run into the one above, which is flagged" {
   readings = readings_of("1. A pot.\n2 (New) A tub.\n3. An urn.")
-  expect readings.map(it => (it.number, it.has_numbered_line)) == [(1, true), (3, false)]
+  expect readings.map(it => (it.number, it.has_doubtful_end)) == [(1, true), (3, false)]
 }
 
 test "the first claim is found after a heading, whatever its number and wherever its text begins" {
@@ -191,9 +191,9 @@ test "a reference is read rightly or else flagged, and the words after it are ke
     for ending in plain_endings.map(it => (it, true)) + odd_endings.map(it => (it, false)) {
       (tail, is_plain) = ending
       reading = fifth("The pot of {words}{tail}.")
-      expect reading.is_doubtful or reading.content.parents.keys() == parents
+      expect reading.has_doubtful_parents or reading.content.parents.keys() == parents
       expect texts(reading).join(" ").ends_with(tail.replace(",", "").replace("wherein", "").trim())
-      if is_plain and at < plain_references.size { expect not reading.is_doubtful }
+      if is_plain and at < plain_references.size { expect not reading.has_doubtful_parents }
     }
   }
 }
@@ -429,7 +429,7 @@ test "however 'further comprising' is joined to a reference, only what follows i
     for phrase in ["further comprising", "Further Comprising:", "further including"] {
       reading = fifth("The pot of {words}{joint}{phrase} a lid.")
       expect texts(reading) == ["a lid"] and reading.content.title == "Lid"
-      expect reading.content.parents.keys() == parents and not reading.is_doubtful
+      expect reading.content.parents.keys() == parents and not reading.has_doubtful_parents
     }
   }
 }

@@ -33,7 +33,7 @@ pub fn Block.has_numbered_line(self) -> Bool {
 fn divide(lines: [Text]) -> Listing {
   // No line is lost or doubled, unless it says nothing but that some claims are canceled.
   claim every line: Text {
-    if not only_cancels(line) {
+    if not is_bare_cancellation(line) {
       result.blocks.sum(block => block.lines.count(it => it == line))
           + result.left_out.count(it => it == line)
         == lines.count(it => it == line)
@@ -44,9 +44,9 @@ fn divide(lines: [Text]) -> Listing {
   for line in lines {
     if above.read(line) is some(number) {
       listing.blocks.push(Block { number, lines: [line] })
-    } else if above.is_claim {
+    } else if above.section == :standing_claim {
       listing.blocks[listing.blocks.size - 1].lines.push(line)
-    } else if not only_cancels(line) {
+    } else if not is_bare_cancellation(line) {
       listing.left_out.push(line)
     }
   }
@@ -54,35 +54,34 @@ fn divide(lines: [Text]) -> Listing {
   listing
 }
 
-// What the lines so far have led up to: the last number, whether or not its claim was canceled, and
-// the words since then.
+// Lines are in the `preamble` up to the first heading, even if a canceled range comes before that.
+type Section = preamble | standing_claim | cancellation
+
+// What the lines so far have led up to.
 data Above {
-  number: Int = 0,
-  words: Text = "",
-  is_claim: Bool = false,
-  has_heading: Bool = false,
-  has_ended: Bool = false,
+  section: Section = :preamble,
+  number: Int = 0,          // The last claim's number, even if that claim was canceled.
+  words: Text = "",         // All the words since that number.
+  has_ended: Bool = false,  // The last line ends in "." or ")", or is a bare cancellation.
 }
 
 // Takes in a line, and returns the number of the claim that it starts, unless that's canceled.
 fn Above.read(edit self, line: Str) -> Number? {
   var started: Number? = none
   if end_of_canceled_range(line) is some(end) {
-    (@number, @words, @is_claim) = (max(@number, end), "", false)
+    (@number, @words) = (max(@number, end), "")
+    if @section == :standing_claim { @section = :cancellation }
   } else if heading_of(line) is some(it) and @gives_way_to(it) {
-    self = Above {
-      number: it.number,
-      words: it.text,
-      is_claim: not is_canceled(it.text),
-      has_heading: true,
-    }
-
-    if @is_claim { started = it.number }
+    (@number, @words) = (it.number, it.text)
+    @section = if has_canceled_status(it.text) { :cancellation } else { :standing_claim }
+    if @section == :standing_claim { started = it.number }
   } else {
     @words.add(" {line}")
   }
 
-  @has_ended = line.ends_with(".") or line.ends_with(")") or (not @is_claim and only_cancels(line))
+  @has_ended = line.ends_with(".")
+    or line.ends_with(")")
+    or (@section != :standing_claim and is_bare_cancellation(line))
   started
 }
 
@@ -90,7 +89,7 @@ fn Above.read(edit self, line: Str) -> Number? {
 // if what's above has ended, or if it's the next in order.
 fn Above.gives_way_to(self, next: Heading) -> Bool {
   is_next = next.number - 1 == @number and not next.text.is_empty()
-  not @has_heading or @has_ended or (is_next and not @awaits_step(next.number))
+  @section == :preamble or @has_ended or (is_next and not @awaits_step(next.number))
 }
 
 // Whether a number is that of the next step in a claim that so far reads "A method: 1) heating;".
@@ -99,7 +98,7 @@ fn Above.awaits_step(self, number: Number) -> Bool {
   words = @words.split(' ').list()
   [";", ":", ",", " and"].any(ending => @words.ends_with(ending))
     and (words.has("{number - 1})") or words.has("{number - 1}."))
-    and (@is_claim or @words.contains(": 1)") or @words.contains(": 1."))
+    and (@section == :standing_claim or @words.contains(": 1)") or @words.contains(": 1."))
 }
 
 // The spacing is evened before the deletions are made, so that it can't sway them, and again after.
@@ -107,7 +106,9 @@ fn Above.awaits_step(self, number: Number) -> Bool {
 fn lines_of(text: Str) -> List<Text> {
   var lines = List<Text>()
   for line in evenly_spaced(without_deletions(evenly_spaced(text))).lines() {
-    if is_canceled(line) and edit lines.last() is some(last) and heading_of(last)?.text == "" {
+    if has_canceled_status(line)
+        and edit lines.last() is some(last)
+        and heading_of(last)?.text == "" {
       last.add(" {line}")
     } else {
       lines.push(line)
@@ -165,22 +166,24 @@ fn heading_of(line: Str) -> Heading? {
   Heading { number: try Number.of(try rest[..end].to_int()), text: rest[end + 1..].trim() }
 }
 
-// Other words on a cancellation's line could be the next claim's, so that line has to be quoted.
-fn only_cancels(line: Str) -> Bool {
-  end_of_canceled_range(line) is not none or is_cancel_note(heading_of(line)?.text else "")
+// Whether a whole line says nothing but that some claims are canceled. If it has other words they
+// could be the next claim's, so that line has to be quoted.
+fn is_bare_cancellation(line: Str) -> Bool {
+  end_of_canceled_range(line) is not none or is_word_for_canceled(heading_of(line)?.text else "")
 }
 
-// A note in parentheses may be followed by the words that the claim once had.
-fn is_canceled(text: Str) -> Bool {
-  is_cancel_note(if text.starts_with("(") { text.cut(')').0 } else { text })
+// Whether the text after a claim's number says that it's canceled. A status in parentheses may be
+// followed by the words that the claim once had.
+fn has_canceled_status(text: Str) -> Bool {
+  is_word_for_canceled(if text.starts_with("(") { text.cut(')').0 } else { text })
 }
 
-fn is_cancel_note(text: Str) -> Bool { bare(text) is "canceled" | "cancelled" | "deleted" }
+fn is_word_for_canceled(text: Str) -> Bool { bare(text) is "canceled" | "cancelled" | "deleted" }
 
 // The 5 of a line such as "3-5. (Canceled)", "3.-5. (canceled)" or "Claims 3 to 5 (Deleted)".
 fn end_of_canceled_range(line: Str) -> Int? {
   (range, some(status)) = line.cut_last(' ') else return none
-  if not is_canceled(status) { return none }
+  if not has_canceled_status(status) { return none }
   words = bare(range).replace("-", " ").replace(".", " ").replace(",", " ").words().list()
   named = words.filter(word => word is not "claims" | "claim" | "to" | "through" | "and")
   numbers = named.filter_map(word => word.to_int())

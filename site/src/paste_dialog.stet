@@ -58,11 +58,11 @@ view LeftOut(lines: [Text]) {
 }
 
 view Doubts(readings: [Reading]) {
-  doubtful = readings.filter(it => it.is_doubtful).map(it => it.number)
-  joined = readings.filter(it => it.has_numbered_line).map(it => it.number)
+  misread = readings.filter(it => it.has_doubtful_parents).map(it => it.number)
+  joined = readings.filter(it => it.has_doubtful_end).map(it => it.number)
 
-  if not doubtful.is_empty() {
-    <p class="alert warning">"The parents of {wording.claims(doubtful)} may have been misread."</p>
+  if not misread.is_empty() {
+    <p class="alert warning">"The parents of {wording.claims(misread)} may have been misread."</p>
   }
   if not joined.is_empty() {
     <p class="alert warning">
@@ -77,6 +77,6 @@ pub view Dependence(reading: Reading) {
   <strong>
     "Claim {reading.number} {wording.dependence(reading.content.parents.keys().sorted())}"
   </strong>
-  if reading.is_doubtful { <span class="badge warning">"Check its parents"</span> }
-  if reading.has_numbered_line { <span class="badge warning">"Check where it ends"</span> }
+  if reading.has_doubtful_parents { <span class="badge warning">"Check its parents"</span> }
+  if reading.has_doubtful_end { <span class="badge warning">"Check where it ends"</span> }
 }
