@@ -219,5 +219,5 @@ fn lost_features(was: Patent, claims: [AmendedClaim]) -> List<Place> {
 
   taken = Set.of(claims.flat_map(it => it.sources))
   expand(was, was.claim_numbers())
-    .filter(place => not verdict.sources(was, place).is_empty() and not taken.has(:feature(place)))
+    .filter(place => not verdict.wired_documents(was, place).is_empty() and not taken.has(:feature(place)))
 }

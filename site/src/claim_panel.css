@@ -39,6 +39,6 @@ h4 { margin: 0 0 6px; font: 700 13px/12px var(--font-sans) }
 .included small { flex: none; color: var(--muted-foreground); font-size: 11px }
 .included p { flex: 1; margin: 0; line-height: 1.35; overflow-wrap: anywhere }
 .included em { padding: 1px 6px; border-radius: 5px; font-size: 12px; font-style: normal; font-weight: 700 }
-.sources { display: flex; flex-wrap: wrap; justify-content: end; gap: 3px; max-width: 96px }
+.wired { display: flex; flex-wrap: wrap; justify-content: end; gap: 3px; max-width: 96px }
 
 .shortfall { display: grid; grid-template-columns: auto 110px 1fr; align-items: center; gap: 10px; padding: 3px 0 }

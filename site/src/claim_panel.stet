@@ -7,7 +7,7 @@ import ./patent { Number }
 import ./reach
 import ./selection
 import ./survey
-import ./verdict { judge, sources }
+import ./verdict { judge, wired_documents }
 import ./wording
 import ./workspace
 
@@ -105,8 +105,8 @@ view Included(place: Place) {
       if feature.is_new { <NewMark/>" " }
       {feature.text}
     </p>
-    <span class="sources">
-      for document in sources(workspace.patent, place) {
+    <span class="wired">
+      for document in wired_documents(workspace.patent, place) {
         <DocumentTag document={document} passage={feature.wires.get(document) else ""}/>
       }
       if feature.wires.is_empty() { <em class="tinted is-unfound">"unfound"</em> }

@@ -7,8 +7,7 @@ test "claim 9 is spelled out with everything from claims 4 and 1" {
   tab.click("Claim 9: Frost guard")
   expect tab.texts(css(".chain h4")) == ["From claim 1", "From claim 4", "Claim 9's own"]
   expect tab.texts(css(".included small")) == ["1.1", "1.2", "1.3", "4.1", "4.2", "9.1", "9.2"]
-  expect tab.texts(css(".sources"))
-    == ["D1 D2 D4", "D1 D2", "D1 D2", "D3 D4", "D3", "D3", "unfound"]
+  expect tab.texts(css(".wired")) == ["D1 D2 D4", "D1 D2", "D1 D2", "D3 D4", "D3", "D3", "unfound"]
   expect tab.texts(css(".verdict")) == ["Not covered. No document is wired to 9.2."]
   expect tab.is_visible("Expanded: 7 features")
 }

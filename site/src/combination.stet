@@ -7,7 +7,7 @@ const most_searched = 4
 // `needs` has, for each feature, the documents that disclose it. If up to `most_searched` documents
 // will do, this returns the fewest. Otherwise it returns enough of them, and none that's needless.
 pub fn choose(needs: [List<Number>]) -> List<Number> {
-  require needs.all(sources => not sources.is_empty())
+  require needs.all(need => not need.is_empty())
   claim meets(result, needs)
   claim every document in result { is_needed(document, result, needs) }
   claim result.strictly_sorted((a, b) => a < b)
@@ -20,8 +20,8 @@ pub fn choose(needs: [List<Number>]) -> List<Number> {
     invariant every it in kept { proposed.has(it) }
     invariant every it in proposed[..at] { not kept.has(it) or is_needed(it, kept.keys(), needs) }
 
-    is_spare = needs.all(sources => {
-      not sources.has(document) or sources.any(other => other != document and kept.has(other))
+    is_spare = needs.all(need => {
+      not need.has(document) or need.any(other => other != document and kept.has(other))
     })
 
     if is_spare { kept.swap_remove(document) }
@@ -32,7 +32,7 @@ pub fn choose(needs: [List<Number>]) -> List<Number> {
 
 // Like `choose`, but it starts from the `main` document, if any combination could need that one.
 pub fn choose_from(main: Number, needs: [List<Number>]) -> List<Number> {
-  require needs.all(sources => not sources.is_empty())
+  require needs.all(need => not need.is_empty())
   claim meets(result, needs)
   claim every document in result { is_needed(document, result, needs) }
   claim is_in_order(result, main)
@@ -43,7 +43,7 @@ pub fn choose_from(main: Number, needs: [List<Number>]) -> List<Number> {
   // The main document is needed just if it has a feature to itself. So one of its features is
   // reserved for it, and the others are chosen from the documents that lack that one.
   gaps = lacked_by(main, needs)
-  reserved = reserve(needs.filter(sources => sources.has(main)), gaps) else {
+  reserved = reserve(needs.filter(need => need.has(main)), gaps) else {
     prove every other: List<Number> {
       not (meets(other, needs) and is_needed(main, other, needs))
     } by {
@@ -69,7 +69,7 @@ fn choose_avoiding(avoided: [Number], needs: [List<Number>]) -> List<Number> {
 
   claim result.strictly_sorted((a, b) => a < b)
 
-  choose(needs.map(sources => sources.filter(document => not avoided.has(document))))
+  choose(needs.map(need => need.filter(document => not avoided.has(document))))
 }
 
 // Picks the one of the main document's `own` features that lets the fewest others fill its `gaps`.
@@ -78,7 +78,7 @@ fn reserve(own: [List<Number>], gaps: [List<Number>]) -> List<Number>? {
   claim if result is some(found) {
     own.has(found) and can_avoid(found, gaps)
   } else {
-    every sources in own { not can_avoid(sources, gaps) }
+    every need in own { not can_avoid(need, gaps) }
   }
 
   for limit in 1..most_searched {
@@ -87,7 +87,7 @@ fn reserve(own: [List<Number>], gaps: [List<Number>]) -> List<Number>? {
 
   // Most features are wired alike, and trying each one would take quadratic time.
   distinct = Set.of(own).keys()
-  distinct.sorted_by(sources => sources.size).first_where(sources => can_avoid(sources, gaps))
+  distinct.sorted_by(need => need.size).first_where(need => can_avoid(need, gaps))
 }
 
 // Searches as `search` does, for documents that fill the gaps and all lack one of `own`.
@@ -95,7 +95,7 @@ fn left_over(own: [List<Number>], gaps: [List<Number>], limit: Int) -> List<Numb
   claim if result is some(found) { own.has(found) and can_avoid(found, gaps) }
 
   first = try own.first()
-  rarest = gaps.min_by(sources => sources.size) else return first
+  rarest = gaps.min_by(need => need.size) else return first
   if limit == 0 { return none }
   for document in rarest {
     found = left_over(lacked_by(document, own), lacked_by(document, gaps), limit - 1)
@@ -106,16 +106,16 @@ fn left_over(own: [List<Number>], gaps: [List<Number>], limit: Int) -> List<Numb
 }
 
 fn can_avoid(documents: [Number], needs: [List<Number>]) -> Bool {
-  needs.all(sources => sources.any(source => not documents.has(source)))
+  needs.all(need => need.any(it => not documents.has(it)))
 }
 
 fn lacked_by(document: Number, needs: [List<Number>]) -> List<List<Number>> {
-  needs.filter(sources => not sources.has(document))
+  needs.filter(need => not need.has(document))
 }
 
 pub spec fn meets(documents: [Number], needs: [List<Number>]) -> Bool {
-  every sources in needs {
-    any document in documents { sources.has(document) }
+  every need in needs {
+    any document in documents { need.has(document) }
   }
 }
 
@@ -127,14 +127,13 @@ pub spec fn is_in_order(documents: [Number], main: Number?) -> Bool {
 
 // Some feature has this document, and no other of the `documents`.
 pub spec fn is_needed(document: Number, documents: [Number], needs: [List<Number>]) -> Bool {
-  any sources in needs {
-    sources.has(document)
-      and (every other in documents { other == document or not sources.has(other) })
+  any need in needs {
+    need.has(document) and (every other in documents { other == document or not need.has(other) })
   }
 }
 
 fn propose(needs: [List<Number>]) -> List<Number> {
-  require needs.all(sources => not sources.is_empty())
+  require needs.all(need => not need.is_empty())
   claim meets(result, needs)
 
   for limit in 1..=most_searched {
@@ -148,10 +147,10 @@ fn propose(needs: [List<Number>]) -> List<Number> {
 fn search(needs: [List<Number>], limit: Int) -> List<Number>? {
   claim if result is some(found) { meets(found, needs) }
 
-  rarest = needs.min_by(sources => sources.size) else return []
+  rarest = needs.min_by(need => need.size) else return []
   if limit == 0 { return none }
   for document in rarest {
-    rest = needs.filter(sources => not sources.has(document))
+    rest = needs.filter(need => not need.has(document))
     if search(rest, limit - 1) is some(others) { return others + [document] }
   }
 
@@ -159,11 +158,11 @@ fn search(needs: [List<Number>], limit: Int) -> List<Number>? {
 }
 
 fn choose_greedily(needs: [List<Number>]) -> List<Number> {
-  require needs.all(sources => not sources.is_empty())
+  require needs.all(need => not need.is_empty())
   claim meets(result, needs)
 
   first = needs.first() else return []
-  best = first.max_by(document => needs.count(sources => sources.has(document)))
-    else panic("every feature has a source")
-  choose_greedily(needs.filter(sources => not sources.has(best))) + [best]
+  best = first.max_by(document => needs.count(need => need.has(document)))
+    else panic("every feature has a document")
+  choose_greedily(needs.filter(need => not need.has(best))) + [best]
 }

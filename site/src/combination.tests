@@ -7,7 +7,7 @@ fn documents_in(choice: Int) -> List<Number> {
 }
 
 fn is_enough(documents: [Number], needs: [List<Number>]) -> Bool {
-  needs.all(sources => sources.any(source => documents.has(source)))
+  needs.all(need => need.any(it => documents.has(it)))
 }
 
 test "the document that discloses most isn't always in the smallest combination" {

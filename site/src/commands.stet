@@ -46,7 +46,7 @@ pub fn run(wanted: Action) {
     :add_document => editing.add_document()
     :undo => workspace.undo_change()
     :redo => workspace.redo_change()
-    :deselect => if wiring.source is none { selection.clear() } else { wiring.cancel() }
+    :deselect => if wiring.held is none { selection.clear() } else { wiring.cancel() }
     :start_over => editing.switch_to(Patent())
     :paste => editing.paste_claims()
     :amend => editing.paste_amendment()

@@ -40,7 +40,7 @@ view Canvas() {
 
   fn move(event: PointerEvent) {
     motion = @pointers.move(event) else return
-    if wiring.source is none { return viewport.follow(motion) }
+    if wiring.held is none { return viewport.follow(motion) }
     wiring.pull_to(event.x, event.y)
   }
 

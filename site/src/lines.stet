@@ -48,7 +48,7 @@ view LooseEnd() {
   start = wiring.fixed_end else return
   end = wiring.loose_end else return
 
-  if wiring.source is some(:document(number)) {
+  if wiring.held is some(:document(number)) {
     <path class="loose ink-{ink(number)}" d={paths.of_loose_end(start, end)}/>
   } else {
     <path class="loose" d={paths.of_loose_end(start, end)}/>

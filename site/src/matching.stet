@@ -69,8 +69,8 @@ pub fn OldClaims.search(self, closest: Number?, words: [Text], index: Size) -> M
   heirs = Set.of(if closest is some(number) { heirs_of(@patent, number) } else { [] })
   below = everywhere.filter(place => heirs.has(place.claim))
   matches = if below.is_empty() { everywhere } else { below }
-  cited = verdict.sources(@patent, matches[0])
-  if matches.all(it => verdict.sources(@patent, it) == cited) {
+  cited = verdict.wired_documents(@patent, matches[0])
+  if matches.all(it => verdict.wired_documents(@patent, it) == cited) {
     :found(matches[0])
   } else {
     :disputed

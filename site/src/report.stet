@@ -3,7 +3,7 @@ import ./chart_rows { coverage_rows }
 import ./expansion { Place, expand, feature_at }
 import ./patent { Number, Patent }
 import ./survey { Survey }
-import ./verdict { judge, sources }
+import ./verdict { judge, wired_documents }
 import ./wording
 
 pub fn report(patent: Patent, found: Survey) -> Text {
@@ -33,7 +33,8 @@ fn document_line(patent: Patent, number: Number) -> Text {
 
 fn feature_line(patent: Patent, place: Place) -> Text {
   feature = feature_at(patent, place) else panic("expand gives only features that exist")
-  cited = sources(patent, place).map(document => with_note("D{document}", feature.wires[document]))
+  cited = wired_documents(patent, place)
+    .map(document => with_note("D{document}", feature.wires[document]))
   label = if feature.is_new { "{place.label()} [New]" } else { place.label() }
   "{label} {feature.text}: {if cited.is_empty() { "UNFOUND" } else { cited.join(", ") }}"
 }

@@ -34,8 +34,8 @@ pub fn clear() { select_chain([]) }
 // Whether a claim is drawn faintly, because it has no part in what's selected.
 pub fn leaves_out(number: Number) -> Bool { not @chain.is_empty() and not @chain.has(number) }
 
-pub fn lights_wire(source: Number, number: Number) -> Bool {
-  if @document is some(selected) { source == selected } else { not leaves_out(number) }
+pub fn lights_wire(from: Number, number: Number) -> Bool {
+  if @document is some(selected) { from == selected } else { not leaves_out(number) }
 }
 
 pub fn has_link(parent: Number, child: Number) -> Bool {

@@ -115,7 +115,7 @@ pub view OldFeature(place: Place) {
 
   <span class="old">
     <b>"Old {place.label()}"</b>" {feature.text}"
-    for document in verdict.sources(workspace.patent, place) {
+    for document in verdict.wired_documents(workspace.patent, place) {
       " "<DocumentTag document={document} passage={feature.wires[document]}/>
     }
   </span>

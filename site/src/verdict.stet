@@ -132,7 +132,7 @@ pub fn judge(patent: Patent, chain: [Number]) -> Verdict {
   places = expand(patent, chain)
   if places.is_empty() { return :blank }
 
-  unfound = places.filter(place => sources(patent, place).is_empty())
+  unfound = places.filter(place => wired_documents(patent, place).is_empty())
   if not unfound.is_empty() { return :unfound(unfound) }
 
   proof found_throughout(patent, chain, places)
@@ -189,7 +189,7 @@ fn combine(patent: Patent, places: [Place]) -> List<Number> {
     result.has(main)
   }
 
-  needs = places.map(place => sources(patent, place))
+  needs = places.map(place => wired_documents(patent, place))
   main = patent.main_document else return combination.choose(needs)
   prove every other: List<Number> {
     if rely_on(patent, places, other, main) {
@@ -205,7 +205,7 @@ pub fn unfound_features(patent: Patent) -> List<Place> {
   claim every place: Place { result.has(place) == is_unfound(patent, place) }
   claim expansion.are_in_order(result)
 
-  expand(patent, patent.claim_numbers()).filter(place => sources(patent, place).is_empty())
+  expand(patent, patent.claim_numbers()).filter(place => wired_documents(patent, place).is_empty())
 }
 
 // An examiner is never told that the search is over while a claim still has a feature unfound.
@@ -233,8 +233,7 @@ pub fn discloses(patent: Patent, document: Number, place: Place) -> Bool {
   feature_at(patent, place) is some(feature) and feature.wires.has(document)
 }
 
-// The documents that are wired to a feature.
-pub fn sources(patent: Patent, place: Place) -> List<Number> {
+pub fn wired_documents(patent: Patent, place: Place) -> List<Number> {
   claim every document: Number { result.has(document) == discloses(patent, document, place) }
 
   feature = feature_at(patent, place) else return []

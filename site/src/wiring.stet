@@ -6,11 +6,12 @@ import ./scene
 import ./viewport
 import ./workspace
 
-pub type Source = document(Number) | parent(Number)
+// What a drag starts from: a document's card, or a claim's outlet.
+pub type Handle = document(Number) | parent(Number)
 
-pub var source: Source? = none
+pub var held: Handle? = none
 
-pub live fixed_end: Point? = match @source {
+pub live fixed_end: Point? = match @held {
   some(:document(number)) => scene.plan.foot_of_card(number)
   some(:parent(number)) => scene.plan.outlet_of(number)
   none => none
@@ -29,7 +30,7 @@ pub live loose_end: Point? = if @pointer is some((x, y)) {
 live aim: Point? = if @pointer is some((x, y)) and viewport.shows(x, y) { @loose_end } else { none }
 
 // What letting go would do. The diagram highlights its target, so what's shown is what happens.
-pub live planned: Change? = match (@source, @aim) {
+pub live planned: Change? = match (@held, @aim) {
   (some(:document(document)), some(point)) =>
     scene.plan.feature_under(point).map(place => Change.wire(document, place))
   (some(:parent(parent)), some(point)) => link_to(parent, scene.plan.claim_under(point))
@@ -41,8 +42,8 @@ fn link_to(parent: Number, target: Number?) -> Change? {
   if child == parent { none } else { Change.link(parent, child) }
 }
 
-pub fn grab(from: Source, event: PointerEvent) {
-  if event.button == 0 { @source = from }
+pub fn grab(from: Handle, event: PointerEvent) {
+  if event.button == 0 { @held = from }
 }
 
 pub fn pull_to(x: F64, y: F64) { @pointer = (x, y) }
@@ -52,4 +53,4 @@ pub fn let_go() {
   cancel()
 }
 
-pub fn cancel() { (@source, @pointer) = (none, none) }
+pub fn cancel() { (@held, @pointer) = (none, none) }
