@@ -1,13 +1,12 @@
 // Takes in an amended listing of claims, and carries the search over from the old ones.
 import ./amendment_rules {
-  follows_listing, is_as_shown, is_rightly_marked, is_rightly_wired, keeps_its_search,
-  names_only_old_features, stands_alone, takes_from,
+  follows_listing, has_right_features, is_as_shown, keeps_its_search, names_only_old_features,
+  stands_alone, takes_from,
 }
 import ./changes
 import ./expansion { Place, expand, feature_at }
 import ./matching { Match, OldClaims, words_of }
 import ./patent { Claim, Feature, Number, Patent, Refusal }
-import ./same_words { words_key }
 import ./verdict
 
 // Where a feature's wires come from. If that's `undecided`, the person is asked to choose.
@@ -19,14 +18,23 @@ pub data Slot { place: Place, is_kept: Bool }
 // `kept` has the claims whose "Keep my features" is ticked.
 pub data Choices { kept: Set<Number> = Set(), sources: Map<Slot, Source> = Map() }
 
-// There's a source for each of the content's features.
+// The feature has its source's wires.
+pub data AmendedFeature { feature: Feature, source: Source }
+
 pub data AmendedClaim {
   key number: Number,
   closest: Number?,
   is_kept: Bool,
-  content: Claim,
-  sources: List<Source>,
+  title: Text,
+  parents: Set<Number>,
+  features: List<AmendedFeature>,
 }
+
+fn AmendedClaim.content(self) -> Claim {
+  Claim { title: @title, parents: @parents, features: @features.map(it => it.feature) }
+}
+
+fn AmendedClaim.sources(self) -> List<Source> { @features.map(it => it.source) }
 
 // `lost` has the wired old features that nothing takes from.
 pub data Amendment { patent: Patent, claims: List<AmendedClaim>, lost: List<Place> }
@@ -38,12 +46,7 @@ pub fn amend(earlier: OldClaims, listing: [(Number, Claim)], choices: Choices) -
   // Each feature has one old feature's wires or none, and is marked just if its words are new.
   claim if succeeds {
     every number, content in result.patent.claims {
-      every index, feature in content.features {
-        if words_key(feature.text) returns words {
-          is_rightly_wired(earlier, choices, Place { claim: number, index }, feature, words)
-            and is_rightly_marked(earlier, feature, words)
-        }
-      }
+      has_right_features(earlier, choices, number, content)
     }
   }
 
@@ -52,9 +55,7 @@ pub fn amend(earlier: OldClaims, listing: [(Number, Claim)], choices: Choices) -
     every (number, pasted) in listing {
       result.patent.claims.has(number)
         and follows_listing(choices, number, pasted, result.patent.claims[number])
-        and (if words_of(pasted.features) returns words {
-          keeps_its_search(earlier, choices, number, words, result.patent.claims[number])
-        })
+        and keeps_its_search(earlier, choices, number, pasted, result.patent.claims[number])
     }
   }
 
@@ -82,7 +83,7 @@ pub fn amend(earlier: OldClaims, listing: [(Number, Claim)], choices: Choices) -
   }
 
   claims = listing.map(((number, pasted)) => amend_claim(earlier, number, pasted, choices))
-  contents = claims.map(it => (it.number, it.content))
+  contents = claims.map(it => (it.number, it.content()))
   patent = changes.after(earlier.patent.without_claims(), :add_claims(contents))
   Amendment { patent, lost: lost_features(earlier.patent, claims), claims }
 }
@@ -95,105 +96,40 @@ fn amend_claim(
 ) -> AmendedClaim {
   claim if names_only_old_features(earlier.patent, choices) { succeeds }
   claim if succeeds {
-    result.number == number
-      and follows_listing(choices, number, pasted, result.content)
-      and result.sources.size == result.content.features.size
+    result.number == number and is_as_shown(earlier.patent, result)
   }
 
-  claim if succeeds and words_of(pasted.features) returns words {
-    keeps_its_search(earlier, choices, number, words, result.content)
-  }
-
-  claim if succeeds {
-    every index, feature in result.content.features {
-      is_as_shown(earlier.patent, result.sources[index], feature)
-        and (if words_key(feature.text) returns words {
-          is_rightly_wired(earlier, choices, Place { claim: number, index }, feature, words)
-            and is_rightly_marked(earlier, feature, words)
-        })
-    }
+  claim if succeeds and result.content() returns content {
+    has_right_features(earlier, choices, number, content)
+      and follows_listing(choices, number, pasted, content)
+      and keeps_its_search(earlier, choices, number, pasted, content)
   }
 
   closest = earlier.closest_to(number, words_of(pasted.features))
   former: read Claim? = if closest is some(it) { earlier.patent.claims.get(it) } else { none }
   is_kept = former is not none and choices.kept.has(number)
   wanted = if is_kept and former is some(it) { it.features } else { pasted.features }
-  (features, sources) = with_sources(earlier, closest, number, wanted, is_kept, choices)
+  words = words_of(wanted)
+  found = List.filled_by(words.size, index => earlier.search(closest, words, index))
+  places = List.filled_by(wanted.size, index => Place { claim: number, index })
+  features = places.map(place => {
+    chosen = choices.sources.get(Slot { place, is_kept })
+    amend_feature(earlier.patent, wanted[place.index].text, found[place.index], chosen)
+  })
+
   title = match former {
-    some(it) if words_of(it.features).first() == words_of(wanted).first() => it.title
+    some(it) if words_of(it.features).first() == words.first() => it.title
     else => pasted.title
   }
 
-  content = Claim { title, parents: pasted.parents, features }
-  AmendedClaim { number, closest, is_kept, content, sources }
+  AmendedClaim { number, closest, is_kept, title, parents: pasted.parents, features }
 }
 
-// Gives each of a claim's features its source, that source's wires, and its mark.
-fn with_sources(
-  earlier: OldClaims,
-  closest: Number?,
-  number: Number,
-  wanted: [Feature],
-  is_kept: Bool,
-  choices: Choices,
-) -> (List<Feature>, List<Source>) {
-  claim if names_only_old_features(earlier.patent, choices) { succeeds }
-  claim if succeeds {
-    result.0.size == wanted.size and result.1.size == wanted.size
-  }
-
-  claim if succeeds {
-    every index, feature in result.0 {
-      feature.text == wanted[index].text and is_as_shown(earlier.patent, result.1[index], feature)
-    }
-  }
-
-  claim if succeeds and words_of(wanted) returns words {
-    every index, feature in result.0 {
-      is_rightly_wired(earlier, choices, Place { claim: number, index }, feature, words[index])
-        and is_rightly_marked(earlier, feature, words[index])
-    }
-  }
-
-  claim if succeeds
-      and words_of(wanted) returns words
-      and closest == number
-      and matching.is_unchanged(earlier, number, words) {
-    every index, feature in result.0 {
-      place = Place { claim: number, index }
-      choices.sources.has(Slot { place, is_kept }) or takes_from(earlier.patent, place, feature)
-    }
-  }
-
-  words = words_of(wanted)
-  var features = List<Feature>(), sources = List<Source>()
-  for index, it in wanted {
-    invariant features.size == index and sources.size == index
-    invariant every at, feature in features {
-      feature.text == wanted[at].text and is_as_shown(earlier.patent, sources[at], feature)
-    }
-
-    invariant every at, feature in features {
-      is_rightly_wired(earlier, choices, Place { claim: number, index: at }, feature, words[at])
-        and is_rightly_marked(earlier, feature, words[at])
-    }
-
-    invariant if closest == number and matching.is_unchanged(earlier, number, words) {
-      every at, feature in features {
-        place = Place { claim: number, index: at }
-        choices.sources.has(Slot { place, is_kept }) or takes_from(earlier.patent, place, feature)
-      }
-    }
-
-    found = earlier.search(closest, words, index)
-    slot = Slot { place: Place { claim: number, index }, is_kept }
-    source = choices.sources.get(slot) else suggestion(found)
-    wires = wires_from(earlier.patent, source)
-    features.push(Feature { text: it.text, wires, is_new: found is :missing })
-    sources.push(source)
-  }
-
-  (features, sources)
+// A source that's `chosen` outranks the one that was `found`, but has no say in the mark.
+fn amend_feature(was: Patent, text: Str, found: Match, chosen: Source?) -> AmendedFeature {
+  source = chosen else suggestion(found)
+  feature = Feature { text, wires: wires_from(was, source), is_new: found is :missing }
+  AmendedFeature { feature, source }
 }
 
 fn suggestion(found: Match) -> Source {
@@ -214,10 +150,11 @@ fn lost_features(was: Patent, claims: [AmendedClaim]) -> List<Place> {
     result.has(place)
       == (expansion.exists(was, place)
         and not verdict.is_unfound(was, place)
-        and (every it in claims { not it.sources.has(:feature(place)) }))
+        and (every it in claims { not it.sources().has(:feature(place)) }))
   }
 
-  taken = Set.of(claims.flat_map(it => it.sources))
-  expand(was, was.claim_numbers())
-    .filter(place => not verdict.wired_documents(was, place).is_empty() and not taken.has(:feature(place)))
+  taken = Set.of(claims.flat_map(it => it.sources()))
+  expand(was, was.claim_numbers()).filter(
+    place => not verdict.wired_documents(was, place).is_empty() and not taken.has(:feature(place))
+  )
 }

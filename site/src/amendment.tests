@@ -42,7 +42,7 @@ fn searched(drafts: [Draft]) -> Patent {
   patent
 }
 
-// The slow model follows the ticket's words, and shares nothing with matching.stet.
+// The slow model follows the rules in README.md, and shares nothing with matching.stet.
 fn is_same(one: Feature, other: Feature) -> Bool { plain(one) == plain(other) }
 
 fn plain(feature: Feature) -> Text {
@@ -82,7 +82,13 @@ fn model_source(was: Patent, closest: Number?, features: [Feature], index: Int) 
   :nothing
 }
 
-fn model_claim(was: Patent, number: Number, pasted: Claim, choices: Choices) -> AmendedClaim {
+// The claim as the preview should have it, and as it should be saved.
+fn model_claim(
+  was: Patent,
+  number: Number,
+  pasted: Claim,
+  choices: Choices,
+) -> (AmendedClaim, Claim) {
   closest = model_closest(was, number, pasted.features)
   var content = pasted, is_kept = false
   if closest is some(it) {
@@ -112,7 +118,13 @@ fn model_claim(was: Patent, number: Number, pasted: Claim, choices: Choices) -> 
     }
   }
 
-  AmendedClaim { number, closest, is_kept, content, sources }
+  features = List.filled_by(sources.size, at => AmendedFeature {
+    feature: content.features[at],
+    source: sources[at],
+  })
+
+  (title, parents) = (content.title, content.parents)
+  (AmendedClaim { number, closest, is_kept, title, parents, features }, content)
 }
 
 fn choices_of(was: Patent, kept: [u8], picks: [(u8, u8, Bool, u8)]) -> Choices {
@@ -136,12 +148,12 @@ test "an amendment comes out as the slow model says, whatever is chosen" (
   for choices in [Choices {}, choices_of(was, kept, picks)] {
     expected = listing.map(((number, content)) => model_claim(was, number, content, choices))
     amendment = amend(OldClaims(was), listing, choices)
-    expect amendment.claims == expected
-    expect amendment.patent.claims == Map.of(expected, it => (it.number, it.content))
+    expect amendment.claims == expected.map(it => it.0)
+    expect amendment.patent.claims == Map.of(expected, it => (it.0.number, it.1))
     expect amendment.patent.title == "Searched" and amendment.patent.documents == was.documents
     expect amendment.lost == expand(was, was.claim_numbers()).filter(place => {
       not was.claims[place.claim].features[place.index].wires.is_empty()
-        and not expected.any(it => it.sources.has(:feature(place)))
+        and not expected.any(((shown, _)) => shown.features.any(it => it.source == :feature(place)))
     })
   }
 }

@@ -115,18 +115,18 @@ view ClaimPreview(
         " → once accepted: " <Heading alternatives={alternatives}/>
       }
     </p>
-    for index, feature in claim.content.features key index {
+    for index, it in claim.features key index {
       place = Place { claim: claim.number, index }
       <div class="amended-feature">
         <small>{place.label()}</small>
         <p>
-          if feature.is_new { <NewMark/>" " }
-          {feature.text}
+          if it.feature.is_new { <NewMark/>" " }
+          {it.feature.text}
         </p>
         <SourcePicker
           place={place}
-          text={feature.text}
-          source={claim.sources[index]}
+          text={it.feature.text}
+          source={it.source}
           on.choose={on.choose((Slot { place, is_kept: claim.is_kept }, value))}
         />
       </div>
