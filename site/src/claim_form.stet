@@ -12,40 +12,49 @@ import ./same_words { tidy }
 import ./selection
 import ./workspace
 
+// `first` is the claim as it was when the form opened. Another tab may change it meanwhile.
 pub view ClaimForm(first_number: Number, first: Claim, is_new: Bool) {
   var number: Number? = first_number
   var draft = ClaimDraft(first)
   var typed_parent = ""
-  var last_seen: Claim? = first
-  var first_documents = workspace.patent.documents
   var problem: Text? = none
+
+  // The latest version that the person knows of, and so may replace without a warning.
+  var last_seen: Claim? = first
+
+  // The documents that the draft's wires were made for. A wire holds only a number, which another
+  // tab may since have given to a different document.
+  var first_documents = workspace.patent.documents
+
+  live current: Claim? = workspace.patent.claims.get(first_number)
   live unpicked = tidy(@typed_parent)
-  live unchanged_documents =
-    @first_documents.filter((cited, it) => workspace.patent.documents.get(cited) == it).keys()
 
   fn save() {
-    chosen = @number else {
-      @problem = "Give the claim a number from 1 to 9999."
-      return
+    @problem = problem_with_fields(@number, @unpicked)
+    if @problem is none and not is_new {
+      renew_wires()
+      @problem = warn_of_other_tab()
     }
 
-    if not @unpicked.is_empty() {
-      @problem = "“{@unpicked}” is typed in “Depends on”, but not picked. "
-        + "Pick each parent from the list, or erase it."
-      return
-    }
+    if @problem is none and @number is some(chosen) { save_as(chosen) }
+  }
 
-    current: Claim? = copy workspace.patent.claims.get(first_number)
-    if not is_new and current != first {
-      @draft.renew_wires(@unchanged_documents, current?.features else [])
-    }
+  // This compares with `first`, and not with `last_seen`, since the draft still has that version's
+  // wires. Their documents can go on changing after a warning, while the claim stays the same.
+  fn renew_wires() {
+    if @current == first { return }
+    unchanged = @first_documents.filter((cited, it) => workspace.patent.documents.get(cited) == it)
+    @draft.renew_wires(unchanged.keys(), @current?.features else [])
+  }
 
-    if not is_new and current != @last_seen {
-      @last_seen = current
-      @problem = "This claim was changed in another tab. Save again to replace that version."
-      return
-    }
+  // This warns once of each version, so that saving again replaces it.
+  fn warn_of_other_tab() -> Text? {
+    if @current == @last_seen { return none }
+    @last_seen = @current
+    "This claim was changed in another tab. Save again to replace that version."
+  }
 
+  fn save_as(chosen: Number) {
     content = @draft.content()
     change: Change = if is_new {
       :add_claims([(chosen, content)])
@@ -78,6 +87,13 @@ pub view ClaimForm(first_number: Number, first: Claim, is_new: Bool) {
     />
     <Features draft={edit @draft}/>
   </FormDialog>
+}
+
+fn problem_with_fields(number: Number?, unpicked: Str) -> Text? {
+  if number is none { return "Give the claim a number from 1 to 9999." }
+  if unpicked.is_empty() { return none }
+  "“{unpicked}” is typed in “Depends on”, but not picked. "
+    + "Pick each parent from the list, or erase it."
 }
 
 // `typed` is the text in the field, which searches the list. Picking a parent clears it.

@@ -92,6 +92,21 @@ test "whatever another tab does, a saved claim is wired to just the documents th
   expect stored(tab).claims[7].title == "Sunny rim"
 }
 
+test "a claim's form doesn't wire a document that takes the number of another after its warning" {
+  set_time_limit(120s)
+  tab = open_tab("/")
+  tab.double_click("Claim 7: Solar rim")
+  unwiring = Change.unwire(4, solar_cell)
+  save_elsewhere(tab, [unwiring])
+  tab.click("Save claim")
+  expect tab.has_text(css(".problem"), "changed in another tab")
+
+  // This leaves claim 7 as it was at the warning, but the form still has its wire to Moreau.
+  save_elsewhere(tab, [unwiring, :delete_document(4), novak])
+  tab.click("Save claim")
+  expect tab.count(css("dialog")) == 0 and stored(tab).claims[7].features[0].wires.is_empty()
+}
+
 test "whatever another tab does, a reworded feature keeps its wires just when the box is ticked" {
   set_time_limit(120s)
   (steps, expected) = meddling[each(0..meddling.size)]
