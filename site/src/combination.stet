@@ -81,28 +81,14 @@ fn reserve(own: [List<Number>], gaps: [List<Number>]) -> List<Number>? {
     every need in own { not can_avoid(need, gaps) }
   }
 
-  for limit in 1..most_searched {
-    if left_over(own, gaps, limit) is some(found) { return found }
+  // The main document is itself one of the `most_searched`, so that leaves one fewer to find.
+  if fewest(gaps, own, most_searched - 1) is some(others) {
+    return own.first_where(need => others.all(other => not need.has(other)))
   }
 
   // Most features are wired alike, and trying each one would take quadratic time.
   distinct = Set.of(own).keys()
   distinct.sorted_by(need => need.size).first_where(need => can_avoid(need, gaps))
-}
-
-// Searches as `search` does, for documents that fill the gaps and all lack one of `own`.
-fn left_over(own: [List<Number>], gaps: [List<Number>], limit: Int) -> List<Number>? {
-  claim if result is some(found) { own.has(found) and can_avoid(found, gaps) }
-
-  first = try own.first()
-  rarest = gaps.min_by(need => need.size) else return first
-  if limit == 0 { return none }
-  for document in rarest {
-    found = left_over(lacked_by(document, own), lacked_by(document, gaps), limit - 1)
-    if found is not none { return found }
-  }
-
-  none
 }
 
 fn can_avoid(documents: [Number], needs: [List<Number>]) -> Bool {
@@ -116,6 +102,13 @@ fn lacked_by(document: Number, needs: [List<Number>]) -> List<List<Number>> {
 pub spec fn meets(documents: [Number], needs: [List<Number>]) -> Bool {
   every need in needs {
     any document in documents { need.has(document) }
+  }
+}
+
+// Some one of the features has none of these documents.
+spec fn leaves_over(documents: [Number], features: [List<Number>]) -> Bool {
+  any need in features {
+    every document in documents { not need.has(document) }
   }
 }
 
@@ -136,22 +129,31 @@ fn propose(needs: [List<Number>]) -> List<Number> {
   require needs.all(need => not need.is_empty())
   claim meets(result, needs)
 
-  for limit in 1..=most_searched {
-    if search(needs, limit) is some(found) { return found }
+  // Nothing is reserved here, so this asks only to leave over a feature that no document has.
+  fewest(needs, [[]], most_searched) else choose_greedily(needs)
+}
+
+// The fewest documents, up to `most`, that meet the needs and leave over one of the `spare`
+// features.
+fn fewest(needs: [List<Number>], spare: [List<Number>], most: Int) -> List<Number>? {
+  claim if result is some(found) { meets(found, needs) and leaves_over(found, spare) }
+
+  for limit in 1..=most {
+    if search(needs, spare, limit) is some(found) { return found }
   }
 
-  choose_greedily(needs)
+  none
 }
 
 // One of the rarest feature's documents has to be in the answer, so this tries each of those.
-fn search(needs: [List<Number>], limit: Int) -> List<Number>? {
-  claim if result is some(found) { meets(found, needs) }
+fn search(needs: [List<Number>], spare: [List<Number>], limit: Int) -> List<Number>? {
+  claim if result is some(found) { meets(found, needs) and leaves_over(found, spare) }
 
+  if spare.is_empty() or (limit == 0 and not needs.is_empty()) { return none }
   rarest = needs.min_by(need => need.size) else return []
-  if limit == 0 { return none }
   for document in rarest {
-    rest = needs.filter(need => not need.has(document))
-    if search(rest, limit - 1) is some(others) { return others + [document] }
+    rest = search(lacked_by(document, needs), lacked_by(document, spare), limit - 1)
+    if rest is some(others) { return others + [document] }
   }
 
   none
@@ -164,5 +166,5 @@ fn choose_greedily(needs: [List<Number>]) -> List<Number> {
   first = needs.first() else return []
   best = first.max_by(document => needs.count(need => need.has(document)))
     else panic("every feature has a document")
-  choose_greedily(needs.filter(need => not need.has(best))) + [best]
+  choose_greedily(lacked_by(best, needs)) + [best]
 }
