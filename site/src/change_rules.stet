@@ -90,14 +90,15 @@ spec fn can_renumber(was: Patent, former: Number, number: Number, content: Claim
     })
 }
 
-spec fn differs_only_in_claims(was: Patent, now: Patent) -> Bool {
+// That includes which document is the main one.
+spec fn keeps_title_and_documents(was: Patent, now: Patent) -> Bool {
   now.title == was.title
     and identical(now.documents, was.documents)
     and now.main_document == was.main_document
 }
 
 pub spec fn adds(was: Patent, now: Patent, claims: [(Number, Claim)]) -> Bool {
-  differs_only_in_claims(was, now)
+  keeps_title_and_documents(was, now)
     and (every number: Number { now.claims.has(number) == is_known(was, claims, number) })
     and (every number, claim in was.claims { holds(now, number, claim) })
     and (every (number, content) in claims { holds(now, number, content) })
@@ -105,7 +106,7 @@ pub spec fn adds(was: Patent, now: Patent, claims: [(Number, Claim)]) -> Bool {
 
 // One claim is gone, and those that depended on it depend on the `heirs` in its place.
 pub spec fn hands_over(was: Patent, now: Patent, gone: Number, heirs: [Number]) -> Bool {
-  differs_only_in_claims(was, now)
+  keeps_title_and_documents(was, now)
     and (every number: Number {
       now.claims.has(number) == (was.claims.has(number) and number != gone)
     })
@@ -115,7 +116,7 @@ pub spec fn hands_over(was: Patent, now: Patent, gone: Number, heirs: [Number]) 
 }
 
 spec fn renumbers(was: Patent, now: Patent, former: Number, number: Number) -> Bool {
-  differs_only_in_claims(was, now)
+  keeps_title_and_documents(was, now)
     and (every other: Number {
       now.claims.has(other) == (other == number or (was.claims.has(other) and other != former))
     })

@@ -121,7 +121,11 @@ view Shortfall(document: Number, chain: [Number]) {
     <DocumentTag document={document}/>
     <Reach document={document} disclosed={comparison.disclosed}/>
     <small>
-      if comparison.is_whole { <b>"nothing"</b> } else { {wording.labels(comparison.lacking)} }
+      if comparison.has_everything {
+        <b>"nothing"</b>
+      } else {
+        {wording.labels(comparison.lacking)}
+      }
     </small>
   </div>
 }

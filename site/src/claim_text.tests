@@ -401,9 +401,9 @@ test "a colon cuts, unless it follows NO or stands between two numbers, however 
   (before, left) = before_colons[each(0..before_colons.size)]
   for (after, right) in after_colons {
     for colon in [": ", " : ", ":\n", "\n: "] {
-      is_whole = left == :label or (left == :number and right == :number)
+      is_uncut = left == :label or (left == :number and right == :number)
       whole = "it has {before}{colon.replace("\n", " ")}{after}"
-      expected: List<Text> = if is_whole { [whole] } else { ["it has {before}", after] }
+      expected: List<Text> = if is_uncut { [whole] } else { ["it has {before}", after] }
       for opening in ["A tub comprising:", "The pot of claim 1, wherein"] {
         features = texts(fifth("{opening} it has {before}{colon}{after}; and a rim."))
         expect features.filter(it => it != "A tub") == expected + ["a rim"]

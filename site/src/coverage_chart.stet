@@ -65,7 +65,7 @@ view Cell(row: CoverageRow, field: Str) {
 view Score(chain: [Number], document: Number) {
   comparison = reach.compare(workspace.patent, document, chain)
 
-  <span class="score" class.whole={comparison.is_whole}>
+  <span class="score" class.whole={comparison.has_everything}>
     <Reach document={document} disclosed={comparison.disclosed}/>
     <small>"{comparison.found} of {comparison.disclosed.size}"</small>
   </span>

@@ -8,7 +8,12 @@ import ./verdict { covers, discloses, has_features, judge }
 part proofs/reach
 
 // `disclosed` has a Bool for each feature of the expanded claim, and `found` of them are true.
-pub data Comparison { disclosed: List<Bool>, found: Int, lacking: List<Place>, is_whole: Bool }
+pub data Comparison {
+  disclosed: List<Bool>,
+  found: Int,
+  lacking: List<Place>,
+  has_everything: Bool,
+}
 
 // The claims that a document covers in all their alternatives, and those that it covers in some.
 pub data Extent { wholly: List<Number>, partly: List<Number> }
@@ -22,7 +27,7 @@ spec fn lacks(patent: Patent, document: Number, place: Place) -> Bool {
 }
 
 pub fn compare(patent: Patent, document: Number, chain: [Number]) -> Comparison {
-  claim result.is_whole == covers_alone(patent, document, chain)
+  claim result.has_everything == covers_alone(patent, document, chain)
   claim every place: Place {
     result.lacking.has(place) == (chain.has(place.claim) and lacks(patent, document, place))
   }
@@ -39,14 +44,14 @@ pub fn compare(patent: Patent, document: Number, chain: [Number]) -> Comparison 
     }
   }
 
-  is_whole = lacking.is_empty() and not places.is_empty()
-  Comparison { found: disclosed.count(it => it), disclosed, lacking, is_whole }
+  has_everything = lacking.is_empty() and not places.is_empty()
+  Comparison { found: disclosed.count(it => it), disclosed, lacking, has_everything }
 }
 
 // A document is never shown to have every feature beside a verdict that doesn't name it.
 pub proof fn agrees_with_verdict(patent: Patent, document: Number, chain: [Number]) {
   claim if compare(patent, document, chain) returns it and judge(patent, chain) returns verdict {
-    it.is_whole == (verdict is :single(named) and named.has(document))
+    it.has_everything == (verdict is :single(named) and named.has(document))
   }
 }
 

@@ -52,7 +52,7 @@ pub fn is_partly_single(alternatives: [Alternative]) -> Bool {
 // A claim is never marked as covered by one document unless there's a document that's wired to
 // every feature, whichever chain is taken to it.
 pub proof fn one_document_has_it_all(found: Survey, patent: Patent, number: Number) {
-  require survey.is_whole(found, patent) and patent.claims.has(number)
+  require survey.is_complete(found, patent) and patent.claims.has(number)
   claim if standing_of(found[number]) returns :single {
     any document: Number {
       every chain: List<Number> {

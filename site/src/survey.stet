@@ -40,7 +40,7 @@ spec fn is_sound(it: Alternative, patent: Patent, number: Number) -> Bool {
 }
 
 // These alternatives go on from every outcome of every parent.
-spec fn are_whole(
+spec fn are_complete(
   alternatives: [Alternative],
   patent: Patent,
   number: Number,
@@ -67,9 +67,9 @@ spec fn go_on_from(
   }
 }
 
-pub spec fn is_whole(found: Survey, patent: Patent) -> Bool {
+pub spec fn is_complete(found: Survey, patent: Patent) -> Bool {
   every number, _ in patent.claims {
-    found.has(number) and are_whole(found[number], patent, number, found)
+    found.has(number) and are_complete(found[number], patent, number, found)
   }
 }
 
@@ -90,7 +90,7 @@ pub fn survey(patent: Patent) -> Survey {
     every number, alternatives in result { are_sound(alternatives, patent, number) }
   }
 
-  claim if succeeds { is_whole(result, patent) }
+  claim if succeeds { is_complete(result, patent) }
   claim if succeeds { result.keys() == patent.claim_numbers() }
 
   // However many claims there are, it takes twelve such documents to be refused.
@@ -102,7 +102,7 @@ pub fn survey(patent: Patent) -> Survey {
   for at, number in numbers {
     invariant found.keys() == numbers[..at]
     invariant every done: Number { found.has(done) == numbers[..at].has(done) }
-    invariant every done, alternatives in found { are_whole(alternatives, patent, done, found) }
+    invariant every done, alternatives in found { are_complete(alternatives, patent, done, found) }
     invariant every done, alternatives in found { are_sound(alternatives, patent, done) }
 
     all = alternatives_of(patent, number, found)
@@ -120,7 +120,7 @@ pub fn survey(patent: Patent) -> Survey {
 
 // Whichever chain is taken to a claim, the survey has an alternative with that chain's outcome.
 pub proof fn misses_no_chain(found: Survey, patent: Patent, chain: [Number]) {
-  require is_whole(found, patent) and is_chain(patent, chain)
+  require is_complete(found, patent) and is_chain(patent, chain)
   claim any it in found[chain[chain.size - 1]] { describes(it.outcome, patent, chain) }
 
   (above, number) = (chain[..chain.size - 1], chain[chain.size - 1])
@@ -143,7 +143,7 @@ fn alternatives_of(patent: Patent, number: Number, earlier: Survey) -> List<Alte
   proved require every parent in patent.claims[number].parents { earlier.has(parent) }
   proved require every done, alternatives in earlier { are_sound(alternatives, patent, done) }
   claim are_sound(result, patent, number)
-  claim are_whole(result, patent, number, earlier)
+  claim are_complete(result, patent, number, earlier)
 
   parents = patent.claims[number].parents
   if parents.is_empty() { return [extend(patent, start(patent), number)] }
@@ -250,18 +250,10 @@ pub fn agreed_coverage(alternatives: [Alternative]) -> Coverage? {
   if alternatives.all(it => it.outcome.coverage() == first) { first } else { none }
 }
 
-// An applicant is never told that one document covers a claim while any of its chains stands clear.
-pub proof fn never_overstates(found: Survey, patent: Patent, chain: [Number]) {
-  require is_whole(found, patent) and is_chain(patent, chain)
-  require every document: Number { not verdict.covers(patent, document, chain) }
-  claim agreed_coverage(found[chain[chain.size - 1]]) != Coverage.single
-
-  misses_no_chain(found, patent, chain)
-}
-
-// Whichever heading the overview puts a claim under is true of each of its chains.
+// Whichever heading the overview puts a claim under is true of each of its chains. So an applicant
+// is never told that one document covers a claim while any of its chains stands clear.
 pub proof fn agreement_is_real(found: Survey, patent: Patent, chain: [Number]) {
-  require is_whole(found, patent) and is_chain(patent, chain)
+  require is_complete(found, patent) and is_chain(patent, chain)
   claim if agreed_coverage(found[chain[chain.size - 1]]) is some(coverage) {
     coverage == verdict.coverage_of(patent, chain)
   }

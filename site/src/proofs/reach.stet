@@ -8,7 +8,7 @@ proof fn rows_speak_for_chains(
   is_covered: Bool,
 ) {
   require found.has(number)
-    and survey.is_whole(found, patent)
+    and survey.is_complete(found, patent)
     and survey.are_sound(found[number], patent, number)
   claim has_row(found, number, document, is_covered)
     == has_chain(patent, number, document, is_covered)
