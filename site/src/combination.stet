@@ -149,9 +149,11 @@ fn fewest(needs: [List<Number>], spare: [List<Number>], most: Int) -> List<Numbe
 fn search(needs: [List<Number>], spare: [List<Number>], limit: Int) -> List<Number>? {
   claim if result is some(found) { meets(found, needs) and leaves_over(found, spare) }
 
-  if spare.is_empty() or (limit == 0 and not needs.is_empty()) { return none }
+  if spare.is_empty() { return none }
   rarest = needs.min_by(need => need.size) else return []
   for document in rarest {
+    // The last document that the limit allows has to meet every need that's left.
+    if limit == 1 and not needs.all(need => need.has(document)) { continue }
     rest = search(lacked_by(document, needs), lacked_by(document, spare), limit - 1)
     if rest is some(others) { return others + [document] }
   }
