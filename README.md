@@ -1,36 +1,71 @@
 # Patent Claim Tree
 
-A page for examining patent claims. It draws the claims as boxes of features, spells out what each
-one inherits, and shows which are covered by one earlier document, which only by a combination, and
-which features are still unfound. It has no server, and your work stays in your browser.
+This is a web page for examining patent claims. Claims build on each other, so claim 9 may silently
+include everything in claims 4 and 1. You enter the claims, and record which of their features you
+have found in which earlier documents. The page then spells out all that each claim includes, and
+tells you whether one document covers it, only a combination does, or a feature is still unfound.
 
-It's written in Stet, whose pages are experimental. It has been tried only in Chromium.
+It has no server, and your work stays in your browser. It's written in Stet, whose pages are
+experimental, and it has been tried only in Chromium.
 
-    stet run        # serves it at http://127.0.0.1:8080
-    stet test       # needs Node 22.15 or later, and Chromium
-    stet prove
-    stet release    # writes the site to site/dist
+## The words that it uses
 
-## Using it
+- A **feature** is one thing that a claim requires. Feature 4.2 is the second of claim 4's own.
+- A claim's **parents** are the claims that it depends on, and a **link** is the arrow from one of
+  them. A claim with no parents is **independent**.
+- A **chain** runs from a claim up through one parent at a time, to an independent claim. A claim on
+  "claim 2 or 3" has more than one, and each is one of its **alternatives**.
+- A **document** is an earlier publication. The documents are numbered D1, D2 and so on.
+- A **wire** is a line from a document to a feature, by which you record that the document discloses
+  that feature. It can carry a **passage**, such as "fig. 2", which says where.
+- A **socket** is one of the small circles to the right of a feature, which has one for each
+  document. Clicking it makes that document's wire, and clicking it again removes the wire.
 
-It opens on a made-up example.
+## A worked example
 
-- **Enter claims** with Add claim (C), or paste their numbered text from the File menu.
-- **Take in an amendment** with "Paste amended claims…" in the File menu, which keeps your search.
-- **Link claims** by dragging a claim's ⊕ to a later claim. Several parents are alternatives. To cut
-  a link, select the dependent claim and click the scissors.
-- **Wire a document** (D adds one) by clicking its socket beside a feature, or by dragging its card
-  there. Select the card to tick off features as you read, and to note the passages.
-- **Choose the document that you argue from** by ticking "Main document" in its panel.
-- **Select a claim** to see it expanded, and to switch between its alternatives.
-- **The two charts** set each alternative, and each feature, against each document.
-- Drag the paper to pan, and pinch or Ctrl+scroll to zoom. Ctrl+Z undoes a change. The File menu
-  saves and opens applications, and downloads a report.
+1. Run `stet run` in this folder, which needs Node 22.15 or later, and open http://127.0.0.1:8080.
+   The page opens on a made-up application about a plant pot.
+2. Choose "Paste claims…" from the File menu, and paste these lines.
+
+       1. A stool comprising: a seat; and a leg.
+       2. The stool of claim 1, wherein the leg folds.
+       3. The stool of claim 2, further comprising a strap.
+
+   The preview shows how each claim was cut into features. Click "Start a new application", and
+   then "Replace" if you're asked. The diagram now has a box for each claim.
+3. Click "Add document", type the name "Abbott", and click "Save document". That is D1. Add "Baker"
+   in the same way, which is D2.
+4. Suppose that Abbott shows a stool with a seat and a leg. Click the first socket beside each of
+   1.1, 1.2 and 1.3, which wires them to D1.
+5. Suppose that Baker shows a folding leg. Click the second socket beside 2.1, which wires it to D2.
+6. Read the verdict at the foot of each box. If claim 3 is cut off, click "Show all", which is the
+   last button in the diagram's bottom corner.
+
+   | Claim | Its box says | What that means |
+   |-|-|-|
+   | 1 | D1 alone | One document covers it, since Abbott has all three of its features. |
+   | 2 | D1 + D2 combined | Only a combination covers it, since it includes claim 1's features too. |
+   | 3 | 3.1 unfound | Nothing covers it, since no document is wired to the strap. |
+
+7. Click the heading of claim 3's box. The panel beside the diagram lists all five of its features,
+   and what each document lacks.
+
+## What else you can do
+
+- You can **enter a claim by hand** with "Add claim", or by pressing C. Pressing D adds a document.
+- To **link two claims,** drag the earlier one's ⊕ to the later one. To cut a link, select the
+  dependent claim and click the scissors.
+- To **work through one document,** click its card at the top of the diagram. Its panel lets you
+  tick off features and note their passages. Dragging the card to a feature makes a wire too.
+- To **choose the document that you argue from,** tick "Main document" in its panel.
+- To **take in an amendment** and keep your search, choose "Paste amended claims…" from the File
+  menu. That menu also saves and opens applications, and downloads a report.
+- The **overview,** which fills the panel while nothing is selected, lists the claims under a
+  heading for each kind of verdict. Select a claim to switch between its alternatives.
+- The **two charts** set each alternative, and each feature, against each document.
+- Drag the paper to pan, and pinch or Ctrl+scroll to zoom. Ctrl+Z undoes a change.
 
 ## Its rules
-
-A *chain* runs from a claim up through one parent at a time, to an independent claim. Each of a
-claim's chains is one of its *alternatives*.
 
 ### What's proved
 
@@ -297,6 +332,10 @@ Undo. "Same words" ignores capitals and spacing, as for a rewording.
   Older saved work has no marks.
 
 ## The code
+
+    stet test       # needs Chromium too
+    stet prove
+    stet release    # writes the site to site/dist
 
 It's all in site/src. The rules have no vars or views: they are the files named above, with outcome,
 combination and matching, and their longer lemmas are in site/src/proofs. The state is in workspace,
