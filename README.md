@@ -289,7 +289,12 @@ application. Accepting it is one step for Undo.
 
 ## Known limits
 
-The page gives no warning of these, so look for them in the preview.
+- The charts' search misses verdicts, feature numbers and passages.
+- A number that's typed in "Depends on" also matches short names, so check which claim you picked.
+- "5 mW" and "5 MW" are the same words, so a feature keeps its wires through that change.
+- "Keep my features" drops whatever the amendment added to that claim, with no "New" mark.
+
+Pasted text can be misread in these ways with no warning, so look for them in the preview.
 
 - Struck-out words must be removed by hand, since pasting loses the line through them.
 - A wrapped line is taken for a claim if it happens to start with the next number, or with any
@@ -297,12 +302,17 @@ The page gives no warning of these, so look for them in the preview.
   cancellation.
 - A footer that follows a claim which isn't canceled is read as part of that claim. It's flagged
   only if it starts with a number.
+- "(Not entered)", "[Canceled]" and "(Canceled without prejudice)" become claims.
+- Double brackets in chemical names can delete whole claims.
+- "Claims 2 & 3", "claims 1 thru 3" and a hyphenated "cla-im 2" lose parents. "The preceding claim"
+  skips a canceled one, and "claim" in its everyday sense can be read as a reference.
 - Words that only introduce a feature can become one, such as "the base has:", "each leg includes:"
   or the word before the verb in "additionally comprising" and "not comprising".
 - A real feature can be taken for a lead-in, such as "the lid is included;" or "The red pot of claim
   1, further comprising". It's then joined to the next, with all its words.
 - "The metal pot of claim 1" loses "metal" after "A metal, glass or plastic pot", "A metal and/or
-  plastic pot" or "A plastic or cast metal pot". Add that feature by hand.
+  plastic pot" or "A plastic or cast metal pot". Likewise "A pot having a foot according to claim 1"
+  loses its foot if claim 1's first feature says "optionally a foot". Add such a feature by hand.
 
 ## The code
 
