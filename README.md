@@ -44,7 +44,7 @@ experimental, and it has been tried only in Chromium.
    | Claim | Its box says | What that means |
    |-|-|-|
    | 1 | D1 alone | One document covers it, since Abbott has all three of its features. |
-   | 2 | D1 + D2 combined | Only a combination covers it, since it includes claim 1's features too. |
+   | 2 | D1 + D2 combined | Only a combination covers it, since it includes claim 1's features. |
    | 3 | 3.1 unfound | Nothing covers it, since no document is wired to the strap. |
 
 7. Click the heading of claim 3's box. The panel beside the diagram lists all five of its features,
@@ -69,7 +69,8 @@ experimental, and it has been tried only in Chromium.
 
 The page's reasoning is proved, for every set of claims, documents and wires. That covers how a
 claim is expanded, which verdict it gets, what an edit may change, and which wires an amendment may
-carry over. Each rule below that's proved is marked **Proved**, and all the others are only tested.
+carry over. In the rules below, what follows the word **Proved** is proved, to the end of its item
+unless it says otherwise. All the rest is only tested.
 
 The proofs are about the answers that the page works out from the claims as it has them. What comes
 before and after that is only tested.
@@ -297,9 +298,8 @@ application. Accepting it is one step for Undo.
 Pasted text can be misread in these ways with no warning, so look for them in the preview.
 
 - Struck-out words must be removed by hand, since pasting loses the line through them.
-- A wrapped line is taken for a claim if it happens to start with the next number, or with any
-  number and its stop after a "." or a ")". One such as "3 and 4 deleted." is taken for a
-  cancellation.
+- A wrapped line such as "14) that fold" is taken for a claim if it happens to have the next number,
+  or to follow a "." or a ")". One such as "3 and 4 deleted." is taken for a cancellation.
 - A footer that follows a claim which isn't canceled is read as part of that claim. It's flagged
   only if it starts with a number.
 - "(Not entered)", "[Canceled]" and "(Canceled without prejudice)" become claims.

@@ -28,7 +28,12 @@ pub spec fn takes_from(was: Patent, source: Place, feature: Feature) -> Bool {
 }
 
 // Each of the claim's features has the right wires and the right mark.
-pub spec fn has_right_features(earlier: OldClaims, choices: Choices, number: Number, now: Claim) -> Bool {
+pub spec fn has_right_features(
+  earlier: OldClaims,
+  choices: Choices,
+  number: Number,
+  now: Claim,
+) -> Bool {
   every index, feature in now.features {
     if words_key(feature.text) returns words {
       is_rightly_wired(earlier, choices, Place { claim: number, index }, feature, words)

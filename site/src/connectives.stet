@@ -1,8 +1,8 @@
 // The words that join a feature to whatever comes before it, and aren't part of either.
 //
 // All that's known about "further" is here. It's dropped only along with its verb, as in "further
-// comprising", so those two words mustn't be cut apart. But whatever follows it, and with or without
-// an "and" before it, it shows that a reference has ended.
+// comprising", so those two words mustn't be cut apart. But whatever follows it, and with or
+// without an "and" before it, it shows that a reference has ended.
 
 const openers = ["wherein", "whereby", "characterized", "characterised"]
 
